@@ -1,0 +1,3 @@
+# Contract Verdict Service
+
+An HTTP service that says whether a version of a dataset meets its contract.

@@ -1,0 +1,21 @@
+// These tests break each rule in `State.rules` on purpose. The routes never do, so nothing else
+// would notice if a rule were weakened or removed.
+
+fn saved(owner: Str) -> Saved { Saved { owner, definition: Frozen.of(Definition {}) } }
+
+// Returns whether the rules let `user_id` make this edit, in a State where Ann owns everything.
+fn is_allowed(user_id: Str, make_edit: fn(edit State)) -> Bool {
+  var before = State {}
+  before.definitions.put("id", saved("ann"))
+  var after = copy before, tx = saved_state.fake_tx(user_id, Moment.epoch())
+  make_edit(edit after)
+  saved_state.run_rules(before, after, edit tx)
+  tx.broken_rule is none
+}
+
+test "only its owner changes a definition" {
+  expect is_allowed("ann", state => state.definitions.remove("id"))
+  expect not is_allowed("bo", state => state.definitions.remove("id"))
+  expect not is_allowed("bo", state => state.definitions.put("id", saved("bo")))
+  expect not is_allowed("bo", state => state.definitions.put("new", saved("ann")))
+}
