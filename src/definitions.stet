@@ -1,20 +1,44 @@
 // The routes for shared definitions.
-import json { Json }
+import error
 import server/http { Request, Response, SignedIn }
 import server/verbs { Verbs }
 import ./access
 import ./contract { Definition, Name }
+import ./replies { Listing, Paging, SavedView }
 import ./state { database, Saved }
 
-pub fn add_routes(edit router: http.Router<Text>) { router.write("PUT /definitions/:name", put) }
+pub fn add_routes(edit router: http.Router<Text>) {
+  router.read("GET /definitions", list)
+  router.read("GET /definitions/:name", show)
+  router.write("PUT /definitions/:name", put)
+  router.write("DELETE /definitions/:name", delete)
+}
 
-data Receipt is Json { name: Text }
+fn list(_: SignedIn<Text>, request: Request, paging: Paging) -> Listing {
+  database.read(request, state => replies.listing(state.definitions, paging))
+}
+
+fn show(_: SignedIn<Text>, name: Name) -> SavedView {
+  replies.view(name, error.found(database.state().definitions.get(name)))
+}
 
 fn put(caller: SignedIn<Text>, request: Request, name: Name, definition: Definition) -> Response {
   database.write(request, caller, (state, tx) => {
     previous = state.definitions.get(name)
     access.require_owner_or_free(tx, previous)
     state.definitions.put(name, Saved { owner: tx.user_id, definition: Frozen.of(definition) })
-    http.json_of(if previous is none { 201 } else { 200 }, Receipt { name })
+
+    // There was no cycle before, so a new one has to pass through this name. A 4xx undoes the edit.
+    _ = state.lineage_of([name]) catch broken { return replies.refusal(broken) }
+    replies.receipt(name, is_new: previous is none)
+  })
+}
+
+fn delete(caller: SignedIn<Text>, request: Request, name: Name) -> Response {
+  database.write(request, caller, (state, tx) => {
+    access.require_owner(tx, error.found(state.definitions.get(name)))
+    if state.is_extended(name) { fail error.conflict("something extends it", code: "in_use") }
+    state.definitions.remove(name)
+    http.empty(204)
   })
 }

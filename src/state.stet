@@ -2,12 +2,32 @@
 import server/saved_state { Tx }
 import server/store
 import ./contract { Definition, Name }
+import ./lineage
 
 // A definition as it was last saved. `owner` is a member's id.
 pub data Saved { owner: Text, definition: Frozen<Definition> }
 
-pub type State { pub definitions: store.Table<Name, Saved> = store.Table() }
+pub data SavedIndexes { parent: store.Index<Text> }
+
+pub SavedIndexes is store.Indexes<Name, Saved> {
+  fn add_keys(edit self, _name: Name, saved: Saved) {
+    for parent in saved.definition.extends { @parent.add(parent) }
+  }
+}
+
+pub type SavedTable = store.Table<Name, Saved, store.InMemory, SavedIndexes>
+
+pub type State { pub definitions: SavedTable = store.Table() }
 pub State is store.Tables
+
+// Fails with `lineage.Broken`.
+pub fn State.lineage_of(self, extends: [Name]) -> List<Name> {
+  lineage.of(extends, name => @definitions.read(name, saved => copy saved.definition.extends))
+}
+
+pub fn State.is_extended(self, name: Str) -> Bool {
+  @definitions.count_by(it => it.parent, name) > 0
+}
 
 pub const database = saved_state.Database<State>.new()
 
@@ -24,6 +44,12 @@ pub State is saved_state.Stored {
     })
 
     tx.guard_rule("only its owner changes a definition", by_owner)
+
+    no_orphans = definitions.all_changes(before.definitions, (name, _, now) => {
+      now is not none or not after.is_extended(name)
+    })
+
+    tx.guard_rule("a definition stays while anything extends it", no_orphans)
   }
 }
 

@@ -19,3 +19,14 @@ test "only its owner changes a definition" {
   expect not is_allowed("bo", state => state.definitions.put("id", saved("bo")))
   expect not is_allowed("bo", state => state.definitions.put("new", saved("ann")))
 }
+
+test "a definition stays while anything extends it" {
+  expect not is_allowed("ann", state => {
+    state.definitions.put("child", Saved {
+      ..saved("ann"),
+      definition: Frozen.of(Definition { extends: ["id"] }),
+    })
+
+    state.definitions.remove("id")
+  })
+}

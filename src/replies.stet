@@ -1,0 +1,46 @@
+// The replies about saved definitions.
+import json { Json }
+import server/http { Response }
+import ./contract { Definition, Name }
+import ./lineage
+import ./state { database, Saved, SavedTable }
+
+pub type PageSize = Int where 1 <= it <= 1_000
+pub data Paging is http.Query { from: Text = "", limit: PageSize = 100 }
+
+pub data Listing { names: List<Text>, next: Text? }
+pub Listing is Json { writes_null = true }
+
+pub fn listing(rows: SavedTable, paging: Paging) -> Listing {
+  page = rows.all().page<Text>(paging.from, paging.limit, (name, _) => name)
+  Listing { names: page.items, next: page.next }
+}
+
+// `owner` is the member's name, so that a reader knows whom to ask for a change.
+pub data SavedView is Json { name: Text, owner: Text, definition: Frozen<Definition> }
+
+pub fn view(name: Name, saved: Saved) -> SavedView {
+  owner = database.members().get(saved.owner) else panic("members are never removed")
+  SavedView { name, owner: owner.name, definition: saved.definition }
+}
+
+data Receipt is Json { name: Text }
+
+pub fn receipt(name: Name, is_new: Bool) -> Response {
+  http.json_of(if is_new { 201 } else { 200 }, Receipt { name })
+}
+
+// This has the shape of the server's other errors, with the cycle added for programs to read.
+data Refusal is Json { error: Text, message: Text, cycle: List<Name>? = none }
+
+pub fn refusal(broken: lineage.Broken) -> Response {
+  refused = match broken {
+    :cycle(cycle) => Refusal { error: "cycle", message: cycle.join(" extends "), cycle }
+    :unknown(name) => Refusal {
+      error: "unknown_definition",
+      message: "no definition is named {name}",
+    }
+  }
+
+  http.json(409, json.encode(refused))
+}
