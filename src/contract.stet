@@ -39,3 +39,41 @@ pub ColumnSettings is Json {
 }
 
 pub Definition is Json
+
+// A column's rules, with nothing left to inherit. None means that there's no such rule.
+pub data Column { type_name: TypeName? = none, nullable: Bool = true, allowed: List<Text>? = none }
+
+// A resolved contract. Its columns are in the order that they were first named.
+pub data Contract {
+  columns: Map<ColumnName, Column> = Map(),
+  min_rows: Count? = none,
+  max_rows: Count? = none,
+}
+
+pub Column is Json {
+  type_name as "type"
+  writes_null = true
+}
+
+pub Contract is Json { writes_null = true }
+
+// `layers` has each parent before its children, and the contract's own definition last.
+pub fn resolve(layers: [Frozen<Definition>]) -> Contract {
+  var resolved = Contract {}
+  for layer in layers { resolved.override_with(layer) }
+  resolved
+}
+
+fn Contract.override_with(edit self, layer: Definition) {
+  if layer.min_rows is some(setting) { @min_rows = setting }
+  if layer.max_rows is some(setting) { @max_rows = setting }
+  for name, settings in layer.columns {
+    @columns.get_or_insert(name, Column {}).override_with(settings)
+  }
+}
+
+fn Column.override_with(edit self, settings: ColumnSettings) {
+  if settings.type_name is some(setting) { @type_name = setting }
+  if settings.nullable is some(setting) { @nullable = setting }
+  if settings.allowed is some(setting) { @allowed = setting }
+}

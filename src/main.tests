@@ -2,13 +2,14 @@
 import server/access_test { Customer }
 import server/request_search
 import server/scenarios
-import ./scenes { sign_up, with_server }
+import ./scenes { extending, sign_up, with_server }
 
 with scenarios
 
 fn set_up_team(name: Str) -> Customer {
   owner = sign_up(name)
   _ = owner.put("/definitions/{name}", `{"columns":{"id":{"type":"string"}}}`)
+  _ = owner.put("/datasets/{name}/contract", extending([name]))
   Customer { people: [owner] }
 }
 

@@ -1,4 +1,5 @@
 // Helpers for the tests that run the real server on a simulated network, disk and clock.
+import json
 import server/scenarios { TestClient, anonymous, as_user }
 import ./main
 
@@ -6,4 +7,9 @@ pub fn with_server(scene: fn()) { scenarios.run(main.main, scene) }
 
 pub fn sign_up(name: Str) -> TestClient {
   as_user(name).with_login(anonymous().post("/join", "name={name}&password={name}+password", :form))
+}
+
+// The body of a definition that only has parents.
+pub fn extending(parents: [Str]) -> Text {
+  json.object().put("extends", parents.map(parent => Text(parent))).finish()
 }

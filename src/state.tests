@@ -7,6 +7,7 @@ fn saved(owner: Str) -> Saved { Saved { owner, definition: Frozen.of(Definition 
 fn is_allowed(user_id: Str, make_edit: fn(edit State)) -> Bool {
   var before = State {}
   before.definitions.put("id", saved("ann"))
+  before.contracts.put("orders", saved("ann"))
   var after = copy before, tx = saved_state.fake_tx(user_id, Moment.epoch())
   make_edit(edit after)
   saved_state.run_rules(before, after, edit tx)
@@ -29,4 +30,10 @@ test "a definition stays while anything extends it" {
 
     state.definitions.remove("id")
   })
+}
+
+test "only its owner changes a contract" {
+  expect is_allowed("ann", state => state.contracts.remove("orders"))
+  expect not is_allowed("bo", state => state.contracts.remove("orders"))
+  expect not is_allowed("bo", state => state.contracts.put("orders", saved("bo")))
 }

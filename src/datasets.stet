@@ -1,0 +1,59 @@
+// The routes for datasets and their contracts. A dataset exists once it has a contract.
+import json { Json }
+import server/http { Request, Response, SignedIn }
+import server/verbs { Verbs }
+import ./access
+import ./contract { Contract, Definition, Name }
+import ./replies { Listing, Paging, SavedView }
+import ./state { database, Saved }
+
+pub fn add_routes(edit router: http.Router<Text>) {
+  router.read("GET /datasets", list)
+  router.read("GET /datasets/:dataset/contract", show_contract)
+  router.read("GET /datasets/:dataset/contract/resolved", show_resolved)
+  router.write("PUT /datasets/:dataset/contract", put_contract)
+  router.write("DELETE /datasets/:dataset", delete)
+}
+
+fn list(_: SignedIn<Text>, request: Request, paging: Paging) -> Listing {
+  database.read(request, state => replies.listing(state.contracts, paging))
+}
+
+fn show_contract(_: SignedIn<Text>, dataset: Name) -> SavedView {
+  replies.view(dataset, database.state().contract(dataset))
+}
+
+data Resolved is Json { inherits: List<Name>, contract: Contract }
+
+fn show_resolved(_: SignedIn<Text>, request: Request, dataset: Name) -> Resolved {
+  database.read(request, state => {
+    own = state.contract(dataset)
+    Resolved {
+      inherits: state.ancestors(own),
+      contract: contract.resolve(state.layers(own).map(layer => layer.definition)),
+    }
+  })
+}
+
+fn put_contract(
+  caller: SignedIn<Text>,
+  request: Request,
+  dataset: Name,
+  definition: Definition,
+) -> Response {
+  database.write(request, caller, (state, tx) => {
+    previous = state.contracts.get(dataset)
+    access.require_owner_or_free(tx, previous)
+    _ = state.lineage_of(definition.extends) catch broken { return replies.refusal(broken) }
+    state.contracts.put(dataset, Saved { owner: tx.user_id, definition: Frozen.of(definition) })
+    replies.receipt(dataset, is_new: previous is none)
+  })
+}
+
+fn delete(caller: SignedIn<Text>, request: Request, dataset: Name) -> Response {
+  database.write(request, caller, (state, tx) => {
+    access.require_owner(tx, state.contract(dataset))
+    state.contracts.remove(dataset)
+    http.empty(204)
+  })
+}
