@@ -1,4 +1,5 @@
 // The routes for datasets and their contracts. A dataset exists once it has a contract.
+import error
 import json { Json }
 import server/http { Request, Response, SignedIn }
 import server/verbs { Verbs }
@@ -53,6 +54,10 @@ fn put_contract(
 fn delete(caller: SignedIn<Text>, request: Request, dataset: Name) -> Response {
   database.write(request, caller, (state, tx) => {
     access.require_owner(tx, state.contract(dataset))
+    if state.versions.count_under(dataset) > 0 {
+      fail error.conflict("delete its versions first", code: "in_use")
+    }
+
     state.contracts.remove(dataset)
     http.empty(204)
   })

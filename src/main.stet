@@ -8,15 +8,18 @@ import server/config
 import server/http
 import server/members
 import server/saved_state
+import server/saved_state_disk
 import ./accounts
 import ./datasets
 import ./definitions
 import ./state { database }
+import ./versions
 
 fn add_routes(edit router: http.Router<Text>) {
   accounts.add_routes(edit router)
   definitions.add_routes(edit router)
   datasets.add_routes(edit router)
+  versions.add_routes(edit router)
   router.health("/healthz", () => true)
 }
 
@@ -28,14 +31,14 @@ pub fn main() {
   system.private_file_modes()  // so that this machine's other users can't read what it saves
   host = settings.host("HOST") else "127.0.0.1"
   port = settings.port("PORT") else 8080
-  http_config = http.Config { max_body: 65_536, logged_params: ["name", "dataset"] }
+  http_config = http.Config { max_body: 65_536, logged_params: ["name", "dataset", "version"] }
 
   // Check the settings first, since opening the data may upgrade it, and that can't be undone.
   http_config.validate(host)
 
   // Sessions are cookies, because a browser's event stream can't send a bearer token.
   options = saved_state.Options { members: members.Options { token_transport: :cookie } }
-  with saved_state.Store = database.open(options) {
+  with saved_state.Store = saved_state_disk.open(database, options) {
     cores.each(config.core_count(port), _ => {
       http.serve(
         host,

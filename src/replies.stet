@@ -1,4 +1,4 @@
-// The replies about saved definitions.
+// The replies that several routes share, and the refusals that name what the client sent.
 import json { Json }
 import server/http { Response }
 import ./contract { Definition, Name }
@@ -43,4 +43,9 @@ pub fn refusal(broken: lineage.Broken) -> Response {
   }
 
   http.json(409, json.encode(refused))
+}
+
+pub fn impossible_profile(column: Str) -> Response {
+  message = "the nulls or values of column {json.quote(column)} contradict the count of rows"
+  http.json(400, json.encode(Refusal { error: "impossible_profile", message }))
 }

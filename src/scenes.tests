@@ -13,3 +13,6 @@ pub fn sign_up(name: Str) -> TestClient {
 pub fn extending(parents: [Str]) -> Text {
   json.object().put("extends", parents.map(parent => Text(parent))).finish()
 }
+
+// The body of a profile that has no columns.
+pub fn profile_of(rows: Int) -> Text { "\{\"rows\":{rows},\"columns\":\{}}" }

@@ -4,6 +4,7 @@ import server/saved_state { Tx }
 import server/store
 import ./contract { Definition, Name }
 import ./lineage
+import ./profile { Profile }
 
 // A shared definition or a contract, as it was last saved. `owner` is a member's id.
 pub data Saved { owner: Text, definition: Frozen<Definition> }
@@ -18,9 +19,26 @@ pub SavedIndexes is store.Indexes<Name, Saved> {
 
 pub type SavedTable = store.Table<Name, Saved, store.InMemory, SavedIndexes>
 
+// No two postings share a `profile_id`, even if a version is deleted and posted again. Later ones
+// have higher ids.
+pub data Version { profile_id: Text, posted_at: Moment }
+pub data VersionIndexes { posted: store.Index<(Text, Text)> }
+
+pub VersionIndexes is store.Indexes<(Name, Name), Version> {
+  fn add_keys(edit self, key: (Name, Name), version: Version) {
+    @posted.add((key.0, version.profile_id))
+  }
+}
+
 pub type State {
   pub definitions: SavedTable = store.Table(),
   pub contracts: SavedTable = store.Table(),  // by dataset
+
+  // These are keyed by dataset and version.
+  pub versions: store.Table<(Name, Name), Version, store.InMemory, VersionIndexes> = store.Table(),
+
+  // These are large and keep coming, so they aren't held in memory.
+  pub profiles: store.Table<Text, Profile, store.OnDisk> = store.Table(),
 }
 
 pub State is store.Tables
@@ -28,6 +46,16 @@ pub State is store.Tables
 pub fn State.contract(self, dataset: Name) -> Saved {
   @contracts.get(dataset)
     else fail error.new(404, "that dataset has no contract", code: "no_dataset")
+}
+
+pub fn State.version(self, dataset: Name, version: Name) -> Version {
+  _ = @contract(dataset)
+  @versions.get((dataset, version))
+    else fail error.new(404, "that version hasn't been posted", code: "no_version")
+}
+
+pub fn State.profile(self, id: Str) -> Profile {
+  @profiles.get(id) else panic("each version has its profile")
 }
 
 // Fails with `lineage.Broken`.
@@ -60,7 +88,7 @@ pub State is saved_state.Stored {
   // This runs after every change, whichever route made it. If a rule is broken, nothing is saved.
   fn rules(before: State, after: State, edit tx: Tx) {
     // A new table won't compile until it's listed here. Give it a rule, or write `name: _`.
-    State { definitions, contracts } = after
+    State { definitions, contracts, versions, profiles: _ } = after
 
     by_owner = definitions.all_changes(before.definitions, (_, was, now) => {
       is_own(was, tx.user_id) and is_own(now, tx.user_id)
@@ -79,6 +107,17 @@ pub State is saved_state.Stored {
     })
 
     tx.guard_rule("a definition stays while anything extends it", no_orphans)
+
+    never_edited =
+      versions.all_changes(before.versions, (_, was, now) => was is none or now is none)
+    tx.guard_rule("a version is never edited", never_edited)
+
+    // Otherwise they would pass to whoever took the name next.
+    no_versions_left = contracts.all_changes(before.contracts, (dataset, _, now) => {
+      now is not none or versions.count_under(dataset) == 0
+    })
+
+    tx.guard_rule("a dataset stays while it has versions", no_versions_left)
   }
 }
 
