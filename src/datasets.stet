@@ -6,7 +6,7 @@ import server/verbs { Verbs }
 import ./access
 import ./contract { Contract, Definition, Name }
 import ./replies { Listing, Paging, SavedView }
-import ./state { database, Saved }
+import ./state { database }
 
 pub fn add_routes(edit router: http.Router<Text>) {
   router.read("GET /datasets", list)
@@ -46,7 +46,8 @@ fn put_contract(
     previous = state.contracts.get(dataset)
     access.require_owner_or_free(tx, previous)
     _ = state.lineage_of(definition.extends) catch broken { return replies.refusal(broken) }
-    state.contracts.put(dataset, Saved { owner: tx.user_id, definition: Frozen.of(definition) })
+    saved = state.revise(tx, definition)
+    state.contracts.put(dataset, saved)
     replies.receipt(dataset, is_new: previous is none)
   })
 }

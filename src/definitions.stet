@@ -5,7 +5,7 @@ import server/verbs { Verbs }
 import ./access
 import ./contract { Definition, Name }
 import ./replies { Listing, Paging, SavedView }
-import ./state { database, Saved }
+import ./state { database }
 
 pub fn add_routes(edit router: http.Router<Text>) {
   router.read("GET /definitions", list)
@@ -26,7 +26,8 @@ fn put(caller: SignedIn<Text>, request: Request, name: Name, definition: Definit
   database.write(request, caller, (state, tx) => {
     previous = state.definitions.get(name)
     access.require_owner_or_free(tx, previous)
-    state.definitions.put(name, Saved { owner: tx.user_id, definition: Frozen.of(definition) })
+    saved = state.revise(tx, definition)
+    state.definitions.put(name, saved)
 
     // There was no cycle before, so a new one has to pass through this name. A 4xx undoes the edit.
     _ = state.lineage_of([name]) catch broken { return replies.refusal(broken) }

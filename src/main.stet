@@ -13,6 +13,7 @@ import ./accounts
 import ./datasets
 import ./definitions
 import ./state { database }
+import ./verdicts
 import ./versions
 
 fn add_routes(edit router: http.Router<Text>) {
@@ -20,6 +21,7 @@ fn add_routes(edit router: http.Router<Text>) {
   definitions.add_routes(edit router)
   datasets.add_routes(edit router)
   versions.add_routes(edit router)
+  verdicts.add_routes(edit router)
   router.health("/healthz", () => true)
 }
 

@@ -17,11 +17,16 @@ pub fn listing(rows: SavedTable, paging: Paging) -> Listing {
 }
 
 // `owner` is the member's name, so that a reader knows whom to ask for a change.
-pub data SavedView is Json { name: Text, owner: Text, definition: Frozen<Definition> }
+pub data SavedView is Json {
+  name: Text,
+  owner: Text,
+  revision: Int,
+  definition: Frozen<Definition>,
+}
 
 pub fn view(name: Name, saved: Saved) -> SavedView {
   owner = database.members().get(saved.owner) else panic("members are never removed")
-  SavedView { name, owner: owner.name, definition: saved.definition }
+  SavedView { name, owner: owner.name, revision: saved.revision, definition: saved.definition }
 }
 
 data Receipt is Json { name: Text }

@@ -6,8 +6,9 @@ import ./contract { Definition, Name }
 import ./lineage
 import ./profile { Profile }
 
-// A shared definition or a contract, as it was last saved. `owner` is a member's id.
-pub data Saved { owner: Text, definition: Frozen<Definition> }
+// A shared definition or a contract, as it was last saved. `owner` is a member's id. Each save
+// has a `revision` that no other has had.
+pub data Saved { owner: Text, revision: Int, definition: Frozen<Definition> }
 
 pub data SavedIndexes { parent: store.Index<Text> }
 
@@ -39,9 +40,25 @@ pub type State {
 
   // These are large and keep coming, so they aren't held in memory.
   pub profiles: store.Table<Text, Profile, store.OnDisk> = store.Table(),
+
+  // The last revision is in a row, so that a live page sleeps through other changes.
+  counters: store.Table<Text, Int> = store.Table(),
 }
 
 pub State is store.Tables
+
+pub fn State.last_revision(self) -> Int { @counters.get("revision") else 0 }
+
+pub fn State.next_revision(edit self) -> Int {
+  revision = @last_revision() + 1
+  @counters.put("revision", revision)
+  revision
+}
+
+// Returns a row to save, with a revision of its own.
+pub fn State.revise(edit self, tx: Tx, definition: Definition) -> Saved {
+  Saved { owner: tx.user_id, revision: @next_revision(), definition: Frozen.of(definition) }
+}
 
 pub fn State.contract(self, dataset: Name) -> Saved {
   @contracts.get(dataset)
@@ -52,6 +69,11 @@ pub fn State.version(self, dataset: Name, version: Name) -> Version {
   _ = @contract(dataset)
   @versions.get((dataset, version))
     else fail error.new(404, "that version hasn't been posted", code: "no_version")
+}
+
+pub fn State.latest_version(self, dataset: Name) -> Name? {
+  newest = @versions.all_by(it => it.posted).under(dataset).reversed().limit(1).keys()
+  newest.first().map(((_, version)) => version)
 }
 
 pub fn State.profile(self, id: Str) -> Profile {
@@ -88,7 +110,7 @@ pub State is saved_state.Stored {
   // This runs after every change, whichever route made it. If a rule is broken, nothing is saved.
   fn rules(before: State, after: State, edit tx: Tx) {
     // A new table won't compile until it's listed here. Give it a rule, or write `name: _`.
-    State { definitions, contracts, versions, profiles: _ } = after
+    State { definitions, contracts, versions, profiles: _, counters: _ } = after
 
     by_owner = definitions.all_changes(before.definitions, (_, was, now) => {
       is_own(was, tx.user_id) and is_own(now, tx.user_id)
@@ -101,6 +123,16 @@ pub State is saved_state.Stored {
     })
 
     tx.guard_rule("only its owner changes a contract", by_dataset_owner)
+
+    // Cached verdicts are found by their revisions, so this is what keeps them from going stale.
+    (last, new_last) = (before.last_revision(), after.last_revision())
+    revised = last <= new_last
+      and definitions.all_changes(
+        before.definitions,
+        (_, _, now) => is_revised(now, last, new_last),
+      )
+      and contracts.all_changes(before.contracts, (_, _, now) => is_revised(now, last, new_last))
+    tx.guard_rule("each edit has a higher revision than all before it", revised)
 
     no_orphans = definitions.all_changes(before.definitions, (name, _, now) => {
       now is not none or not after.is_extended(name)
@@ -122,3 +154,7 @@ pub State is saved_state.Stored {
 }
 
 fn is_own(row: Saved?, user_id: Str) -> Bool { row is none or row?.owner == user_id }
+
+fn is_revised(row: Saved?, last: Int, new_last: Int) -> Bool {
+  if row is some(saved) { last < saved.revision <= new_last } else { true }
+}
