@@ -42,7 +42,7 @@ pub type State {
   pub profiles: store.Table<Text, Profile, store.OnDisk> = store.Table(),
 
   // The last revision is in a row, so that a live page sleeps through other changes.
-  counters: store.Table<Text, Int> = store.Table(),
+  pub counters: store.Table<Text, Int> = store.Table(),
 }
 
 pub State is store.Tables

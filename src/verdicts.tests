@@ -1,4 +1,5 @@
-import server/scenarios { TestClient, anonymous }
+import tasks
+import server/scenarios { TestClient, anonymous, wait }
 import ./scenes { extending, profile_of, sign_up, with_server }
 
 const v1 = "/datasets/orders/versions/v1"
@@ -67,5 +68,68 @@ test "an edit at any depth shows in the next verdict" with scenarios {
       expect ann.get(v1_verdict).int_at("resolution") > resolution
       resolution = ann.get(v1_verdict).int_at("resolution")
     }
+  })
+}
+
+fn checked_at(client: TestClient) -> Text {
+  wait(1s)  // A new check would now have a later time.
+  client.get(v1_verdict).text_at("checked_at")
+}
+
+test "a verdict is worked out once, until something that it inherits is edited" with scenarios {
+  with_server(() => {
+    (ann, bo) = (owner_of_orders(), sign_up("bo"))
+    first = checked_at(ann)
+    _ = ann.put("/definitions/unrelated", `{"min_rows":99}`)
+    _ = ann.put("/datasets/orders/versions/v2", profile_of(rows: 0))
+    expect checked_at(bo) == first
+
+    // Even an edit that's undone doesn't bring the old verdict back.
+    _ = ann.put("/definitions/base", `{"min_rows":6}`)
+    _ = ann.put("/definitions/base", `{"min_rows":1}`)
+    second = checked_at(bo)
+    expect second != first and checked_at(ann) == second
+    expect ann.get(v1_verdict).header("cache-control").contains("no-store")
+  })
+}
+
+test "a version that's deleted and posted again is judged by its new profile" with scenarios {
+  with_server(() => {
+    ann = owner_of_orders()
+    expect passes(ann)
+    _ = ann.delete(v1)
+    expect ann.get(v1_verdict).status() == 404
+    _ = ann.put(v1, profile_of(rows: 0))
+    expect not passes(ann)
+  })
+}
+
+test "checks that race with an edit leave nothing stale behind" with scenarios {
+  with_server(() => {
+    ann = owner_of_orders()
+    simulate(only: [], () => {
+      _ = tasks.map_index(3, i => {
+        if i == 1 {
+          expect ann.put("/definitions/base", `{"min_rows":6}`).status() == 200
+          expect not passes(ann)
+        } else {
+          expect ann.get(v1_verdict).status() == 200
+        }
+      })
+    })
+
+    expect not passes(ann)
+  })
+}
+
+test "whatever fails during an edit, the verdict follows the definition that's stored"
+    with scenarios {
+  with_server(() => {
+    ann = owner_of_orders()
+    expect passes(ann)
+    reply = simulate(() => ann.put("/definitions/base", `{"min_rows":6}`))
+    min_rows = ann.get("/definitions/base").int_at("definition.min_rows")
+    if reply.end is :status(200) { expect min_rows == 6 }
+    expect passes(ann) == (min_rows == 1)
   })
 }

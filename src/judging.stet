@@ -1,0 +1,94 @@
+// Works out verdicts, and caches them.
+import error
+import json { Json }
+import server/cached
+import server/http { Request }
+import server/saved_state
+import ./contract { Name }
+import ./profile { Profile }
+import ./state { database, Saved, State, Version }
+import ./violations { Violation }
+
+// Checking a large profile can take longer than a request is usually given.
+pub const costly = http.Options { cpu: 5s }
+
+// An entry never becomes wrong, so this only says how long one may be kept.
+const cache_lifetime = 24h
+
+const max_tries = 5
+
+// `resolution` rises whenever the contract or anything that it inherits from is saved.
+pub data Verdict is Json {
+  dataset: Text,
+  version: Text,
+  passed: Bool,
+  violations: List<Violation>,
+  resolution: Int,
+  posted_at: Moment,
+  checked_at: Moment,
+}
+
+// What a verdict is about: one posting of a version, and every layer of its contract.
+pub type Subject { dataset: Name, version: Name, posting: Version, layers: List<Saved> }
+
+pub fn subject(state: State, dataset: Name, version: Name) -> Subject {
+  posting = state.version(dataset, version)
+  Subject { dataset, version, posting, layers: state.layers(state.contract(dataset)) }
+}
+
+// A revision names one content for good, so this list stands for the fully resolved contract, and
+// a hit needn't merge the layers. An edit to any of them leads to another key, so no entry ever has
+// to be removed.
+data Key is Json { revisions: List<Int>, profile_id: Text }
+
+fn Subject.key(self) -> Key {
+  Key { revisions: revisions(@layers), profile_id: @posting.profile_id }
+}
+
+fn revisions(layers: [Saved]) -> List<Int> { layers.map(layer => layer.revision) }
+
+// Returns the verdict on what `find` finds. A check can take a while, so it begins again if the
+// contract was edited meanwhile.
+pub fn current(request: Request, find: pure fn(State) -> Subject fails error.Error) -> Verdict {
+  for _ in 0..max_tries {
+    state = database.state()
+    found = saved_state.read(request, state, find)
+    verdict = found.cached_verdict(request, state)
+    if database.read(request, latest => found.is_current(latest, state.last_revision())) {
+      return verdict
+    }
+  }
+
+  fail error.with_client_message(
+    error.unavailable("a contract kept changing"),
+    "the contract is being edited, so ask again",
+  )
+}
+
+// `found_at` is the last revision of the State in which this subject was found.
+fn Subject.is_current(self, state: State, found_at: Int) -> Bool {
+  if state.last_revision() == found_at { return true }
+  state.contracts.get(@dataset) is some(own) and revisions(state.layers(own)) == revisions(@layers)
+}
+
+// `state` has to be the one in which this subject was found, since a later one may lack its
+// profile.
+fn Subject.cached_verdict(self, request: Request, state: Frozen<State>) -> Verdict {
+  cached.any_answer("verdicts", cache_lifetime, @key(), () => {
+    now = Clock.now()
+    saved_state.read(request, state, stored => @judge(stored.profile(@posting.profile_id), now))
+  })
+}
+
+fn Subject.judge(self, profile: Profile, now: Moment) -> Verdict {
+  found = violations.find(contract.resolve(@layers.map(layer => layer.definition)), profile)
+  Verdict {
+    dataset: @dataset,
+    version: @version,
+    passed: found.is_empty(),
+    violations: found,
+    resolution: revisions(@layers).max() else panic("a contract is its own last layer"),
+    posted_at: @posting.posted_at,
+    checked_at: now,
+  }
+}
