@@ -1,6 +1,7 @@
 // The routes for datasets and their contracts. A dataset exists once it has a contract.
 import error
 import json { Json }
+import server/api_keys
 import server/http { Request, Response, SignedIn }
 import server/verbs { Verbs }
 import ./access
@@ -44,7 +45,7 @@ fn put_contract(
 ) -> Response {
   database.write(request, caller, (state, tx) => {
     previous = state.contracts.get(dataset)
-    access.require_owner_or_free(tx, previous)
+    access.require_owner_or_free(tx.user_id, previous)
     _ = state.lineage_of(definition.extends) catch broken { return replies.refusal(broken) }
     saved = state.revise(tx, definition)
     state.contracts.put(dataset, saved)
@@ -54,12 +55,13 @@ fn put_contract(
 
 fn delete(caller: SignedIn<Text>, request: Request, dataset: Name) -> Response {
   database.write(request, caller, (state, tx) => {
-    access.require_owner(tx, state.contract(dataset))
+    access.require_owner(tx.user_id, state.contract(dataset))
     if state.versions.count_under(dataset) > 0 {
       fail error.conflict("delete its versions first", code: "in_use")
     }
 
     state.contracts.remove(dataset)
+    api_keys.revoke_team_keys(edit tx, dataset)  // Someone else may take this name next.
     http.empty(204)
   })
 }

@@ -25,7 +25,7 @@ fn show(_: SignedIn<Text>, name: Name) -> SavedView {
 fn put(caller: SignedIn<Text>, request: Request, name: Name, definition: Definition) -> Response {
   database.write(request, caller, (state, tx) => {
     previous = state.definitions.get(name)
-    access.require_owner_or_free(tx, previous)
+    access.require_owner_or_free(tx.user_id, previous)
     saved = state.revise(tx, definition)
     state.definitions.put(name, saved)
 
@@ -37,7 +37,7 @@ fn put(caller: SignedIn<Text>, request: Request, name: Name, definition: Definit
 
 fn delete(caller: SignedIn<Text>, request: Request, name: Name) -> Response {
   database.write(request, caller, (state, tx) => {
-    access.require_owner(tx, error.found(state.definitions.get(name)))
+    access.require_owner(tx.user_id, error.found(state.definitions.get(name)))
     if state.is_extended(name) { fail error.conflict("something extends it", code: "in_use") }
     state.definitions.remove(name)
     http.empty(204)

@@ -12,6 +12,7 @@ import server/saved_state_disk
 import ./accounts
 import ./datasets
 import ./definitions
+import ./keys
 import ./state { database }
 import ./verdicts
 import ./versions
@@ -20,6 +21,7 @@ fn add_routes(edit router: http.Router<Text>) {
   accounts.add_routes(edit router)
   definitions.add_routes(edit router)
   datasets.add_routes(edit router)
+  keys.add_routes(edit router)
   versions.add_routes(edit router)
   verdicts.add_routes(edit router)
   router.health("/healthz", () => true)
@@ -33,7 +35,10 @@ pub fn main() {
   system.private_file_modes()  // so that this machine's other users can't read what it saves
   host = settings.host("HOST") else "127.0.0.1"
   port = settings.port("PORT") else 8080
-  http_config = http.Config { max_body: 65_536, logged_params: ["name", "dataset", "version"] }
+  http_config = http.Config {
+    max_body: 65_536,
+    logged_params: ["name", "dataset", "version", "id"],
+  }
 
   // Check the settings first, since opening the data may upgrade it, and that can't be undone.
   http_config.validate(host)

@@ -16,3 +16,9 @@ pub fn extending(parents: [Str]) -> Text {
 
 // The body of a profile that has no columns.
 pub fn profile_of(rows: Int) -> Text { "\{\"rows\":{rows},\"columns\":\{}}" }
+
+// A client that has a new key for the dataset.
+pub fn new_pipeline(owner: TestClient, dataset: Str) -> TestClient {
+  key = owner.post("/datasets/{dataset}/keys", `{"label":"nightly"}`).text_at("key")
+  as_user("{dataset}-pipeline").with_header("authorization", "Bearer {key}")
+}

@@ -1,5 +1,6 @@
 // The stored data, and the rules that it follows.
 import error
+import server/api_keys
 import server/saved_state { Tx }
 import server/store
 import ./contract { Definition, Name }
@@ -140,6 +141,12 @@ pub State is saved_state.Stored {
 
     tx.guard_rule("a definition stays while anything extends it", no_orphans)
 
+    by_publisher = versions.all_changes(before.versions, ((dataset, _), _, now) => {
+      contracts.get(dataset)?.owner == tx.user_id or (now is not none and is_by_key_of(dataset, tx))
+    })
+
+    tx.guard_rule("only a dataset's owner or pipelines change its versions", by_publisher)
+
     never_edited =
       versions.all_changes(before.versions, (_, was, now) => was is none or now is none)
     tx.guard_rule("a version is never edited", never_edited)
@@ -157,4 +164,8 @@ fn is_own(row: Saved?, user_id: Str) -> Bool { row is none or row?.owner == user
 
 fn is_revised(row: Saved?, last: Int, new_last: Int) -> Bool {
   if row is some(saved) { last < saved.revision <= new_last } else { true }
+}
+
+fn is_by_key_of(dataset: Str, tx: Tx) -> Bool {
+  api_keys.list(tx.members, :team(dataset)).any(key => tx.caller_id == "key:{key.id}")
 }

@@ -67,6 +67,14 @@ test "each edit has a higher revision than all before it" {
   expect not is_allowed("ann", state => state.counters.remove("revision"))
 }
 
+test "only a dataset's owner or pipelines change its versions" {
+  expect is_allowed("ann", state => state.versions.put(("users", "v2"), version("p2")))
+  expect not is_allowed("bo", state => state.versions.put(("users", "v2"), version("p2")))
+  expect not is_allowed("key:1", state => state.versions.put(("users", "v2"), version("p2")))
+  expect not is_allowed("bo", state => state.versions.remove(("users", "v1")))
+  expect not is_allowed("ann", state => state.versions.put(("other", "v1"), version("p2")))
+}
+
 test "a version is never edited" {
   expect is_allowed("ann", state => state.versions.remove(("users", "v1")))
   expect not is_allowed("ann", state => state.versions.put(("users", "v1"), version("p2")))

@@ -2,11 +2,12 @@
 import error
 import server/http { Request, SignedIn }
 import server/verbs { Verbs }
+import ./access
 import ./contract { Name }
 import ./judging { Verdict }
 
 pub fn add_routes(edit router: http.Router<Text>) {
-  router.with(judging.costly, group => {
+  router.with(http.Options { ..access.for_pipelines_too, cpu: judging.cpu_limit }, group => {
     group.read("GET /datasets/:dataset/verdict", show_latest)
     group.read("GET /datasets/:dataset/versions/:version/verdict", show)
   })

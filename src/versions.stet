@@ -16,10 +16,11 @@ pub fn add_routes(edit router: http.Router<Text>) {
   router.read("GET /datasets/:dataset/versions", list)
   router.with(large, group => {
     group.read("GET /datasets/:dataset/versions/:version", show)
-
-    // allow(mass-assignment): a Profile is just what the pipeline reports.
-    group.write("PUT /datasets/:dataset/versions/:version", put)
     group.write("DELETE /datasets/:dataset/versions/:version", delete)
+    group.with(access.for_pipelines_too, posting => {
+      // allow(mass-assignment): a Profile is just what the pipeline reports.
+      posting.write("PUT /datasets/:dataset/versions/:version", put)
+    })
   })
 }
 
@@ -53,7 +54,7 @@ fn put(
 ) -> Response {
   if profile.impossible_column() is some(column) { return replies.impossible_profile(column) }
   database.write(request, caller, (state, tx) => {
-    access.require_owner(tx, state.contract(dataset))
+    access.require_owner_or_pipeline(state, tx, caller, dataset)
     if state.versions.get((dataset, version)) is some(existing) {
       if state.profile(existing.profile_id) != profile {
         fail error.conflict("that version already has a different profile", code: "version_exists")
@@ -71,7 +72,7 @@ fn put(
 
 fn delete(caller: SignedIn<Text>, request: Request, dataset: Name, version: Name) -> Response {
   database.write(request, caller, (state, tx) => {
-    access.require_owner(tx, state.contract(dataset))
+    access.require_owner(tx.user_id, state.contract(dataset))
     state.profiles.remove(state.version(dataset, version).profile_id)
     state.versions.remove((dataset, version))
     http.empty(204)
