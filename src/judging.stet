@@ -47,15 +47,23 @@ fn Subject.key(self) -> Key {
 
 fn revisions(layers: [Saved]) -> List<Int> { layers.map(layer => layer.revision) }
 
-// Returns the verdict on what `find` finds. A check can take a while, so it begins again if the
-// contract was edited meanwhile.
 pub fn current(request: Request, find: pure fn(State) -> Subject fails error.Error) -> Verdict {
+  current_each(request, state => [find(state)], verdict => verdict)[0]
+}
+
+// Returns what `show` makes of the verdict on each subject that `find` finds. Checks can take a
+// while, so this begins again if any of their contracts was edited meanwhile.
+pub fn current_each<T: Owned>(
+  request: Request,
+  find: pure fn(State) -> List<Subject> fails error.Error,
+  show: fn(take Verdict) -> T,
+) -> List<T> {
   for _ in 0..max_tries {
     state = database.state()
-    found = saved_state.read(request, state, find)
-    verdict = found.cached_verdict(request, state)
-    if database.read(request, latest => found.is_current(latest, state.last_revision())) {
-      return verdict
+    (subjects, found_at) = (saved_state.read(request, state, find), state.last_revision())
+    shown = subjects.map(found => show(found.cached_verdict(request, state)))
+    if database.read(request, latest => subjects.all(found => found.is_current(latest, found_at))) {
+      return shown
     }
   }
 

@@ -10,6 +10,7 @@ import server/members
 import server/saved_state
 import server/saved_state_disk
 import ./accounts
+import ./dashboard
 import ./datasets
 import ./definitions
 import ./keys
@@ -24,6 +25,7 @@ fn add_routes(edit router: http.Router<Text>) {
   keys.add_routes(edit router)
   versions.add_routes(edit router)
   verdicts.add_routes(edit router)
+  dashboard.add_routes(edit router)
   router.health("/healthz", () => true)
 }
 

@@ -1,0 +1,61 @@
+import server/scenarios { TestClient, anonymous }
+import ./scenes { extending, profile_of, sign_up, with_server }
+
+with scenarios
+
+// Orders and users both extend base, and v1 of orders passes.
+fn publisher() -> TestClient {
+  ann = sign_up("ann")
+  _ = ann.put("/definitions/base", `{"min_rows":1}`)
+  for dataset in ["orders", "users"] {
+    _ = ann.put("/datasets/{dataset}/contract", extending(["base"]))
+  }
+
+  expect ann.put("/datasets/orders/versions/v1", profile_of(rows: 5)).status() == 201
+  ann
+}
+
+test "the page has the latest verdict of each dataset in its address" {
+  with_server(() => {
+    (ann, bo) = (publisher(), sign_up("bo"))
+    shown = bo.get("/?dataset=orders&dataset=users&dataset=nope&dataset=orders").body
+    expect shown.count("<section>") == 3 and shown.count(">Passed<") == 1
+    expect shown.contains("No version has been posted")
+      and shown.contains("No dataset has this name")
+    expect not bo.get("/?dataset=users").contains("orders")
+
+    _ = ann.put("/definitions/base", `{"min_rows":6}`)
+    failed = bo.get("/?dataset=orders")
+    expect failed.contains(">Failed<") and failed.contains("has 5 rows, but needs at least 6")
+  })
+}
+
+test "a visitor who hasn't logged in gets only the form for that" {
+  with_server(() => {
+    _ = publisher()
+    shown = anonymous().get("/?dataset=orders")
+    expect shown.contains(`action="/login"`) and not shown.contains("orders")
+  })
+}
+
+test "a pipeline's text can't put markup on the page" {
+  with_server(() => {
+    ann = publisher()
+    _ = ann.put("/definitions/base", `{"columns":{"<u>":{"type":"t","allowed":[]}}}`)
+    profile = `{"rows":1,"columns":{"<u>":{"type":"<u>","nulls":0,"values":["<u>"]}}}`
+    _ = ann.put("/datasets/orders/versions/v2", profile)
+    shown = ann.get("/?dataset=orders").body
+    expect shown.count("&lt;u&gt;") == 4 and not shown.contains("<u>")
+  })
+}
+
+test "a long verdict is cut short, with a link to all of it" {
+  with_server(() => {
+    ann = publisher()
+    columns = List.filled_by(101, i => "\"c{i}\":\{}").join(",")
+    _ = ann.put("/definitions/base", "\{\"columns\":\{{columns}}}")
+    shown = ann.get("/?dataset=orders").body
+    expect shown.count("is missing") == 100 and shown.contains("See all 101 violations")
+    expect shown.contains("/datasets/orders/versions/v1/verdict")
+  })
+}
