@@ -1,7 +1,8 @@
 // The routes for the consumers' page. Its address lists the datasets to watch, so it can be
 // bookmarked or shared.
-import server/http { IfSignedIn, Request, Response }
+import server/http { Anyone, IfSignedIn, Request, Response, SignedIn }
 import server/page
+import server/updates
 import server/verbs { Verbs }
 import ./contract { Name }
 import ./judging
@@ -10,7 +11,11 @@ import ./state { database }
 
 pub fn add_routes(edit router: http.Router<Text>) {
   router.with(http.Options { cpu: judging.cpu_limit }, group => group.read("GET /", show))
+  router.read("GET /dashboard.js", (_: Anyone) => http.asset("text/javascript", script))
+  router.stream("GET /events", events)
 }
+
+const script: Literal = embed "dashboard.js"
 
 type WatchList = List<Name> where it.size <= pages.max_watched
 data Watched is http.Query { dataset: WatchList = [] }
@@ -34,4 +39,14 @@ fn show(visitor: IfSignedIn<Text>, request: Request, watched: Watched) -> Respon
   })
 
   page.html(200, pages.dashboard(datasets, cards))
+}
+
+// The page fetches itself again at each event. An edit to any definition sends one, since this runs
+// every second and can't afford to walk a lineage. The cache makes a needless fetch cheap.
+fn events(caller: SignedIn<Text>, edit out: http.Stream, request: Request, watched: Watched) {
+  updates.notify_on_change(request, caller.id, edit out, () => {
+    state = database.state()
+    latest = watched.dataset.filter_map(dataset => state.latest_version(dataset))
+    some((state.last_revision(), latest))
+  })
 }

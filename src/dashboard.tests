@@ -1,4 +1,4 @@
-import server/scenarios { TestClient, anonymous }
+import server/scenarios { OpenStream, TestClient, anonymous }
 import ./scenes { extending, profile_of, sign_up, with_server }
 
 with scenarios
@@ -57,5 +57,47 @@ test "a long verdict is cut short, with a link to all of it" {
     shown = ann.get("/?dataset=orders").body
     expect shown.count("is missing") == 100 and shown.contains("See all 101 violations")
     expect shown.contains("/datasets/orders/versions/v1/verdict")
+  })
+}
+
+fn is_told(live: OpenStream) -> Bool { not live.read_for(2s).is_empty() }
+
+test "a live page is told of each change to what it shows" {
+  with_server(() => {
+    (ann, bo) = (publisher(), sign_up("bo"))
+    live = bo.stream("/events?dataset=orders&dataset=later")
+    expect is_told(live) and not is_told(live)
+    for (method, path, body) in [
+      ("PUT", "/datasets/orders/versions/v2", `{"rows":0,"columns":{}}`),
+      ("PUT", "/definitions/base", `{}`),
+      ("PUT", "/datasets/orders/contract", `{"max_rows":1}`),
+      ("DELETE", "/datasets/orders/versions/v2", ""),
+      ("PUT", "/datasets/later/contract", `{}`),
+      ("DELETE", "/datasets/later", ""),
+    ] {
+      expect ann.call(method, path, body).status() < 300
+      expect is_told(live)
+    }
+
+    _ = ann.put("/datasets/users/versions/v1", profile_of(rows: 1))
+    expect not is_told(live)
+  })
+}
+
+test "the events need a session, and end with it" {
+  with_server(() => {
+    bo = sign_up("bo")
+    expect anonymous().get("/events?dataset=orders").status() == 401
+    live = bo.stream("/events?dataset=orders")
+    expect is_told(live)
+    _ = bo.post("/logout", "")
+    expect live.wait_for_close(40s) is not none
+  })
+}
+
+test "the page's script is served" {
+  with_server(() => {
+    expect anonymous().get("/").contains(`src="/dashboard.js"`)
+    expect anonymous().get("/dashboard.js").contains("EventSource")
   })
 }

@@ -19,7 +19,8 @@ fn frame(body: Html) -> Html {
     <meta name="viewport" content="width=device-width, initial-scale=1">
     <title>Contract verdicts</title>
     {style}
-    <h1>Contract verdicts</h1>
+    <script type="module" src="/dashboard.js"></script>
+    <header><h1>Contract verdicts</h1><span id="status" role="status"></span></header>
     {body}
     </html>
     """

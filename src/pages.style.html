@@ -12,4 +12,5 @@
   .passed, .failed { margin-right: .4rem; padding: .15rem .6rem; border-radius: 1rem; color: white; }
   .passed { background: #1a7f37; }
   .failed { background: #c62828; }
+  .stale main { opacity: .5; transition: opacity .2s .3s; }
 </style>

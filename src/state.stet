@@ -50,11 +50,15 @@ pub State is store.Tables
 
 pub fn State.last_revision(self) -> Int { @counters.get("revision") else 0 }
 
-pub fn State.next_revision(edit self) -> Int {
+fn State.next_revision(edit self) -> Int {
   revision = @last_revision() + 1
   @counters.put("revision", revision)
   revision
 }
+
+// Live pages watch the last revision, and the name of each dataset's latest version. A deletion can
+// bring a name back to what it was, so it uses up a revision.
+pub fn State.tell_live_pages(edit self) { _ = @next_revision() }
 
 // Returns a row to save, with a revision of its own.
 pub fn State.revise(edit self, tx: Tx, definition: Definition) -> Saved {

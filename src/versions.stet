@@ -74,6 +74,7 @@ fn delete(caller: SignedIn<Text>, request: Request, dataset: Name, version: Name
   database.write(request, caller, (state, tx) => {
     access.require_owner(tx.user_id, state.contract(dataset))
     state.profiles.remove(state.version(dataset, version).profile_id)
+    if state.latest_version(dataset) == version { state.tell_live_pages() }
     state.versions.remove((dataset, version))
     http.empty(204)
   })
