@@ -6,15 +6,18 @@ import server/http { Request, Response, SignedIn }
 import server/verbs { Verbs }
 import ./access
 import ./contract { Contract, Definition, Name }
+import ./quotas
 import ./replies { Listing, Paging, SavedView }
 import ./state { database }
 
 pub fn add_routes(edit router: http.Router<Text>) {
   router.read("GET /datasets", list)
-  router.read("GET /datasets/:dataset/contract", show_contract)
-  router.read("GET /datasets/:dataset/contract/resolved", show_resolved)
-  router.write("PUT /datasets/:dataset/contract", put_contract)
-  router.write("DELETE /datasets/:dataset", delete)
+  router.with(quotas.definition_routes, group => {
+    group.read("GET /datasets/:dataset/contract", show_contract)
+    group.read("GET /datasets/:dataset/contract/resolved", show_resolved)
+    group.write("PUT /datasets/:dataset/contract", put_contract)
+    group.write("DELETE /datasets/:dataset", delete)
+  })
 }
 
 fn list(_: SignedIn<Text>, request: Request, paging: Paging) -> Listing {

@@ -4,14 +4,17 @@ import server/http { Request, Response, SignedIn }
 import server/verbs { Verbs }
 import ./access
 import ./contract { Definition, Name }
+import ./quotas
 import ./replies { Listing, Paging, SavedView }
 import ./state { database }
 
 pub fn add_routes(edit router: http.Router<Text>) {
   router.read("GET /definitions", list)
-  router.read("GET /definitions/:name", show)
-  router.write("PUT /definitions/:name", put)
-  router.write("DELETE /definitions/:name", delete)
+  router.with(quotas.definition_routes, group => {
+    group.read("GET /definitions/:name", show)
+    group.write("PUT /definitions/:name", put)
+    group.write("DELETE /definitions/:name", delete)
+  })
 }
 
 fn list(_: SignedIn<Text>, request: Request, paging: Paging) -> Listing {

@@ -94,3 +94,16 @@ test "its owner can delete a definition once nothing extends it" {
     expect ann.delete("/definitions/parent").status() == 404
   })
 }
+
+test "an account that's over its quota is refused, until it makes room" {
+  set_time_limit(120s)
+  with_server(() => {
+    ann = sign_up("ann")
+    large = `{"columns":{"c":{"allowed":["` + "x".repeat(1_040_000) + `"]}}}`
+    for i in 0..16 { expect ann.put("/definitions/d{i}", large).status() == 201 }
+    refused = ann.put("/definitions/more", large)
+    expect refused.status() == 409 and refused.contains("16 MiB")
+    _ = ann.put("/definitions/d0", `{}`)
+    expect ann.put("/definitions/more", large).status() == 201
+  })
+}

@@ -16,7 +16,13 @@ fn outlasts(make_edit: fn(edit State)) -> Bool {
   define(edit state, "middle", extends: ["base"])
   own = revised(edit state, ["middle"])
   state.contracts.put("orders", own)
-  state.versions.put(("orders", "v1"), Version { profile_id: "p", posted_at: Moment.epoch() })
+  state.versions.put(("orders", "v1"), Version {
+    owner: "ann",
+    size: 1,
+    profile_id: "p",
+    posted_at: Moment.epoch(),
+  })
+
   (found, found_at) = (subject(state, "orders", "v1"), state.last_revision())
   make_edit(edit state)
   found.is_current(state, found_at)

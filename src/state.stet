@@ -1,20 +1,23 @@
 // The stored data, and the rules that it follows.
 import error
+import json
 import server/api_keys
 import server/saved_state { Tx }
 import server/store
 import ./contract { Definition, Name }
 import ./lineage
 import ./profile { Profile }
+import ./quotas
 
 // A shared definition or a contract, as it was last saved. `owner` is a member's id. Each save
-// has a `revision` that no other has had.
-pub data Saved { owner: Text, revision: Int, definition: Frozen<Definition> }
+// has a `revision` that no other has had. `size` counts toward the owner's quota.
+pub data Saved { owner: Text, revision: Int, size: Size, definition: Frozen<Definition> }
 
-pub data SavedIndexes { parent: store.Index<Text> }
+pub data SavedIndexes { owner: store.Index<Text>, parent: store.Index<Text> }
 
 pub SavedIndexes is store.Indexes<Name, Saved> {
   fn add_keys(edit self, _name: Name, saved: Saved) {
+    @owner.add_amount(saved.owner, saved.size)
     for parent in saved.definition.extends { @parent.add(parent) }
   }
 }
@@ -22,12 +25,13 @@ pub SavedIndexes is store.Indexes<Name, Saved> {
 pub type SavedTable = store.Table<Name, Saved, store.InMemory, SavedIndexes>
 
 // No two postings share a `profile_id`, even if a version is deleted and posted again. Later ones
-// have higher ids.
-pub data Version { profile_id: Text, posted_at: Moment }
-pub data VersionIndexes { posted: store.Index<(Text, Text)> }
+// have higher ids. The profile's `size` counts toward the quota of the dataset's `owner`.
+pub data Version { owner: Text, size: Size, profile_id: Text, posted_at: Moment }
+pub data VersionIndexes { owner: store.Index<Text>, posted: store.Index<(Text, Text)> }
 
 pub VersionIndexes is store.Indexes<(Name, Name), Version> {
   fn add_keys(edit self, key: (Name, Name), version: Version) {
+    @owner.add_amount(version.owner, version.size)
     @posted.add((key.0, version.profile_id))
   }
 }
@@ -62,7 +66,8 @@ pub fn State.tell_live_pages(edit self) { _ = @next_revision() }
 
 // Returns a row to save, with a revision of its own.
 pub fn State.revise(edit self, tx: Tx, definition: Definition) -> Saved {
-  Saved { owner: tx.user_id, revision: @next_revision(), definition: Frozen.of(definition) }
+  size = json.encode(definition).size
+  Saved { owner: tx.user_id, revision: @next_revision(), size, definition: Frozen.of(definition) }
 }
 
 pub fn State.contract(self, dataset: Name) -> Saved {
@@ -161,6 +166,7 @@ pub State is saved_state.Stored {
     })
 
     tx.guard_rule("a dataset stays while it has versions", no_versions_left)
+    quotas.guard(before, after, edit tx)
   }
 }
 

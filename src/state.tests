@@ -15,7 +15,9 @@ fn put_contract(edit state: State, dataset: Name, owner: Str, extends: List<Name
   state.contracts.put(dataset, row)
 }
 
-fn version(profile_id: Str) -> Version { Version { profile_id, posted_at: Moment.epoch() } }
+fn version(profile_id: Str) -> Version {
+  Version { owner: "ann", size: 1, profile_id, posted_at: Moment.epoch() }
+}
 
 // Returns whether the rules let `user_id` make this edit, in a State where Ann owns everything.
 fn is_allowed(user_id: Str, make_edit: fn(edit State)) -> Bool {

@@ -6,15 +6,13 @@ import server/verbs { Verbs }
 import ./access
 import ./contract { Name }
 import ./profile { Profile }
+import ./quotas
 import ./replies { Paging }
 import ./state { database, Version }
 
-// A profile of a wide table can take longer to read or write than a request is usually given.
-const large = http.Options { max_body: 8 << 20, cpu: 5s }
-
 pub fn add_routes(edit router: http.Router<Text>) {
   router.read("GET /datasets/:dataset/versions", list)
-  router.with(large, group => {
+  router.with(quotas.profile_routes, group => {
     group.read("GET /datasets/:dataset/versions/:version", show)
     group.write("DELETE /datasets/:dataset/versions/:version", delete)
     group.with(access.for_pipelines_too, posting => {
@@ -53,6 +51,7 @@ fn put(
   profile: Profile,
 ) -> Response {
   if profile.impossible_column() is some(column) { return replies.impossible_profile(column) }
+  size = json.encode(profile).size
   database.write(request, caller, (state, tx) => {
     access.require_owner_or_pipeline(state, tx, caller, dataset)
     if state.versions.get((dataset, version)) is some(existing) {
@@ -65,7 +64,14 @@ fn put(
 
     profile_id = tx.new_id()
     state.profiles.insert(profile_id, profile)
-    state.versions.insert((dataset, version), Version { profile_id, posted_at: tx.now })
+    owner = state.contract(dataset).owner
+    state.versions.insert((dataset, version), Version {
+      owner,
+      size,
+      profile_id,
+      posted_at: tx.now,
+    })
+
     replies.receipt(version, is_new: true)
   })
 }

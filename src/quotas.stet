@@ -1,0 +1,47 @@
+// How much one member may store. Sizes are in bytes of compact JSON.
+import server/http
+import server/saved_state { Tx }
+import ./state { SavedTable, State }
+
+// For the routes that take or send a definition, and those that take or send a profile. Either can
+// take longer than a request is usually given.
+pub const definition_routes = http.Options { max_body: 1 << 20, cpu: 5s }
+pub const profile_routes = http.Options { max_body: 8 << 20, cpu: 5s }
+
+// Each message is sent with a 409.
+pub fn guard(before: State, after: State, edit tx: Tx) {
+  tx.guard_rule(
+    "the quota of definitions",
+    has_room(before.definitions, after.definitions),
+    message: "an account may have 10,000 definitions, of 16 MiB in all",
+  )
+
+  tx.guard_rule(
+    "the quota of contracts",
+    has_room(before.contracts, after.contracts),
+    message: "an account may have 10,000 contracts, of 16 MiB in all",
+  )
+
+  has_room_for_versions = after.versions.all_new_values(
+    before.versions,
+    row => row.owner,
+    owner => {
+      after.versions.count_by(it => it.owner, owner) <= 100_000
+        and after.versions.sum_by(it => it.owner, owner) <= 8 << 30
+    },
+  )
+
+  tx.guard_rule(
+    "the quota of versions",
+    has_room_for_versions,
+    message: "an account may have 100,000 versions, with 8 GiB of profiles in all",
+  )
+}
+
+fn has_room(before: SavedTable, after: SavedTable) -> Bool {
+  after.all_changes(before, (_, _, now) => {
+    saved = now else return true
+    after.count_by(it => it.owner, saved.owner) <= 10_000
+      and after.sum_by(it => it.owner, saved.owner) <= 16 << 20
+  })
+}
