@@ -7,10 +7,11 @@ import server/verbs { Verbs }
 import ./contract { Name }
 import ./judging
 import ./pages
+import ./quotas
 import ./state { database }
 
 pub fn add_routes(edit router: http.Router<Text>) {
-  router.with(http.Options { cpu: judging.cpu_limit }, group => group.read("GET /", show))
+  router.with(quotas.resolving_routes, group => group.read("GET /", show))
   router.read("GET /dashboard.js", (_: Anyone) => http.asset("text/javascript", script))
   router.stream("GET /events", events)
 }

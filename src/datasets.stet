@@ -14,9 +14,12 @@ pub fn add_routes(edit router: http.Router<Text>) {
   router.read("GET /datasets", list)
   router.with(quotas.definition_routes, group => {
     group.read("GET /datasets/:dataset/contract", show_contract)
-    group.read("GET /datasets/:dataset/contract/resolved", show_resolved)
     group.write("PUT /datasets/:dataset/contract", put_contract)
     group.write("DELETE /datasets/:dataset", delete)
+  })
+
+  router.with(quotas.resolving_routes, group => {
+    group.read("GET /datasets/:dataset/contract/resolved", show_resolved)
   })
 }
 
@@ -49,7 +52,7 @@ fn put_contract(
   database.write(request, caller, (state, tx) => {
     previous = state.contracts.get(dataset)
     access.require_owner_or_free(tx.user_id, previous)
-    _ = state.lineage_of(definition.extends) catch broken { return replies.refusal(broken) }
+    if state.unknown_parent(definition) is some(parent) { return replies.refusal(:unknown(parent)) }
     saved = state.revise(tx, definition)
     state.contracts.put(dataset, saved)
     replies.receipt(dataset, is_new: previous is none)

@@ -32,8 +32,13 @@ fn put(caller: SignedIn<Text>, request: Request, name: Name, definition: Definit
     saved = state.revise(tx, definition)
     state.definitions.put(name, saved)
 
-    // There was no cycle before, so a new one has to pass through this name. A 4xx undoes the edit.
-    _ = state.lineage_of([name]) catch broken { return replies.refusal(broken) }
+    // A 4xx undoes the edit. There was no cycle before, so a new one has to come back to this name,
+    // and a definition that nothing extends needs no walk.
+    if state.unknown_parent(definition) is some(parent) { return replies.refusal(:unknown(parent)) }
+    if state.is_extended(name) {
+      _ = state.lineage_of([name]) catch broken { return replies.refusal(broken) }
+    }
+
     replies.receipt(name, is_new: previous is none)
   })
 }

@@ -9,9 +9,6 @@ import ./profile { Profile }
 import ./state { database, Saved, State, Version }
 import ./violations { Violation }
 
-// Checking a large profile can take longer than a request is usually given.
-pub const cpu_limit = 5s
-
 // An entry never becomes wrong, so this only says how long one may be kept.
 const cache_lifetime = 24h
 

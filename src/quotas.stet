@@ -8,6 +8,10 @@ import ./state { SavedTable, State }
 pub const definition_routes = http.Options { max_body: 1 << 20, cpu: 5s }
 pub const profile_routes = http.Options { max_body: 8 << 20, cpu: 5s }
 
+// For the routes that resolve a contract. It may inherit a whole quota of columns, and a verdict
+// may have a violation for each.
+pub const resolving_routes = http.Options { cpu: 10s, memory: 1 << 30 }
+
 // Each message is sent with a 409.
 pub fn guard(before: State, after: State, edit tx: Tx) {
   tx.guard_rule(

@@ -90,6 +90,10 @@ pub fn State.profile(self, id: Str) -> Profile {
   @profiles.get(id) else panic("each version has its profile")
 }
 
+pub fn State.unknown_parent(self, definition: Definition) -> Name? {
+  definition.extends.first_where(parent => not @definitions.has(parent))
+}
+
 // Fails with `lineage.Broken`.
 pub fn State.lineage_of(self, extends: [Name]) -> List<Name> {
   lineage.of(extends, name => @definitions.read(name, saved => copy saved.definition.extends))

@@ -5,9 +5,15 @@ import server/verbs { Verbs }
 import ./access
 import ./contract { Name }
 import ./judging { Verdict }
+import ./quotas
 
 pub fn add_routes(edit router: http.Router<Text>) {
-  router.with(http.Options { ..access.for_pipelines_too, cpu: judging.cpu_limit }, group => {
+  options = http.Options {
+    ..quotas.resolving_routes,
+    caller_kinds: access.for_pipelines_too.caller_kinds,
+  }
+
+  router.with(options, group => {
     group.read("GET /datasets/:dataset/verdict", show_latest)
     group.read("GET /datasets/:dataset/versions/:version/verdict", show)
   })

@@ -1,0 +1,129 @@
+#!/usr/bin/env python3
+"""Sends the built server the largest inputs that its limits allow, and prints how long each took."""
+import http.client
+import itertools
+import json
+import os
+import string
+import subprocess
+import time
+
+MIB = 1 << 20
+cookie = ""
+
+
+def start():
+    server = subprocess.Popen([os.environ["PROGRAM"]], stdout=subprocess.PIPE)
+    assert server.stdout.readline(), "the server didn't start"
+    return server
+
+
+def compact(value):
+    return json.dumps(value, separators=(",", ":"))
+
+
+def send(method, path, body=None):
+    connection = http.client.HTTPConnection("127.0.0.1", int(os.environ["PORT"]), timeout=60)
+    headers = {"content-type": "application/json", "cookie": cookie}
+    connection.request(method, path, None if body is None else compact(body), headers)
+    return connection.getresponse()
+
+
+def call(status, method, path, body=None, label=None):
+    began = time.monotonic()
+    response = send(method, path, body)
+    text = response.read().decode()
+    if label:
+        print(f"{time.monotonic() - began:6.3f} s  {label}", flush=True)
+    assert response.status == status, f"{method} {path}: {response.status} {text[:200]}"
+    return json.loads(text) if text.startswith("{") else text
+
+
+def sign_up(name):
+    global cookie
+    response = send("POST", "/join", {"name": name, "password": "a long password"})
+    cookie = response.getheader("set-cookie").split(";")[0]
+
+
+def wide_profile():
+    """Every column of an 8 MiB profile breaks three rules."""
+    sign_up("wide")
+    names = [f"c{i}" for i in range(180_000)]
+    rules = {"type": "a", "nullable": False, "allowed": []}
+    parents = []
+    for first in range(0, len(names), 18_000):
+        parents.append(f"wide{first}")
+        columns = {name: rules for name in names[first : first + 18_000]}
+        call(201, "PUT", f"/definitions/{parents[-1]}", {"columns": columns})
+    call(201, "PUT", "/datasets/wide/contract", {"extends": parents})
+
+    profile = {"rows": 2, "columns": {name: {"type": "b", "nulls": 1, "values": [""]} for name in names}}
+    assert len(compact(profile)) > 7.5 * MIB
+    path = "/datasets/wide/versions/v1"
+    call(201, "PUT", path, profile, "post a wide profile")
+    call(200, "PUT", path, profile, "post it again")
+    assert call(200, "GET", path, label="read it back") == profile
+    for label in ["check it", "ask again"]:
+        assert len(call(200, "GET", f"{path}/verdict", label=label)["violations"]) == 3 * len(names)
+    assert "See all 540,000" in call(200, "GET", "/?dataset=wide", label="show it on the page")
+    call(204, "DELETE", path, label="delete it")
+
+
+def many_columns():
+    """A contract inherits a whole quota of columns, and all of them are missing."""
+    sign_up("many")
+    parents = [f"many{i}" for i in range(16)]
+    names = map("".join, itertools.product(string.ascii_letters, repeat=4))
+    for parent in parents:
+        columns = {next(names): {} for _ in range(104_000)}
+        call(201, "PUT", f"/definitions/{parent}", {"columns": columns})
+    call(201, "PUT", "/datasets/many/contract", {"extends": parents})
+    call(201, "PUT", "/datasets/many/versions/v1", {"rows": 0, "columns": {}})
+    resolved = call(200, "GET", "/datasets/many/contract/resolved", label="resolve 16 MiB of columns")
+    verdict = call(200, "GET", "/datasets/many/verdict", label="check against them")
+    assert len(verdict["violations"]) == len(resolved["contract"]["columns"]) == 16 * 104_000
+
+
+def deep_contract():
+    """A profile of 8 MiB of values meets a chain of 10,000 definitions. Returns its verdict."""
+    sign_up("deep")
+    allowed = [f"{i:x}" for i in range(135_000)]
+    call(201, "PUT", "/definitions/d0", {"columns": {"c": {"allowed": allowed}}})
+    for i in range(1, 10_000):
+        call(201, "PUT", f"/definitions/d{i}", {"extends": [f"d{j}" for j in range(max(i - 3, 0), i)]})
+    call(409, "PUT", "/definitions/one-too-many", {})
+    call(201, "PUT", "/datasets/deep/contract", {"extends": ["d9999"]})
+    cycle = call(409, "PUT", "/definitions/d0", {"extends": ["d9999"]}, "refuse a long cycle")["cycle"]
+    assert cycle[:2] == ["d0", "d9999"] and cycle[-1] == "d0" and len(cycle) > 3_333
+
+    column = {"type": "string", "nulls": 0, "values": [f"{i:x}" for i in range(1_050_000)]}
+    profile = {"rows": 2_000_000, "columns": {"c": column}}
+    call(201, "PUT", "/datasets/deep/versions/v1", profile, "post a million values")
+    first = call(200, "GET", "/datasets/deep/verdict", label="check them")
+    assert first["violations"][0]["message"].startswith("has 915,000 values")
+    assert call(200, "GET", "/datasets/deep/verdict", label="ask again") == first
+
+    events = send("GET", "/events?dataset=deep")
+    next_event = lambda: next(line for line in events if line.startswith(b"event:"))
+    next_event()
+    call(200, "PUT", "/definitions/d0", {}, "edit the root")
+    next_event()
+    events.close()
+    assert call(200, "GET", "/datasets/deep/verdict", label="check them again")["passed"]
+
+
+server = start()
+try:
+    wide_profile()
+    many_columns()
+    deep_contract()
+
+    server.kill()
+    server.wait()
+    server = start()
+    assert call(200, "GET", "/datasets/deep/verdict", label="check them after a kill")["passed"]
+
+    server.terminate()
+    assert server.wait(30) == 0, "the server didn't stop cleanly"
+finally:
+    server.kill()
