@@ -4,7 +4,7 @@ import json { Json }
 import server/cached
 import server/http { Request }
 import server/saved_state
-import ./contract { Name }
+import ./contract { Contract, Name }
 import ./profile { Profile }
 import ./state { database, Saved, State, Version }
 import ./violations { Violation }
@@ -85,8 +85,13 @@ fn Subject.cached_verdict(self, request: Request, state: Frozen<State>) -> Verdi
   })
 }
 
+fn Subject.resolved(self) -> Contract { contract.resolve(@layers.map(layer => layer.definition)) }
+
 fn Subject.judge(self, profile: Profile, now: Moment) -> Verdict {
-  found = violations.find(contract.resolve(@layers.map(layer => layer.definition)), profile)
+  claim result.violations == violations.find(@resolved(), profile)
+  claim result.passed == violations.is_safe_to_use(@resolved(), profile)
+
+  found = violations.find(@resolved(), profile)
   Verdict {
     dataset: @dataset,
     version: @version,

@@ -13,8 +13,71 @@ pub Violation is Json { writes_null = true }
 const max_quoted_values = 10
 const max_quoted_bytes = 100
 
+// What it means to break each rule, as the spec has it.
+spec fn is_violated(contract: Contract, profile: Profile, column: ColumnName?, rule: Rule) -> Bool {
+  name = column else return match rule {
+    :min_rows => contract.min_rows is some(least) and profile.rows < least
+    :max_rows => contract.max_rows is some(most) and profile.rows > most
+    else => false
+  }
+
+  wanted = contract.columns.get(name) else return false
+  actual = profile.columns.get(name) else return rule is :present
+  is_violated_in_column(wanted, actual, profile.rows, rule)
+}
+
+spec fn is_violated_in_column(
+  wanted: Column,
+  actual: ColumnProfile,
+  rows: Int,
+  rule: Rule,
+) -> Bool {
+  match rule {
+    :type_name => wanted.type_name is some(type_name) and type_name != actual.type_name
+    :nullable => not wanted.nullable and actual.nulls != 0
+    :allowed => wanted.allowed is some(allowed) and not has_only(allowed, actual, rows)
+    else => false
+  }
+}
+
+spec fn has_only(allowed: [Text], actual: ColumnProfile, rows: Int) -> Bool {
+  if actual.values is some(values) {
+    every value in values { allowed.has(value) }
+  } else {
+    actual.nulls == rows
+  }
+}
+
+// What a consumer counts on when they see a pass. It shares nothing with `is_violated`.
+pub spec fn is_safe_to_use(contract: Contract, profile: Profile) -> Bool {
+  (contract.min_rows else 0) <= profile.rows <= (contract.max_rows else profile.rows)
+    and every name, wanted in contract.columns {
+      profile.columns.get(name) is some(actual)
+        and actual.type_name == (wanted.type_name else actual.type_name)
+        and (wanted.nullable or actual.nulls == 0)
+        and if wanted.allowed is some(allowed) {
+          (actual.values is not none or actual.nulls == profile.rows)
+            and if actual.values is some(values) { values.all(value => allowed.has(value)) }
+        }
+    }
+}
+
+spec fn times_listed(found: [Violation], column: ColumnName?, rule: Rule) -> Int {
+  found.count(violation => violation.column == column and violation.rule == rule)
+}
+
 // Those about the count of rows come first, and then each column's, in the contract's order.
 pub fn find(contract: Contract, profile: Profile) -> List<Violation> {
+  // Each violated rule is listed once, with its column, and nothing else is.
+  claim every column: ColumnName? {
+    every rule: Rule {
+      times_listed(result, column, rule)
+        == if is_violated(contract, profile, column, rule) { 1 } else { 0 }
+    }
+  }
+
+  claim result.is_empty() == is_safe_to_use(contract, profile)
+
   var found = List<Violation>()
   if contract.min_rows is some(least) and profile.rows < least {
     message =
@@ -29,6 +92,18 @@ pub fn find(contract: Contract, profile: Profile) -> List<Violation> {
   }
 
   for name, wanted in contract.columns {
+    invariant every column: ColumnName? {
+      every rule: Rule {
+        times_listed(found, column, rule)
+          == if is_violated(contract, profile, column, rule)
+              and not (column is some(later) and _rest.has(later)) {
+                1
+              } else {
+                0
+              }
+      }
+    }
+
     if profile.columns.get(name) is some(actual) {
       found.append(find_in_column(name, wanted, actual, profile.rows))
     } else {
@@ -45,6 +120,13 @@ fn find_in_column(
   actual: ColumnProfile,
   rows: Count,
 ) -> List<Violation> {
+  claim every column: ColumnName? {
+    every rule: Rule {
+      times_listed(result, column, rule)
+        == if column == name and is_violated_in_column(wanted, actual, rows, rule) { 1 } else { 0 }
+    }
+  }
+
   var found = List<Violation>()
   if wanted.type_name is some(type_name) and actual.type_name != type_name {
     message = "has type {actual.type_name}, but has to be {type_name}"
@@ -65,6 +147,8 @@ fn find_in_column(
 }
 
 fn complaint_about_values(allowed: [Text], actual: ColumnProfile, rows: Count) -> Text? {
+  claim (result is none) == has_only(allowed, actual, rows)
+
   values = actual.values else {
     if actual.nulls == rows { return none }
     return "may have only certain values, but the profile doesn't list its values"
