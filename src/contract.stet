@@ -57,14 +57,55 @@ pub Column is Json {
 
 pub Contract is Json { writes_null = true }
 
+// A column's rules as a person would look them up: ask the last layer for each field, and if it
+// doesn't say, the one before. None means that no layer names the column.
+spec fn looked_up(layers: [Frozen<Definition>], name: ColumnName) -> Column? {
+  last = layers.last() else return none
+  overridden(looked_up(layers[..layers.size - 1], name), last.columns.get(name))
+}
+
+spec fn overridden(inherited: Column?, settings: ColumnSettings?) -> Column? {
+  own = settings else return inherited
+  parent = inherited else Column { type_name: none, nullable: true, allowed: none }
+  Column {
+    type_name: own.type_name else parent.type_name,
+    nullable: own.nullable else parent.nullable,
+    allowed: own.allowed else parent.allowed,
+  }
+}
+
+spec fn looked_up_rows(layers: [Frozen<Definition>]) -> (Count?, Count?) {
+  last = layers.last() else return (none, none)
+  (min_rows, max_rows) = looked_up_rows(layers[..layers.size - 1])
+  (last.min_rows else min_rows, last.max_rows else max_rows)
+}
+
+spec fn Contract.is_resolved_from(self, layers: [Frozen<Definition>]) -> Bool {
+  (@min_rows, @max_rows) == looked_up_rows(layers)
+    and every name: ColumnName { @columns.get(name) == looked_up(layers, name) }
+}
+
 // `layers` has each parent before its children, and the contract's own definition last.
 pub fn resolve(layers: [Frozen<Definition>]) -> Contract {
+  claim result.is_resolved_from(layers)
+
   var resolved = Contract {}
-  for layer in layers { resolved.override_with(layer) }
+  for at, layer in layers {
+    invariant resolved.is_resolved_from(layers[..at])
+
+    resolved.override_with(layer)
+  }
+
   resolved
 }
 
 fn Contract.override_with(edit self, layer: Definition) {
+  claim @min_rows == (layer.min_rows else old @min_rows)
+  claim @max_rows == (layer.max_rows else old @max_rows)
+  claim every name: ColumnName {
+    @columns.get(name) == overridden((old @columns).get(name), layer.columns.get(name))
+  }
+
   if layer.min_rows is some(setting) { @min_rows = setting }
   if layer.max_rows is some(setting) { @max_rows = setting }
   for name, settings in layer.columns {
