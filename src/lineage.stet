@@ -4,25 +4,79 @@ import ./contract { Name }
 // A cycle begins and ends with the same name, and each name in it extends the next.
 pub type Broken = cycle(List<Name>) | unknown(Name)
 
+// Returns the names that a definition extends, or none if there's no such definition.
+pub type ParentsOf = readonly fn(Name) -> List<Name>?
+
 // A definition that's being visited, and how many of its parents have been dealt with.
 data Visit { name: Name, parents: List<Name>, done: Size = 0 }
+
+// No order like this can have a definition that includes itself.
+spec fn has_parents_first(order: [Name], parents_of: ParentsOf) -> Bool {
+  every at, name in order {
+    parents_of(name) is some(parents) and every parent in parents { order[..at].has(parent) }
+  }
+}
+
+spec fn is_cycle(names: [Name], parents_of: ParentsOf) -> Bool {
+  names.size >= 2 and names[0] == names[names.size - 1] and every i in 1..names.size {
+    parents_of(names[i - 1]) is some(parents) and parents.has(names[i])
+  }
+}
+
+// Each visit is to the parent that the one before it is waiting for.
+spec fn is_chain(path: [Visit], parents_of: ParentsOf) -> Bool {
+  (every step in path {
+    parents_of(step.name) == step.parents and step.done <= step.parents.size
+  }) and every i in 1..path.size { path[i - 1].parents.get(path[i - 1].done) == path[i].name }
+}
 
 // Returns `extends` and all that they inherit from, with each definition after its parents. One
 // that's reached twice keeps its first place. If it came again, it would undo the overrides of the
 // child that reached it first.
-//
-// `parents_of` returns none if there's no such definition.
-pub fn of(extends: [Name], parents_of: fn(Name) -> List<Name>?) -> List<Name> {
+pub fn of(extends: [Name], parents_of: ParentsOf) -> List<Name> {
+  claim if succeeds {
+    every root in extends { result.has(root) }
+  }
+
+  claim if succeeds { has_parents_first(result, parents_of) }
+  claim if succeeds {
+    every at, name in result { not result[..at].has(name) }
+  }
+
+  claim if fails Broken.cycle(names) { is_cycle(names, parents_of) }
+
   var order = Set<Name>()
-  for root in extends { add_with_ancestors(edit order, root, parents_of) }
+  for at, root in extends {
+    invariant has_parents_first(order.keys(), parents_of)
+    invariant every earlier in extends[..at] { order.has(earlier) }
+
+    add_with_ancestors(edit order, root, parents_of)
+  }
+
   order.keys()
 }
 
 // This keeps its own stack, since users decide how deep a chain goes.
-fn add_with_ancestors(edit order: Set<Name>, root: Name, parents_of: fn(Name) -> List<Name>?) {
+fn add_with_ancestors(edit order: Set<Name>, root: Name, parents_of: ParentsOf) {
+  proved require has_parents_first(order.keys(), parents_of)
+  claim has_parents_first(order.keys(), parents_of)
+  claim if succeeds {
+    order.has(root) and every name in old order { order.has(name) }
+  }
+
+  claim if fails Broken.cycle(names) { is_cycle(names, parents_of) }
+
   if order.has(root) { return }
   var path: List<Visit> = [visit(root, parents_of)], started = Set.of([root])
   while not path.is_empty() {
+    invariant has_parents_first(order.keys(), parents_of) and is_chain(path, parents_of)
+    invariant every step in path {
+      every i in 0..step.done { order.has(step.parents[i]) }
+    }
+
+    invariant every name in old order { order.has(name) }
+    invariant if path.is_empty() { order.has(root) } else { path[0].name == root }
+
     top = path.size - 1
     if path[top].done == path[top].parents.size {
       order.add(path[top].name)
@@ -42,7 +96,7 @@ fn add_with_ancestors(edit order: Set<Name>, root: Name, parents_of: fn(Name) ->
   }
 }
 
-fn visit(name: Name, parents_of: fn(Name) -> List<Name>?) -> Visit {
+fn visit(name: Name, parents_of: ParentsOf) -> Visit {
   Visit { name, parents: parents_of(name) else fail Broken.unknown(name) }
 }
 
