@@ -124,19 +124,21 @@ pub State is saved_state.Stored {
   // This runs after every change, whichever route made it. If a rule is broken, nothing is saved.
   fn rules(before: State, after: State, edit tx: Tx) {
     // A new table won't compile until it's listed here. Give it a rule, or write `name: _`.
-    State { definitions, contracts, versions, profiles: _, counters: _ } = after
+    State { definitions, contracts, versions, profiles, counters: _ } = after
 
     by_owner = definitions.all_changes(before.definitions, (_, was, now) => {
       is_own(was, tx.user_id) and is_own(now, tx.user_id)
     })
 
-    tx.guard_rule("only its owner changes a definition", by_owner)
+    kept_by_owner = tx.keeps_rule("only its owner changes a definition", by_owner)
+    proved require kept_by_owner
 
     by_dataset_owner = contracts.all_changes(before.contracts, (_, was, now) => {
       is_own(was, tx.user_id) and is_own(now, tx.user_id)
     })
 
-    tx.guard_rule("only its owner changes a contract", by_dataset_owner)
+    kept_by_dataset_owner = tx.keeps_rule("only its owner changes a contract", by_dataset_owner)
+    proved require kept_by_dataset_owner
 
     // Cached verdicts are found by their revisions, so this is what keeps them from going stale.
     (last, new_last) = (before.last_revision(), after.last_revision())
@@ -146,13 +148,15 @@ pub State is saved_state.Stored {
         (_, _, now) => is_revised(now, last, new_last),
       )
       and contracts.all_changes(before.contracts, (_, _, now) => is_revised(now, last, new_last))
-    tx.guard_rule("each edit has a higher revision than all before it", revised)
+    kept_revised = tx.keeps_rule("each edit has a higher revision than all before it", revised)
+    proved require kept_revised
 
     no_orphans = definitions.all_changes(before.definitions, (name, _, now) => {
       now is not none or not after.is_extended(name)
     })
 
-    tx.guard_rule("a definition stays while anything extends it", no_orphans)
+    kept_no_orphans = tx.keeps_rule("a definition stays while anything extends it", no_orphans)
+    proved require kept_no_orphans
 
     by_publisher = versions.all_changes(before.versions, ((dataset, _), _, now) => {
       contracts.get(dataset)?.owner == tx.user_id or (now is not none and is_by_key_of(dataset, tx))
@@ -160,16 +164,21 @@ pub State is saved_state.Stored {
 
     tx.guard_rule("only a dataset's owner or pipelines change its versions", by_publisher)
 
-    never_edited =
-      versions.all_changes(before.versions, (_, was, now) => was is none or now is none)
-    tx.guard_rule("a version is never edited", never_edited)
+    never_edited = versions.all_changes(
+      before.versions,
+      (_, was, now) => was is none or now is none,
+    ) and profiles.all_changes(before.profiles, (_, was, now) => was is none or now is none)
+    kept_never_edited = tx.keeps_rule("a version is never edited", never_edited)
+    proved require kept_never_edited
 
     // Otherwise they would pass to whoever took the name next.
     no_versions_left = contracts.all_changes(before.contracts, (dataset, _, now) => {
       now is not none or versions.count_under(dataset) == 0
     })
 
-    tx.guard_rule("a dataset stays while it has versions", no_versions_left)
+    kept_no_versions_left = tx.keeps_rule("a dataset stays while it has versions", no_versions_left)
+    proved require kept_no_versions_left
+
     quotas.guard(before, after, edit tx)
   }
 }

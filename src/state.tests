@@ -25,6 +25,7 @@ fn is_allowed(user_id: Str, make_edit: fn(edit State)) -> Bool {
   put_definition(edit before, "id", "ann")
   for dataset in [Name("orders"), Name("users")] { put_contract(edit before, dataset, "ann") }
   before.versions.put(("users", "v1"), version("p1"))
+  before.profiles.put("p1", Profile { rows: 1, columns: Map() })
   var after = copy before, tx = saved_state.fake_tx(user_id, Moment.epoch())
   make_edit(edit after)
   saved_state.run_rules(before, after, edit tx)
@@ -80,6 +81,10 @@ test "only a dataset's owner or pipelines change its versions" {
 test "a version is never edited" {
   expect is_allowed("ann", state => state.versions.remove(("users", "v1")))
   expect not is_allowed("ann", state => state.versions.put(("users", "v1"), version("p2")))
+  expect not is_allowed("ann", state => state.profiles.put("p1", Profile {
+    rows: 2,
+    columns: Map(),
+  }))
 }
 
 test "a dataset stays while it has versions" {
