@@ -55,19 +55,23 @@ pub fn current_each<T: Owned>(
   find: pure fn(State) -> List<Subject> fails error.Error,
   show: fn(take Verdict) -> T,
 ) -> List<T> {
+  claim if succeeds { last are_current returned true }
+
   for _ in 0..max_tries {
     state = database.state()
     (subjects, found_at) = (saved_state.read(request, state, find), state.last_revision())
     shown = subjects.map(found => show(found.cached_verdict(request, state)))
-    if database.read(request, latest => subjects.all(found => found.is_current(latest, found_at))) {
-      return shown
-    }
+    if are_current(request, subjects, found_at) { return shown }
   }
 
   fail error.with_client_message(
     error.unavailable("a contract kept changing"),
     "the contract is being edited, so ask again",
   )
+}
+
+fn are_current(request: Request, subjects: [Subject], found_at: Int) -> Bool {
+  database.read(request, latest => subjects.all(found => found.is_current(latest, found_at)))
 }
 
 // `found_at` is the last revision of the State in which this subject was found.
