@@ -6,10 +6,30 @@
 - **Which of two unrelated parents wins?** The spec only says that a child overrides its parent. For now it's the one that's reached later, going through `extends` from left to right.
 
 ## What must always hold
-1. A version passes only if every rule of its resolved contract holds. A rule that the profile has no statistic for doesn't hold.
+1. A version passes only if every rule of its resolved contract holds. A rule that the profile can't show to hold counts as violated.
 2. A failed verdict lists each violated rule once, with its column, and lists nothing else.
 3. A child's setting overrides its parent's, field by field, and what the child leaves out is inherited.
 4. No definition includes itself. An edit that would close a cycle is refused, with the whole cycle named.
 5. Once any definition in a contract has changed, nobody is given a verdict from before the change.
 6. Only its owner changes a definition or a contract, and only a dataset's owner or its own pipelines post its versions.
 7. A version's profile never changes while that version exists.
+
+## Other rules
+- A column that the contract doesn't name is ignored. A child can lift an inherited column's rules, but not the need for the column.
+- A missing column is one violation, and its other rules aren't listed.
+- Column names, types and values are compared exactly, so case matters, and "1" isn't "1.0".
+- A column with `allowed` fails if the profile leaves out its `values`, unless it's all null.
+- A violation of `allowed` quotes the first 10 stray values, and the first 100 bytes of each.
+- A profile gets 400 if a column has more nulls than rows, lists no values though it has some, or lists some though it's all null.
+- An unknown or repeated field gets 400, so a misspelled rule isn't ignored.
+- A parent has to exist before it's extended, or the save gets 409.
+- A `min_rows` above `max_rows` is accepted, since an ancestor's edit can cause that too. Every version then fails.
+- Every save counts as an edit, even if it changes nothing. Old versions are judged by today's contract, and earlier verdicts aren't kept.
+- If a contract is edited during a check, the check begins again. After five tries, the caller gets 503.
+- The latest version is the one that was first posted most recently, whatever its name. A deleted version's name can be posted again, with any profile.
+- Deleting a dataset revokes its keys. A key gets 401 on a route that isn't for keys.
+- The page watches up to 100 datasets, and shows the first 100 violations of each, with a link to the rest.
+- The name of a definition, a dataset or a version has 1 to 200 letters, digits or `_-.:+=`, and can't begin with a dot. A column's name may have 1,000 bytes, and a type 10,000.
+- A definition or a contract may take 1 MiB, and a profile 8 MiB.
+- An account may have 10,000 definitions and 10,000 contracts, with 16 MiB of each, and 100,000 versions with 8 GiB of profiles. A save past that gets 409.
+- A check may use 1 GiB of memory, which covers a whole account's definitions. A contract that inherits millions of columns from several accounts can get 507.
