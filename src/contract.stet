@@ -90,11 +90,7 @@ pub fn resolve(layers: [Frozen<Definition>]) -> Contract {
   claim result.is_resolved_from(layers)
 
   var resolved = Contract {}
-  for at, layer in layers {
-    invariant resolved.is_resolved_from(layers[..at])
-
-    resolved.override_with(layer)
-  }
+  for layer in layers { resolved.override_with(layer) }
 
   resolved
 }

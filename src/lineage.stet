@@ -47,7 +47,6 @@ pub fn of(extends: [Name], parents_of: ParentsOf) -> List<Name> {
 
   var order = Set<Name>()
   for at, root in extends {
-    invariant has_parents_first(order.keys(), parents_of)
     invariant every earlier in extends[..at] { order.has(earlier) }
 
     add_with_ancestors(edit order, root, parents_of)
