@@ -18,6 +18,7 @@ fn set_up_team(name: Str) -> Customer {
 
 // This fails if a generated request breaks a rule in state.stet, causes a panic or gets a 500.
 test "no sequence of requests breaks a rule" (seed: request_search.Seed) {
+  set_time_limit(120s)
   request_search.run(with_server, seed, set_up_team)
 }
 
