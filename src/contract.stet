@@ -60,6 +60,10 @@ pub Contract is Json { writes_null = true }
 // A column's rules as a person would look them up: ask the last layer for each field, and if it
 // doesn't say, the one before. None means that no layer names the column.
 spec fn looked_up(layers: [Frozen<Definition>], name: ColumnName) -> Column? {
+  claim every layer in layers {
+    if layer.columns.has(name) { result is not none }
+  }
+
   last = layers.last() else return none
   overridden(looked_up(layers[..layers.size - 1], name), last.columns.get(name))
 }
@@ -80,7 +84,7 @@ spec fn looked_up_rows(layers: [Frozen<Definition>]) -> (Count?, Count?) {
   (last.min_rows else min_rows, last.max_rows else max_rows)
 }
 
-spec fn Contract.is_resolved_from(self, layers: [Frozen<Definition>]) -> Bool {
+pub spec fn Contract.is_resolved_from(self, layers: [Frozen<Definition>]) -> Bool {
   (@min_rows, @max_rows) == looked_up_rows(layers)
     and every name: ColumnName { @columns.get(name) == looked_up(layers, name) }
 }

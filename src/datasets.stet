@@ -6,6 +6,7 @@ import server/http { Request, Response, SignedIn }
 import server/verbs { Verbs }
 import ./access
 import ./contract { Contract, Definition, Name }
+import ./layers
 import ./quotas
 import ./replies { Listing, Paging, SavedView }
 import ./state { database }
@@ -35,11 +36,8 @@ data Resolved is Json { inherits: List<Name>, contract: Contract }
 
 fn show_resolved(_: SignedIn<Text>, request: Request, dataset: Name) -> Resolved {
   database.read(request, state => {
-    own = state.contract(dataset)
-    Resolved {
-      inherits: state.ancestors(own),
-      contract: contract.resolve(state.layers(own).map(layer => layer.definition)),
-    }
+    found = layers.of(state.contract(dataset), state)
+    Resolved { inherits: found.ancestors, contract: found.resolved() }
   })
 }
 

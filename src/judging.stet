@@ -4,9 +4,10 @@ import json { Json }
 import server/cached
 import server/http { Request }
 import server/saved_state
-import ./contract { Contract, Name }
+import ./contract { Name }
+import ./layers { Layers }
 import ./profile { Profile }
-import ./state { database, Saved, State, Version }
+import ./state { database, State, Version }
 import ./violations { Violation }
 
 // An entry never becomes wrong, so this only says how long one may be kept.
@@ -26,11 +27,11 @@ pub data Verdict is Json {
 }
 
 // What a verdict is about: one posting of a version, and every layer of its contract.
-pub type Subject { dataset: Name, version: Name, posting: Version, layers: List<Saved> }
+pub type Subject { dataset: Name, version: Name, posting: Version, layers: Layers }
 
 pub fn subject(state: State, dataset: Name, version: Name) -> Subject {
   posting = state.version(dataset, version)
-  Subject { dataset, version, posting, layers: state.layers(state.contract(dataset)) }
+  Subject { dataset, version, posting, layers: layers.of(state.contract(dataset), state) }
 }
 
 // A revision names one content for good, so this list stands for the fully resolved contract, and
@@ -42,7 +43,7 @@ fn Subject.key(self) -> Key {
   Key { revisions: revisions(@layers), profile_id: @posting.profile_id }
 }
 
-fn revisions(layers: [Saved]) -> List<Int> { layers.map(layer => layer.revision) }
+fn revisions(found: Layers) -> List<Int> { found.rows.map(row => row.revision) }
 
 pub fn current(request: Request, find: pure fn(State) -> Subject fails error.Error) -> Verdict {
   current_each(request, state => [find(state)], verdict => verdict)[0]
@@ -77,7 +78,8 @@ fn are_current(request: Request, subjects: [Subject], found_at: Int) -> Bool {
 // `found_at` is the last revision of the State in which this subject was found.
 fn Subject.is_current(self, state: State, found_at: Int) -> Bool {
   if state.last_revision() == found_at { return true }
-  state.contracts.get(@dataset) is some(own) and revisions(state.layers(own)) == revisions(@layers)
+  state.contracts.get(@dataset) is some(own)
+    and revisions(layers.of(own, state)) == revisions(@layers)
 }
 
 // `state` has to be the one in which this subject was found, since a later one may lack its
@@ -89,13 +91,11 @@ fn Subject.cached_verdict(self, request: Request, state: Frozen<State>) -> Verdi
   })
 }
 
-fn Subject.resolved(self) -> Contract { contract.resolve(@layers.map(layer => layer.definition)) }
-
 fn Subject.judge(self, profile: Profile, now: Moment) -> Verdict {
-  claim result.violations == violations.find(@resolved(), profile)
-  claim result.passed == violations.is_safe_to_use(@resolved(), profile)
+  claim result.violations == violations.find(@layers.resolved(), profile)
+  claim result.passed == violations.is_safe_to_use(@layers.resolved(), profile)
 
-  found = violations.find(@resolved(), profile)
+  found = violations.find(@layers.resolved(), profile)
   Verdict {
     dataset: @dataset,
     version: @version,

@@ -1,4 +1,5 @@
 import ./contract { Definition }
+import ./state { Saved }
 
 fn revised(edit state: State, extends: List<Name>) -> Saved {
   state.revise(saved_state.fake_tx("ann", Moment.epoch()), Definition { extends })

@@ -10,17 +10,40 @@ pub type ParentsOf = readonly fn(Name) -> List<Name>?
 // A definition that's being visited, and how many of its parents have been dealt with.
 data Visit { name: Name, parents: List<Name>, done: Size = 0 }
 
+pub spec fn is_parent(parent: Name, child: Name, parents_of: ParentsOf) -> Bool {
+  parents_of(child) is some(parents) and parents.has(parent)
+}
+
 // No order like this can have a definition that includes itself.
-spec fn has_parents_first(order: [Name], parents_of: ParentsOf) -> Bool {
+pub spec fn has_parents_first(order: [Name], parents_of: ParentsOf) -> Bool {
   every at, name in order {
     parents_of(name) is some(parents) and every parent in parents { order[..at].has(parent) }
   }
 }
 
-spec fn is_cycle(names: [Name], parents_of: ParentsOf) -> Bool {
-  names.size >= 2 and names[0] == names[names.size - 1] and every i in 1..names.size {
-    parents_of(names[i - 1]) is some(parents) and parents.has(names[i])
-  }
+// Whether `order` has `extends` and all that they inherit from, once each, after its own parents.
+// It has nothing else, since going from a name to a child leads later, and ends in `extends`.
+pub spec fn is_lineage(order: [Name], extends: [Name], parents_of: ParentsOf) -> Bool {
+  (every root in extends { order.has(root) })
+    and has_parents_first(order, parents_of)
+    and (every at, name in order { not order[..at].has(name) })
+    and every name in order { extends.has(name) or has_child_in(order, name, parents_of) }
+}
+
+spec fn has_child_in(names: [Name], parent: Name, parents_of: ParentsOf) -> Bool {
+  any child in names { is_parent(parent, child, parents_of) }
+}
+
+pub spec fn is_cycle(names: [Name], parents_of: ParentsOf) -> Bool {
+  names.size >= 2
+    and names[0] == names[names.size - 1]
+    and every i in 1..names.size { is_parent(names[i], names[i - 1], parents_of) }
+}
+
+// Whether something extends `name`, though there's no such definition.
+pub spec fn is_missing(name: Name, extends: [Name], parents_of: ParentsOf) -> Bool {
+  parents_of(name) is none
+    and (extends.has(name) or any child: Name { is_parent(name, child, parents_of) })
 }
 
 // Each visit is to the parent that the one before it is waiting for.
@@ -34,20 +57,19 @@ spec fn is_chain(path: [Visit], parents_of: ParentsOf) -> Bool {
 // that's reached twice keeps its first place. If it came again, it would undo the overrides of the
 // child that reached it first.
 pub fn of(extends: [Name], parents_of: ParentsOf) -> List<Name> {
-  claim if succeeds {
-    every root in extends { result.has(root) }
-  }
+  claim if succeeds { is_lineage(result, extends, parents_of) }
 
-  claim if succeeds { has_parents_first(result, parents_of) }
-  claim if succeeds {
-    every at, name in result { not result[..at].has(name) }
-  }
-
+  // Each refusal names a real fault, so a sound chain is never refused.
   claim if fails Broken.cycle(names) { is_cycle(names, parents_of) }
+  claim if fails Broken.unknown(name) { is_missing(name, extends, parents_of) }
+  claim never panics
 
   var order = Set<Name>()
   for at, root in extends {
     invariant every earlier in extends[..at] { order.has(earlier) }
+    invariant every name in order {
+      extends.has(name) or has_child_in(order.keys(), name, parents_of)
+    }
 
     add_with_ancestors(edit order, root, parents_of)
   }
@@ -63,7 +85,14 @@ fn add_with_ancestors(edit order: Set<Name>, root: Name, parents_of: ParentsOf) 
     order.has(root) and every name in old order { order.has(name) }
   }
 
+  claim if succeeds {
+    every name in order {
+      (old order).has(name) or name == root or has_child_in(order.keys(), name, parents_of)
+    }
+  }
+
   claim if fails Broken.cycle(names) { is_cycle(names, parents_of) }
+  claim if fails Broken.unknown(name) { is_missing(name, [root], parents_of) }
 
   if order.has(root) { return }
   var path: List<Visit> = [visit(root, parents_of)], started = Set.of([root])
@@ -75,6 +104,16 @@ fn add_with_ancestors(edit order: Set<Name>, root: Name, parents_of: ParentsOf) 
 
     invariant every name in old order { order.has(name) }
     invariant if path.is_empty() { order.has(root) } else { path[0].name == root }
+    invariant every name in started {
+      order.has(name) or any step in path { step.name == name }
+    }
+
+    invariant every name in order {
+      (old order).has(name)
+        or name == root
+        or has_child_in(order.keys(), name, parents_of)
+        or any step in path { step.parents.has(name) }
+    }
 
     top = path.size - 1
     if path[top].done == path[top].parents.size {

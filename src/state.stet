@@ -94,22 +94,15 @@ pub fn State.unknown_parent(self, definition: Definition) -> Name? {
   definition.extends.first_where(parent => not @definitions.has(parent))
 }
 
+pub fn State.parents_of(self, name: Name) -> List<Name>? {
+  claim result == @definitions.row(name)?.definition.extends
+
+  @definitions.read(name, saved => copy saved.definition.extends)
+}
+
 // Fails with `lineage.Broken`.
 pub fn State.lineage_of(self, extends: [Name]) -> List<Name> {
-  lineage.of(extends, name => @definitions.read(name, saved => copy saved.definition.extends))
-}
-
-// The names of all that a saved row inherits from, in the order that they apply.
-pub fn State.ancestors(self, saved: Saved) -> List<Name> {
-  @lineage_of(saved.definition.extends) catch _ { panic("a broken lineage is never saved") }
-}
-
-// Those ancestors' rows, and then the row itself.
-pub fn State.layers(self, saved: Saved) -> List<Saved> {
-  var layers =
-    @ancestors(saved).map(name => @definitions.get(name) else panic("an ancestor exists"))
-  layers.push(saved)
-  layers
+  lineage.of(extends, name => @parents_of(name))
 }
 
 pub fn State.is_extended(self, name: Str) -> Bool {
