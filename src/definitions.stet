@@ -29,16 +29,13 @@ fn put(caller: SignedIn<Text>, request: Request, name: Name, definition: Definit
   database.write(request, caller, (state, tx) => {
     previous = state.definitions.get(name)
     access.require_owner_or_free(tx.user_id, previous)
-    saved = state.revise(tx, definition)
-    state.definitions.put(name, saved)
 
-    // A 4xx undoes the edit. There was no cycle before, so a new one has to come back to this name,
-    // and a definition that nothing extends needs no walk.
-    if state.unknown_parent(definition) is some(parent) { return replies.refusal(:unknown(parent)) }
-    if state.is_extended(name) {
-      _ = state.lineage_of([name]) catch broken { return replies.refusal(broken) }
-    }
-
+    // The edit is made in a copy, so that it's proved that no broken lineage is ever in the State.
+    var edited = copy state
+    saved = edited.revise(tx, definition)
+    edited.definitions.put(name, saved)
+    if edited.fault_of(name) is some(broken) { return replies.refusal(broken) }
+    state = edited
     replies.receipt(name, is_new: previous is none)
   })
 }

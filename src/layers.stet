@@ -29,6 +29,14 @@ pub fn of(own: Saved, state: State) -> Layers {
   Layers { ancestors, rows }
 }
 
+// This is only here to be proved, since `never panics` can't have a condition.
+pub fn each_stored_contract_has_layers(dataset: Name, state: State) {
+  proved require state.is_valid()
+  claim never panics
+
+  if state.contracts.get(dataset) is some(own) { _ = of(own, state) }
+}
+
 pub fn Layers.definitions(self) -> List<Frozen<Definition>> {
   claim result.size == @rows.size
   claim every at, row in @rows { identical(result[at], row.definition) }

@@ -46,6 +46,16 @@ pub spec fn is_missing(name: Name, extends: [Name], parents_of: ParentsOf) -> Bo
     and (extends.has(name) or any child: Name { is_parent(name, child, parents_of) })
 }
 
+// The harm that the order rules out: going from child to parent never leads back.
+pub proof fn no_cycle_has_a_place(order: [Name], names: [Name], parents_of: ParentsOf) {
+  require has_parents_first(order, parents_of) and is_cycle(names, parents_of)
+  claim every name in names { not order.has(name) }
+
+  if order.size > 0 {
+    no_cycle_has_a_place(order[..order.size - 1], names, parents_of)
+  }
+}
+
 // Each visit is to the parent that the one before it is waiting for.
 spec fn is_chain(path: [Visit], parents_of: ParentsOf) -> Bool {
   (every step in path {

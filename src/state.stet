@@ -1,4 +1,6 @@
 // The stored data, and the rules that it follows.
+part validity
+
 import error
 import json
 import server/api_keys
@@ -17,6 +19,10 @@ pub data SavedIndexes { owner: store.Index<Text>, parent: store.Index<Text> }
 
 pub SavedIndexes is store.Indexes<Name, Saved> {
   fn add_keys(edit self, _name: Name, saved: Saved) {
+    claim every name: Name {
+      @parent.has(name) == ((old @parent).has(name) or saved.definition.extends.has(name))
+    }
+
     @owner.add_amount(saved.owner, saved.size)
     for parent in saved.definition.extends { @parent.add(parent) }
   }
@@ -102,10 +108,52 @@ pub fn State.parents_of(self, name: Name) -> List<Name>? {
 
 // Fails with `lineage.Broken`.
 pub fn State.lineage_of(self, extends: [Name]) -> List<Name> {
-  lineage.of(extends, name => @parents_of(name))
+  claim if succeeds {
+    lineage.is_lineage(result, extends, name => @parents_of(name))
+  }
+
+  claim if succeeds {
+    every name in result { @is_on_no_cycle(name) }
+  }
+
+  claim if @has_every_parent() and @has_no_cycle() and @has_each(extends) { succeeds }
+
+  order = lineage.of(extends, name => @parents_of(name))
+  prove every names: List<Name> {
+    if @is_cycle(names) {
+      every name in names { not order.has(name) }
+    }
+  } by {
+    lineage.no_cycle_has_a_place(order, names, name => @parents_of(name))
+  }
+
+  order
 }
 
-pub fn State.is_extended(self, name: Str) -> Bool {
+// Returns why the definition `name` can't stay as it has just been saved, if it can't. Any new
+// cycle has to come back to it, so one that nothing extends needs no walk.
+pub fn State.fault_of(self, name: Name) -> lineage.Broken? {
+  claim if result is none {
+    @has_parents_of(@definitions.row(name)) and @is_on_no_cycle(name)
+  }
+
+  // So no edit is refused that would leave the definitions sound.
+  claim if @has_every_parent() and @has_no_cycle() { result is none }
+
+  saved = try @definitions.get(name)
+  if @unknown_parent(saved.definition) is some(parent) { return :unknown(parent) }
+  if @is_extended(name) {
+    _ = @lineage_of([name]) catch broken { return broken }
+  }
+
+  none
+}
+
+pub fn State.is_extended(self, name: Name) -> Bool {
+  claim result == any child: Name {
+    is_extension(@definitions.row(child), name) or is_extension(@contracts.row(child), name)
+  }
+
   @definitions.count_by(it => it.parent, name) > 0 or @contracts.count_by(it => it.parent, name) > 0
 }
 
@@ -151,6 +199,19 @@ pub State is saved_state.Stored {
     kept_no_orphans = tx.keeps_rule("a definition stays while anything extends it", no_orphans)
     proved require kept_no_orphans
 
+    sound =
+      definitions.all_changes(before.definitions, (name, _, _) => after.fault_of(name) is none)
+    kept_sound = tx.keeps_rule("a definition's parents exist, and don't include it", sound)
+    proved require kept_sound
+
+    has_parents = contracts.all_changes(before.contracts, (_, _, now) => {
+      saved = now else return true
+      after.unknown_parent(saved.definition) is none
+    })
+
+    kept_has_parents = tx.keeps_rule("a contract's parents exist", has_parents)
+    proved require kept_has_parents
+
     by_publisher = versions.all_changes(before.versions, ((dataset, _), _, now) => {
       contracts.get(dataset)?.owner == tx.user_id or (now is not none and is_by_key_of(dataset, tx))
     })
@@ -173,6 +234,10 @@ pub State is saved_state.Stored {
     proved require kept_no_versions_left
 
     quotas.guard(before, after, edit tx)
+
+    if not tx.skips_proof {
+      proved require if before.is_valid() { after.is_valid() }
+    }
   }
 }
 

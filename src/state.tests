@@ -46,6 +46,23 @@ test "a definition stays while anything extends it" {
   })
 }
 
+test "a definition's parents exist, and don't include it" {
+  expect is_allowed("ann", state => put_definition(edit state, "child", "ann", extends: ["id"]))
+  expect not is_allowed("ann", state => put_definition(edit state, "id", "ann", extends: ["gone"]))
+  expect not is_allowed("ann", state => put_definition(edit state, "id", "ann", extends: ["id"]))
+  expect not is_allowed("ann", state => {
+    put_definition(edit state, "child", "ann", extends: ["id"])
+    put_definition(edit state, "id", "ann", extends: ["child"])
+  })
+}
+
+test "a contract's parents exist" {
+  expect is_allowed("ann", state => put_contract(edit state, "orders", "ann", extends: ["id"]))
+
+  // Another dataset's contract isn't a definition.
+  expect not is_allowed("ann", state => put_contract(edit state, "orders", "ann", ["id", "users"]))
+}
+
 test "only its owner changes a contract" {
   expect is_allowed("ann", state => state.contracts.remove("orders"))
   expect not is_allowed("bo", state => state.contracts.remove("orders"))
