@@ -33,12 +33,18 @@ pub type SavedTable = store.Table<Name, Saved, store.InMemory, SavedIndexes>
 // No two postings share a `profile_id`, even if a version is deleted and posted again. Later ones
 // have higher ids. The profile's `size` counts toward the quota of the dataset's `owner`.
 pub data Version { owner: Text, size: Size, profile_id: Text, posted_at: Moment }
-pub data VersionIndexes { owner: store.Index<Text>, posted: store.Index<(Text, Text)> }
+
+pub data VersionIndexes {
+  owner: store.Index<Text>,
+  posted: store.Index<(Text, Text)>,
+  profile: store.Index<Text>,
+}
 
 pub VersionIndexes is store.Indexes<(Name, Name), Version> {
   fn add_keys(edit self, key: (Name, Name), version: Version) {
     @owner.add_amount(version.owner, version.size)
     @posted.add((key.0, version.profile_id))
+    @profile.add(version.profile_id)
   }
 }
 
@@ -94,6 +100,12 @@ pub fn State.latest_version(self, dataset: Name) -> Name? {
 
 pub fn State.profile(self, id: Str) -> Profile {
   @profiles.get(id) else panic("each version has its profile")
+}
+
+fn State.has_version_with(self, profile_id: Text) -> Bool {
+  claim result == any key: (Name, Name) { @versions.row(key)?.profile_id == profile_id }
+
+  @versions.count_by(it => it.profile, profile_id) > 0
 }
 
 pub fn State.unknown_parent(self, definition: Definition) -> Name? {
@@ -218,12 +230,24 @@ pub State is saved_state.Stored {
 
     tx.guard_rule("only a dataset's owner or pipelines change its versions", by_publisher)
 
-    never_edited = versions.all_changes(
-      before.versions,
-      (_, was, now) => was is none or now is none,
-    ) and profiles.all_changes(before.profiles, (_, was, now) => was is none or now is none)
+    never_edited =
+      versions.all_changes(before.versions, (_, was, now) => was is none or now is none)
     kept_never_edited = tx.keeps_rule("a version is never edited", never_edited)
     proved require kept_never_edited
+
+    with_profile = versions.all_changes(before.versions, (_, was, now) => {
+      if now is some(posted) { return profiles.has(posted.profile_id) }
+      was is some(deleted) and not profiles.has(deleted.profile_id)
+    })
+
+    kept_with_profile = tx.keeps_rule("a version comes and goes with its profile", with_profile)
+    proved require kept_with_profile
+
+    profile_stays = profiles.all_changes(before.profiles, (id, was, now) => {
+      was is none or (now is none and not after.has_version_with(id))
+    })
+
+    tx.guard_rule("a profile stays as it is until its version goes", profile_stays)
 
     // Otherwise they would pass to whoever took the name next.
     no_versions_left = contracts.all_changes(before.contracts, (dataset, _, now) => {
@@ -237,6 +261,7 @@ pub State is saved_state.Stored {
 
     if not tx.skips_proof {
       proved require if before.is_valid() { after.is_valid() }
+      proved require if before.is_valid() { profile_stays }
     }
   }
 }

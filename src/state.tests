@@ -19,91 +19,120 @@ fn version(profile_id: Str) -> Version {
   Version { owner: "ann", size: 1, profile_id, posted_at: Moment.epoch() }
 }
 
-// Returns whether the rules let `user_id` make this edit, in a State where Ann owns everything.
-fn is_allowed(user_id: Str, make_edit: fn(edit State)) -> Bool {
+fn post(edit state: State, dataset: Name, name: Name, profile_id: Str) {
+  state.versions.put((dataset, name), version(profile_id))
+  state.profiles.put(profile_id, Profile { rows: 1, columns: Map() })
+}
+
+fn delete_v1(edit state: State) {
+  state.versions.remove(("users", "v1"))
+  state.profiles.remove("p1")
+}
+
+// Returns the rule that stops `user_id` from making this edit, in a State where Ann owns
+// everything. Each case expects its own rule, so that another can't hide the loss of it.
+fn refusal(user_id: Str, make_edit: fn(edit State)) -> Text? {
   var before = State {}
   put_definition(edit before, "id", "ann")
   for dataset in [Name("orders"), Name("users")] { put_contract(edit before, dataset, "ann") }
-  before.versions.put(("users", "v1"), version("p1"))
-  before.profiles.put("p1", Profile { rows: 1, columns: Map() })
+  post(edit before, "users", "v1", "p1")
   var after = copy before, tx = saved_state.fake_tx(user_id, Moment.epoch())
   make_edit(edit after)
   saved_state.run_rules(before, after, edit tx)
-  tx.broken_rule is none
+  tx.broken_rule.map(broken => "{broken.text()}")
 }
 
 test "only its owner changes a definition" {
-  expect is_allowed("ann", state => state.definitions.remove("id"))
-  expect not is_allowed("bo", state => state.definitions.remove("id"))
-  expect not is_allowed("bo", state => put_definition(edit state, "id", "bo"))
-  expect not is_allowed("bo", state => put_definition(edit state, "new", "ann"))
+  rule = "only its owner changes a definition"
+  expect refusal("ann", state => state.definitions.remove("id")) is none
+  expect refusal("bo", state => state.definitions.remove("id")) == rule
+  expect refusal("bo", state => put_definition(edit state, "id", "bo")) == rule
+  expect refusal("bo", state => put_definition(edit state, "new", "ann")) == rule
 }
 
 test "a definition stays while anything extends it" {
-  expect not is_allowed("ann", state => {
+  rule = "a definition stays while anything extends it"
+  expect rule == refusal("ann", state => {
     put_definition(edit state, "child", "ann", extends: ["id"])
+    state.definitions.remove("id")
+  })
+
+  expect rule == refusal("ann", state => {
+    put_contract(edit state, "orders", "ann", extends: ["id"])
     state.definitions.remove("id")
   })
 }
 
 test "a definition's parents exist, and don't include it" {
-  expect is_allowed("ann", state => put_definition(edit state, "child", "ann", extends: ["id"]))
-  expect not is_allowed("ann", state => put_definition(edit state, "id", "ann", extends: ["gone"]))
-  expect not is_allowed("ann", state => put_definition(edit state, "id", "ann", extends: ["id"]))
-  expect not is_allowed("ann", state => {
+  rule = "a definition's parents exist, and don't include it"
+  expect refusal("ann", state => put_definition(edit state, "child", "ann", ["id"])) is none
+  expect refusal("ann", state => put_definition(edit state, "id", "ann", ["gone"])) == rule
+  expect refusal("ann", state => put_definition(edit state, "id", "ann", ["id"])) == rule
+  expect rule == refusal("ann", state => {
     put_definition(edit state, "child", "ann", extends: ["id"])
     put_definition(edit state, "id", "ann", extends: ["child"])
   })
 }
 
 test "a contract's parents exist" {
-  expect is_allowed("ann", state => put_contract(edit state, "orders", "ann", extends: ["id"]))
+  rule = "a contract's parents exist"
+  expect refusal("ann", state => put_contract(edit state, "orders", "ann", ["id"])) is none
 
   // Another dataset's contract isn't a definition.
-  expect not is_allowed("ann", state => put_contract(edit state, "orders", "ann", ["id", "users"]))
+  expect refusal("ann", state => put_contract(edit state, "orders", "ann", ["id", "users"])) == rule
 }
 
 test "only its owner changes a contract" {
-  expect is_allowed("ann", state => state.contracts.remove("orders"))
-  expect not is_allowed("bo", state => state.contracts.remove("orders"))
-  expect not is_allowed("bo", state => put_contract(edit state, "orders", "bo"))
+  rule = "only its owner changes a contract"
+  expect refusal("ann", state => state.contracts.remove("orders")) is none
+  expect refusal("bo", state => state.contracts.remove("orders")) == rule
+  expect refusal("bo", state => put_contract(edit state, "orders", "bo")) == rule
 }
 
 test "each edit has a higher revision than all before it" {
+  rule = "each edit has a higher revision than all before it"
   edited = Frozen.of(Definition { min_rows: some(1) })
-  expect is_allowed("ann", state => put_definition(edit state, "id", "ann"))
-  expect not is_allowed(
-    "ann",
-    state => _ = state.definitions.update("id", row => row.definition = edited),
-  )
-  expect not is_allowed(
-    "ann",
-    state => _ = state.contracts.update("users", row => row.definition = edited),
-  )
-  expect not is_allowed(
-    "ann",
-    state => _ = state.contracts.update("users", row => row.revision = 99),
-  )
-  expect not is_allowed("ann", state => state.counters.remove("revision"))
+  expect refusal("ann", state => put_definition(edit state, "id", "ann")) is none
+  expect rule
+    == refusal("ann", state => _ = state.definitions.update("id", row => row.definition = edited))
+  expect rule
+    == refusal("ann", state => _ = state.contracts.update("users", row => row.definition = edited))
+  expect rule
+    == refusal("ann", state => _ = state.contracts.update("users", row => row.revision = 99))
+  expect rule == refusal("ann", state => state.counters.remove("revision"))
 }
 
 test "only a dataset's owner or pipelines change its versions" {
-  expect is_allowed("ann", state => state.versions.put(("users", "v2"), version("p2")))
-  expect not is_allowed("bo", state => state.versions.put(("users", "v2"), version("p2")))
-  expect not is_allowed("key:1", state => state.versions.put(("users", "v2"), version("p2")))
-  expect not is_allowed("bo", state => state.versions.remove(("users", "v1")))
-  expect not is_allowed("ann", state => state.versions.put(("other", "v1"), version("p2")))
+  rule = "only a dataset's owner or pipelines change its versions"
+  expect refusal("ann", state => post(edit state, "users", "v2", "p2")) is none
+  expect refusal("bo", state => post(edit state, "users", "v2", "p2")) == rule
+  expect refusal("key:1", state => post(edit state, "users", "v2", "p2")) == rule
+  expect refusal("bo", delete_v1) == rule
+  expect refusal("ann", state => post(edit state, "other", "v1", "p2")) == rule
 }
 
 test "a version is never edited" {
-  expect is_allowed("ann", state => state.versions.remove(("users", "v1")))
-  expect not is_allowed("ann", state => state.versions.put(("users", "v1"), version("p2")))
-  expect not is_allowed("ann", state => state.profiles.put("p1", Profile {
-    rows: 2,
-    columns: Map(),
-  }))
+  expect refusal("ann", delete_v1) is none
+  expect refusal("ann", state => post(edit state, "users", "v1", "p2"))
+    == "a version is never edited"
+}
+
+test "a version comes and goes with its profile" {
+  rule = "a version comes and goes with its profile"
+  expect refusal("ann", state => state.versions.put(("users", "v2"), version("p2"))) == rule
+  expect refusal("ann", state => state.versions.remove(("users", "v1"))) == rule
+}
+
+test "a profile stays as it is until its version goes" {
+  rule = "a profile stays as it is until its version goes"
+  other = Profile { rows: 2, columns: Map() }
+  expect refusal("ann", state => state.profiles.put("p1", other)) == rule
+
+  // If this were allowed, the next change could put another profile under the same id.
+  expect refusal("ann", state => state.profiles.remove("p1")) == rule
 }
 
 test "a dataset stays while it has versions" {
-  expect not is_allowed("ann", state => state.contracts.remove("users"))
+  expect refusal("ann", state => state.contracts.remove("users"))
+    == "a dataset stays while it has versions"
 }

@@ -2,7 +2,9 @@
 // it true.
 part of state
 
-pub spec fn State.is_valid(self) -> Bool { @has_every_parent() and @has_no_cycle() }
+pub spec fn State.is_valid(self) -> Bool {
+  @has_every_parent() and @has_no_cycle() and @has_every_profile()
+}
 
 pub proof fn a_new_state_is_valid() { claim State {}.is_valid() }
 
@@ -34,4 +36,15 @@ spec fn State.is_on_no_cycle(self, name: Name) -> Bool {
 
 spec fn is_extension(row: Saved?, parent: Name) -> Bool {
   row is some(saved) and saved.definition.extends.has(parent)
+}
+
+// Each version has a profile of its own.
+spec fn State.has_every_profile(self) -> Bool {
+  every key: (Name, Name) {
+    if @versions.row(key) is some(version) {
+      @profiles.row(version.profile_id) is not none and every other: (Name, Name) {
+        other == key or @versions.row(other)?.profile_id != version.profile_id
+      }
+    }
+  }
 }
