@@ -27,20 +27,25 @@ pub data Verdict is Json {
 }
 
 // What a verdict is about: one posting of a version, and every layer of its contract.
-pub type Subject { dataset: Name, version: Name, posting: Version, layers: Layers }
+pub type Subject { dataset: Name, version: Name, posted: Version, layers: Layers }
 
 pub fn subject(state: State, dataset: Name, version: Name) -> Subject {
-  posting = state.version(dataset, version)
-  Subject { dataset, version, posting, layers: layers.of(state.contract(dataset), state) }
+  posted = state.version(dataset, version)
+  Subject { dataset, version, posted, layers: layers.of(state.contract(dataset), state) }
 }
 
 // A revision names one content for good, so this list stands for the fully resolved contract, and
 // a hit needn't merge the layers. An edit to any of them leads to another key, so no entry ever has
 // to be removed.
-data Key is Json { revisions: List<Int>, profile_id: Text }
+data Key is Json { dataset: Text, version: Text, posting: Int, revisions: List<Int> }
 
 fn Subject.key(self) -> Key {
-  Key { revisions: revisions(@layers), profile_id: @posting.profile_id }
+  Key {
+    dataset: @dataset,
+    version: @version,
+    posting: @posted.posting,
+    revisions: revisions(@layers),
+  }
 }
 
 fn revisions(found: Layers) -> List<Int> { found.rows.map(row => row.revision) }
@@ -87,7 +92,7 @@ fn Subject.is_current(self, state: State, found_at: Int) -> Bool {
 fn Subject.cached_verdict(self, request: Request, state: Frozen<State>) -> Verdict {
   cached.any_answer("verdicts", cache_lifetime, @key(), () => {
     now = Clock.now()
-    saved_state.read(request, state, stored => @judge(stored.profile(@posting.profile_id), now))
+    saved_state.read(request, state, stored => @judge(stored.profile(@posted.profile_id), now))
   })
 }
 
@@ -102,7 +107,7 @@ fn Subject.judge(self, profile: Profile, now: Moment) -> Verdict {
     passed: found.is_empty(),
     violations: found,
     resolution: revisions(@layers).max() else panic("a contract is its own last layer"),
-    posted_at: @posting.posted_at,
+    posted_at: @posted.posted_at,
     checked_at: now,
   }
 }

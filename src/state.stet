@@ -30,9 +30,10 @@ pub SavedIndexes is store.Indexes<Name, Saved> {
 
 pub type SavedTable = store.Table<Name, Saved, store.InMemory, SavedIndexes>
 
-// No two postings share a `profile_id`, even if a version is deleted and posted again. Later ones
-// have higher ids. The profile's `size` counts toward the quota of the dataset's `owner`.
-pub data Version { owner: Text, size: Size, profile_id: Text, posted_at: Moment }
+// Later versions have higher `profile_id`s. The profile's `size` counts toward the quota of the
+// dataset's `owner`. `posting` tells a version from a deleted one of the same name, and is 0 if it
+// was posted before they were counted.
+pub data Version { owner: Text, size: Size, profile_id: Text, posted_at: Moment, posting: Int = 0 }
 
 pub data VersionIndexes {
   owner: store.Index<Text>,
@@ -58,7 +59,7 @@ pub type State {
   // These are large and keep coming, so they aren't held in memory.
   pub profiles: store.Table<Text, Profile, store.OnDisk> = store.Table(),
 
-  // The last revision is in a row, so that a live page sleeps through other changes.
+  // The last revision and posting are in rows, so that a live page sleeps through other changes.
   pub counters: store.Table<Text, Int> = store.Table(),
 }
 
@@ -72,9 +73,17 @@ fn State.next_revision(edit self) -> Int {
   revision
 }
 
-// Live pages watch the last revision, and the name of each dataset's latest version. A deletion can
-// bring a name back to what it was, so it uses up a revision.
-pub fn State.tell_live_pages(edit self) { _ = @next_revision() }
+// A deletion leaves no row to hold a new revision. It uses one up all the same, since live pages
+// and checks in progress take the same last revision to mean that nothing has changed.
+pub fn State.note_deletion(edit self) { _ = @next_revision() }
+
+pub fn State.last_posting(self) -> Int { @counters.get("posting") else 0 }
+
+pub fn State.next_posting(edit self) -> Int {
+  posting = @last_posting() + 1
+  @counters.put("posting", posting)
+  posting
+}
 
 // Returns a row to save, with a revision of its own.
 pub fn State.revise(edit self, tx: Tx, definition: Definition) -> Saved {
@@ -235,6 +244,17 @@ pub State is saved_state.Stored {
     kept_never_edited = tx.keeps_rule("a version is never edited", never_edited)
     proved require kept_never_edited
 
+    // The same goes for a version that's deleted and posted again.
+    (last_posting, new_last_posting) = (before.last_posting(), after.last_posting())
+    numbered = last_posting <= new_last_posting
+      and versions.all_changes(before.versions, (_, _, now) => {
+        posted = now else return true
+        last_posting < posted.posting <= new_last_posting
+      })
+
+    kept_numbered = tx.keeps_rule("each posting has a higher number than all before it", numbered)
+    proved require kept_numbered
+
     with_profile = versions.all_changes(before.versions, (_, was, now) => {
       if now is some(posted) { return profiles.has(posted.profile_id) }
       was is some(deleted) and not profiles.has(deleted.profile_id)
@@ -262,6 +282,7 @@ pub State is saved_state.Stored {
     if not tx.skips_proof {
       proved require if before.is_valid() { after.is_valid() }
       proved require if before.is_valid() { profile_stays }
+      proved require if before.is_valid() { after.follows(before) }
     }
   }
 }
@@ -269,7 +290,7 @@ pub State is saved_state.Stored {
 fn is_own(row: Saved?, user_id: Str) -> Bool { row is none or row?.owner == user_id }
 
 fn is_revised(row: Saved?, last: Int, new_last: Int) -> Bool {
-  if row is some(saved) { last < saved.revision <= new_last } else { true }
+  if row is some(saved) { last < saved.revision <= new_last } else { last < new_last }
 }
 
 fn is_by_key_of(dataset: Str, tx: Tx) -> Bool {

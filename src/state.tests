@@ -15,18 +15,30 @@ fn put_contract(edit state: State, dataset: Name, owner: Str, extends: List<Name
   state.contracts.put(dataset, row)
 }
 
-fn version(profile_id: Str) -> Version {
-  Version { owner: "ann", size: 1, profile_id, posted_at: Moment.epoch() }
+fn put_version(edit state: State, dataset: Name, name: Name, profile_id: Str) {
+  posting = state.next_posting()
+  version = Version { owner: "ann", size: 1, profile_id, posted_at: Moment.epoch(), posting }
+  state.versions.put((dataset, name), version)
 }
 
 fn post(edit state: State, dataset: Name, name: Name, profile_id: Str) {
-  state.versions.put((dataset, name), version(profile_id))
+  put_version(edit state, dataset, name, profile_id)
   state.profiles.put(profile_id, Profile { rows: 1, columns: Map() })
 }
 
 fn delete_v1(edit state: State) {
   state.versions.remove(("users", "v1"))
   state.profiles.remove("p1")
+}
+
+fn delete_definition(edit state: State, name: Name) {
+  state.definitions.remove(name)
+  state.note_deletion()
+}
+
+fn delete_contract(edit state: State, dataset: Name) {
+  state.contracts.remove(dataset)
+  state.note_deletion()
 }
 
 // Returns the rule that stops `user_id` from making this edit, in a State where Ann owns
@@ -44,8 +56,8 @@ fn refusal(user_id: Str, make_edit: fn(edit State)) -> Text? {
 
 test "only its owner changes a definition" {
   rule = "only its owner changes a definition"
-  expect refusal("ann", state => state.definitions.remove("id")) is none
-  expect refusal("bo", state => state.definitions.remove("id")) == rule
+  expect refusal("ann", state => delete_definition(edit state, "id")) is none
+  expect refusal("bo", state => delete_definition(edit state, "id")) == rule
   expect refusal("bo", state => put_definition(edit state, "id", "bo")) == rule
   expect refusal("bo", state => put_definition(edit state, "new", "ann")) == rule
 }
@@ -54,12 +66,12 @@ test "a definition stays while anything extends it" {
   rule = "a definition stays while anything extends it"
   expect rule == refusal("ann", state => {
     put_definition(edit state, "child", "ann", extends: ["id"])
-    state.definitions.remove("id")
+    delete_definition(edit state, "id")
   })
 
   expect rule == refusal("ann", state => {
     put_contract(edit state, "orders", "ann", extends: ["id"])
-    state.definitions.remove("id")
+    delete_definition(edit state, "id")
   })
 }
 
@@ -84,8 +96,8 @@ test "a contract's parents exist" {
 
 test "only its owner changes a contract" {
   rule = "only its owner changes a contract"
-  expect refusal("ann", state => state.contracts.remove("orders")) is none
-  expect refusal("bo", state => state.contracts.remove("orders")) == rule
+  expect refusal("ann", state => delete_contract(edit state, "orders")) is none
+  expect refusal("bo", state => delete_contract(edit state, "orders")) == rule
   expect refusal("bo", state => put_contract(edit state, "orders", "bo")) == rule
 }
 
@@ -100,6 +112,19 @@ test "each edit has a higher revision than all before it" {
   expect rule
     == refusal("ann", state => _ = state.contracts.update("users", row => row.revision = 99))
   expect rule == refusal("ann", state => state.counters.remove("revision"))
+  expect rule == refusal("ann", state => state.definitions.remove("id"))
+  expect rule == refusal("ann", state => state.contracts.remove("orders"))
+}
+
+test "each posting has a higher number than all before it" {
+  rule = "each posting has a higher number than all before it"
+  expect rule == refusal("ann", state => state.counters.remove("posting"))
+  for posting in [1, 99] {
+    expect rule == refusal("ann", state => {
+      post(edit state, "users", "v2", "p2")
+      _ = state.versions.update(("users", "v2"), version => version.posting = posting)
+    })
+  }
 }
 
 test "only a dataset's owner or pipelines change its versions" {
@@ -119,7 +144,7 @@ test "a version is never edited" {
 
 test "a version comes and goes with its profile" {
   rule = "a version comes and goes with its profile"
-  expect refusal("ann", state => state.versions.put(("users", "v2"), version("p2"))) == rule
+  expect refusal("ann", state => put_version(edit state, "users", "v2", "p2")) == rule
   expect refusal("ann", state => state.versions.remove(("users", "v1"))) == rule
 }
 
@@ -133,6 +158,6 @@ test "a profile stays as it is until its version goes" {
 }
 
 test "a dataset stays while it has versions" {
-  expect refusal("ann", state => state.contracts.remove("users"))
+  expect refusal("ann", state => delete_contract(edit state, "users"))
     == "a dataset stays while it has versions"
 }

@@ -1,9 +1,9 @@
-// What's true of every State that the server can reach. `State.rules` proves that each change keeps
-// it true.
+// What's true of every State that the server can reach, and of any two of them. `State.rules`
+// proves that each change keeps it true.
 part of state
 
 pub spec fn State.is_valid(self) -> Bool {
-  @has_every_parent() and @has_no_cycle() and @has_every_profile()
+  @has_every_parent() and @has_no_cycle() and @has_every_profile() and @is_numbered()
 }
 
 pub proof fn a_new_state_is_valid() { claim State {}.is_valid() }
@@ -47,4 +47,49 @@ spec fn State.has_every_profile(self) -> Bool {
       }
     }
   }
+}
+
+// No row is ahead of its counter, and no two definitions have the same revision.
+spec fn State.is_numbered(self) -> Bool {
+  (every name: Name {
+    if @definitions.row(name) is some(saved) {
+      saved.revision <= @last_revision() and every other: Name {
+        other == name or @definitions.row(other)?.revision != saved.revision
+      }
+    }
+  })
+    and (every dataset: Name {
+      if @contracts.row(dataset) is some(saved) { saved.revision <= @last_revision() }
+    })
+    and every key: (Name, Name) {
+      if @versions.row(key) is some(version) { version.posting <= @last_posting() }
+    }
+}
+
+// Whether each row is either just as it was in `earlier`, or has a number that shows that it's
+// newer.
+pub spec fn State.follows(self, earlier: State) -> Bool {
+  (last, new_last) = (earlier.last_revision(), @last_revision())
+  last <= new_last
+    and earlier.last_posting() <= @last_posting()
+    and (every name: Name {
+      is_kept_or_revised(earlier.definitions.row(name), @definitions.row(name), last, new_last)
+        and is_kept_or_revised(earlier.contracts.row(name), @contracts.row(name), last, new_last)
+    })
+    and every key: (Name, Name) {
+      if @versions.row(key) is some(version) and version.posting <= earlier.last_posting() {
+        earlier.versions.row(key) == version
+          and identical(earlier.profiles.row(version.profile_id), @profiles.row(version.profile_id))
+      }
+    }
+}
+
+spec fn is_kept_or_revised(was: Saved?, now: Saved?, last: Int, new_last: Int) -> Bool {
+  identical(was, now) or (last < new_last and if now is some(saved) { last < saved.revision })
+}
+
+// So a State follows every earlier one, however many changes lie between them.
+pub proof fn following_carries_over(first: State, second: State, third: State) {
+  claim first.follows(first)
+  claim if second.follows(first) and third.follows(second) { third.follows(first) }
 }

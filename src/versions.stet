@@ -64,12 +64,13 @@ fn put(
 
     profile_id = tx.new_id()
     state.profiles.insert(profile_id, profile)
-    owner = state.contract(dataset).owner
+    (owner, posting) = (state.contract(dataset).owner, state.next_posting())
     state.versions.insert((dataset, version), Version {
       owner,
       size,
       profile_id,
       posted_at: tx.now,
+      posting,
     })
 
     replies.receipt(version, is_new: true)
@@ -80,7 +81,7 @@ fn delete(caller: SignedIn<Text>, request: Request, dataset: Name, version: Name
   database.write(request, caller, (state, tx) => {
     access.require_owner(tx.user_id, state.contract(dataset))
     state.profiles.remove(state.version(dataset, version).profile_id)
-    if state.latest_version(dataset) == version { state.tell_live_pages() }
+    if state.latest_version(dataset) == version { state.note_deletion() }
     state.versions.remove((dataset, version))
     http.empty(204)
   })
