@@ -26,9 +26,7 @@ fn show(visitor: IfSignedIn<Text>, request: Request, watched: Watched) -> Respon
   datasets = Set.of(watched.dataset).keys()
   judged = judging.current_each(
     request,
-    state => datasets.filter_map(
-      dataset => judging.subject(state, dataset, try state.latest_version(dataset))
-    ),
+    state => datasets.filter_map(dataset => (dataset, try state.latest_version(dataset))),
     verdict => (verdict.dataset, pages.verdict(verdict)),
   )
 

@@ -26,12 +26,35 @@ pub data Verdict is Json {
   checked_at: Moment,
 }
 
-// What a verdict is about: one posting of a version, and every layer of its contract.
-pub type Subject { dataset: Name, version: Name, posted: Version, layers: Layers }
+// What a verdict is about: one posting of a version, and every layer of its contract. It keeps the
+// State that it was found in, since a later one may lack its profile.
+type Subject {
+  found_in: Frozen<State>,
+  dataset: Name,
+  version: Name,
+  posted: Version,
+  layers: Layers,
+}
+  claim @found_in.versions.row((@dataset, @version)) == @posted
+  claim @layers.are_of_dataset(@dataset, @found_in)
 
-pub fn subject(state: State, dataset: Name, version: Name) -> Subject {
+fn subject(state: Frozen<State>, dataset: Name, version: Name) -> Subject {
+  claim if succeeds {
+    identical(result.found_in, state) and result.dataset == dataset and result.version == version
+  }
+
+  claim succeeds
+    == (state.contracts.row(dataset) is not none
+      and state.versions.row((dataset, version)) is not none)
+
   posted = state.version(dataset, version)
-  Subject { dataset, version, posted, layers: layers.of(state.contract(dataset), state) }
+  Subject {
+    found_in: state,
+    dataset,
+    version,
+    posted,
+    layers: layers.of(state.contract(dataset), state),
+  }
 }
 
 // A revision names one content for good, so this list stands for the fully resolved contract, and
@@ -44,30 +67,59 @@ fn Subject.key(self) -> Key {
     dataset: @dataset,
     version: @version,
     posting: @posted.posting,
-    revisions: revisions(@layers),
+    revisions: @layers.revisions(),
   }
 }
 
-fn revisions(found: Layers) -> List<Int> { found.rows.map(row => row.revision) }
+// A cached verdict is the one that a new check would give, whatever was changed in between.
+pub proof fn one_key_has_one_verdict(a: Subject, b: Subject, profile: Profile, now: Moment) {
+  require a.found_in.is_valid() and b.found_in.follows(a.found_in) and a.key() == b.key()
 
-pub fn current(request: Request, find: pure fn(State) -> Subject fails error.Error) -> Verdict {
-  current_each(request, state => [find(state)], verdict => verdict)[0]
+  claim identical(a.layers.rows, b.layers.rows) and a.layers.resolved() == b.layers.resolved()
+  claim identical(a.stored_profile(), b.stored_profile()) and a.stored_profile() is not none
+  claim a.judge(profile, now) == b.judge(profile, now)
 }
 
-// Returns what `show` makes of the verdict on each subject that `find` finds. Checks can take a
-// while, so this begins again if any of their contracts was edited meanwhile.
-pub fn current_each<T: Owned>(
+spec fn Subject.stored_profile(self) -> Profile? { @found_in.profiles.row(@posted.profile_id) }
+
+// Each is a dataset's name and a version's.
+pub type Find = pure fn(State) -> List<(Name, Name)> fails error.Error
+
+pub fn current(
   request: Request,
-  find: pure fn(State) -> List<Subject> fails error.Error,
+  dataset: Name,
+  version_in: pure fn(State) -> Name fails error.Error,
+) -> Verdict {
+  current_each(request, state => [(dataset, version_in(state))], verdict => verdict)[0]
+}
+
+// Returns what `show` makes of the verdict on each version that `find` names. Checks can take a
+// while, so this begins again if any of their contracts was edited meanwhile.
+pub fn current_each<T: Copy + Owned>(
+  request: Request,
+  find: Find,
   show: fn(take Verdict) -> T,
 ) -> List<T> {
-  claim if succeeds { last are_current returned true }
+  // The last look is at just the subjects of the verdicts that are returned, and comes after them.
+  claim if succeeds {
+    last show_each<T>(subjects: judged) returned shown
+      and identical(shown, result)
+      and last are_current(checked) returned true
+      and identical(checked, judged)
+  }
+
+  claim if succeeds {
+    after show_each returned _ { are_current called }
+  }
 
   for _ in 0..max_tries {
     state = database.state()
-    (subjects, found_at) = (saved_state.read(request, state, find), state.last_revision())
-    shown = subjects.map(found => show(found.cached_verdict(request, state)))
-    if are_current(request, subjects, found_at) { return shown }
+    subjects = saved_state.read(request, state, stored => {
+      find(stored).map(((dataset, version)) => subject(state, dataset, version))
+    })
+
+    shown = show_each(request, subjects, show)
+    if are_current(subjects) { return shown }
   }
 
   fail error.with_client_message(
@@ -76,23 +128,50 @@ pub fn current_each<T: Owned>(
   )
 }
 
-fn are_current(request: Request, subjects: [Subject], found_at: Int) -> Bool {
-  database.read(request, latest => subjects.all(found => found.is_current(latest, found_at)))
+fn show_each<T: Copy + Owned>(
+  request: Request,
+  subjects: [Subject],
+  show: fn(take Verdict) -> T,
+) -> List<T> {
+  claim before Subject.cached_verdict(found, _) {
+    any listed in subjects { identical(listed, found) }
+  }
+
+  subjects.map(found => show(found.cached_verdict(request)))
 }
 
-// `found_at` is the last revision of the State in which this subject was found.
-fn Subject.is_current(self, state: State, found_at: Int) -> Bool {
-  if state.last_revision() == found_at { return true }
-  state.contracts.get(@dataset) is some(own)
-    and revisions(layers.of(own, state)) == revisions(@layers)
+// This doesn't wait, so that an edit has the least time to slip in after it.
+fn are_current(subjects: [Subject]) -> Bool {
+  claim last saved_state.Database<State>.state returned latest
+    and result == every found in subjects { found.is_current(latest) }
+
+  latest = database.state()
+  subjects.all(found => found.is_current(latest))
 }
 
-// `state` has to be the one in which this subject was found, since a later one may lack its
-// profile.
-fn Subject.cached_verdict(self, request: Request, state: Frozen<State>) -> Verdict {
+fn Subject.is_current(self, latest: State) -> Bool {
+  // It passes exactly when the contract still has these layers, with none of them edited.
+  claim if @found_in.is_valid() and latest.follows(@found_in) {
+    result == @layers.are_of_dataset(@dataset, latest)
+  }
+
+  latest.last_revision() == @found_in.last_revision()
+    or @layers.have_their_revisions_in(latest, @dataset)
+}
+
+fn Subject.cached_verdict(self, request: Request) -> Verdict {
+  claim before cached.any_answer<Key, Verdict>(_, _, key, _) { key == @key() }
+  claim if succeeds {
+    last cached.any_answer<Key, Verdict> returned kept and kept == result
+  }
+
+  claim before Subject.judge(judged, profile, _) {
+    identical(judged, self) and identical(@stored_profile(), some(profile))
+  }
+
   cached.any_answer("verdicts", cache_lifetime, @key(), () => {
     now = Clock.now()
-    saved_state.read(request, state, stored => @judge(stored.profile(@posted.profile_id), now))
+    saved_state.read(request, @found_in, _ => @judge(@found_in.profile(@posted.profile_id), now))
   })
 }
 
@@ -106,7 +185,7 @@ fn Subject.judge(self, profile: Profile, now: Moment) -> Verdict {
     version: @version,
     passed: found.is_empty(),
     violations: found,
-    resolution: revisions(@layers).max() else panic("a contract is its own last layer"),
+    resolution: @layers.revisions().max() else panic("a contract is its own last layer"),
     posted_at: @posted.posted_at,
     checked_at: now,
   }

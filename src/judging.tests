@@ -24,9 +24,9 @@ fn outlasts(make_edit: fn(edit State)) -> Bool {
     posted_at: Moment.epoch(),
   })
 
-  (found, found_at) = (subject(state, "orders", "v1"), state.last_revision())
+  found = subject(Frozen.of(copy state), "orders", "v1")
   make_edit(edit state)
-  found.is_current(state, found_at)
+  found.is_current(state)
 }
 
 test "a check is thrown away only if its own contract was edited meanwhile" {

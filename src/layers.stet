@@ -17,6 +17,10 @@ pub spec fn Layers.are_of(self, own: Saved, state: State) -> Bool {
     }
 }
 
+pub spec fn Layers.are_of_dataset(self, dataset: Name, state: State) -> Bool {
+  state.contracts.row(dataset) is some(own) and @are_of(own, state)
+}
+
 pub fn of(own: Saved, state: State) -> Layers {
   claim result.are_of(own, state)
 
@@ -42,6 +46,16 @@ pub fn Layers.definitions(self) -> List<Frozen<Definition>> {
   claim every at, row in @rows { identical(result[at], row.definition) }
 
   @rows.map(row => row.definition)
+}
+
+pub fn Layers.revisions(self) -> List<Int> { @rows.map(row => row.revision) }
+
+pub fn Layers.have_their_revisions_in(self, state: State, dataset: Name) -> Bool {
+  for at, name in @ancestors {
+    if state.definitions.read(name, saved => saved.revision) != @rows[at].revision { return false }
+  }
+
+  state.contracts.get(dataset)?.revision == @rows[@ancestors.size].revision
 }
 
 pub fn Layers.resolved(self) -> Contract {

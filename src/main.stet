@@ -4,6 +4,7 @@ import cores
 import settings
 import system
 import server/auth
+import server/cached
 import server/config
 import server/http
 import server/members
@@ -13,10 +14,15 @@ import ./accounts
 import ./dashboard
 import ./datasets
 import ./definitions
+import ./judging
 import ./keys
 import ./state { database }
 import ./verdicts
 import ./versions
+
+// No route has a way to a verdict that goes round the last look at its contract.
+claim never uses judging.Subject.judge except [judging.current_each]
+claim never uses cached.any_answer except [judging.current_each]
 
 fn add_routes(edit router: http.Router<Text>) {
   accounts.add_routes(edit router)

@@ -20,14 +20,13 @@ pub fn add_routes(edit router: http.Router<Text>) {
 }
 
 fn show(_: SignedIn<Text>, request: Request, dataset: Name, version: Name) -> Verdict {
-  judging.current(request, state => judging.subject(state, dataset, version))
+  judging.current(request, dataset, _ => version)
 }
 
 fn show_latest(_: SignedIn<Text>, request: Request, dataset: Name) -> Verdict {
-  judging.current(request, state => {
+  judging.current(request, dataset, state => {
     _ = state.contract(dataset)
-    version = state.latest_version(dataset)
+    state.latest_version(dataset)
       else fail error.new(404, "no version has been posted", code: "no_version")
-    judging.subject(state, dataset, version)
   })
 }
