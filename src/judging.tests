@@ -1,4 +1,15 @@
+import server/auth
+import server/http { SignedIn }
+import server/members
+import server/saved_state_disk
+import server/scenarios { TestClient }
+import server/verbs { Verbs }
+import ./accounts
 import ./contract { Definition }
+import ./datasets
+import ./definitions
+import ./scenes { extending, profile_of, sign_up }
+import ./versions
 import ./state { Saved }
 
 fn revised(edit state: State, extends: List<Name>) -> Saved {
@@ -34,4 +45,111 @@ test "a check is thrown away only if its own contract was edited meanwhile" {
   expect outlasts(state => define(edit state, "unrelated"))
   expect not outlasts(state => define(edit state, "base"))
   expect not outlasts(state => define(edit state, "middle"))
+  expect not outlasts(state => {
+    own = revised(edit state, ["middle"])
+    state.contracts.put("orders", own)
+  })
+
+  expect not outlasts(state => {
+    state.contracts.remove("orders")
+    state.note_deletion()
+  })
+}
+
+data Interrupted is Json { verdicts: List<Verdict>, tries: Int, is_unavailable: Bool = false }
+
+// Asks for the verdicts on users and orders. In each of the first `edits` tries, it makes the
+// definition `name` need 6 rows, after both verdicts have been worked out.
+fn ask_during_edits(
+  caller: SignedIn<Text>,
+  request: Request,
+  name: Name,
+  edits: Int,
+) -> Interrupted {
+  var tries = 0
+  verdicts = current_each(
+    request,
+    _ => [("users", "v1"), ("orders", "v1")],
+    verdict => {
+      if verdict.dataset == "orders" {
+        tries += 1
+        if tries <= edits {
+          database.change(caller, (state, tx) => {
+            row = state.revise(tx, Definition { min_rows: some(6) })
+            state.definitions.put(name, row)
+          })
+        }
+      }
+
+      verdict
+    },
+  ) catch error.Error { status: 503, .. } {
+    // The library would send it as 500, since this route has saved something.
+    return Interrupted { verdicts: [], tries, is_unavailable: true }
+  }
+
+  Interrupted { verdicts, tries }
+}
+
+fn add_routes(edit router: http.Router<Text>) {
+  accounts.add_routes(edit router)
+  definitions.add_routes(edit router)
+  datasets.add_routes(edit router)
+  versions.add_routes(edit router)
+  router.write("POST /edit/:name/:edits", ask_during_edits)
+}
+
+fn sign_in(request: http.SignInRequest) -> auth.SignIn<Text> {
+  members.identify_caller(request, database.members())
+}
+
+// No client can time an edit to land inside a check, so this server has a route that does.
+fn main() {
+  with saved_state.Store = saved_state_disk.open(database) {
+    http.serve(
+      "127.0.0.1",
+      8090,
+      http.Config {},
+      sign_in,
+      http.coded_errors,
+      add_routes,
+      store: database.upkeep(),
+    )
+  }
+}
+
+// Each dataset extends a definition of its own, and its v1 has 5 rows.
+fn publisher() -> TestClient {
+  ann = sign_up("ann")
+  for dataset in ["users", "orders"] {
+    _ = ann.put("/definitions/{dataset}-base", `{}`)
+    _ = ann.put("/datasets/{dataset}/contract", extending(["{dataset}-base"]))
+    expect ann.put("/datasets/{dataset}/versions/v1", profile_of(rows: 5)).status() == 201
+  }
+
+  ann
+}
+
+test "a check begins again if any of its contracts is edited meanwhile" with scenarios {
+  (name, passed, tries) = each(
+    ("users-base", "false true", 2),
+    ("orders-base", "true false", 2),
+    ("unrelated", "true true", 1),
+  )
+
+  scenarios.run(main, () => {
+    reply = publisher().post("/edit/{name}/1", "")
+    expect [0, 1].map(i => reply.json_at("verdicts.{i}.passed")).join(" ") == passed
+    expect reply.int_at("tries") == tries
+  })
+}
+
+test "after five tries, the caller gets 503 and no verdict" with scenarios {
+  scenarios.run(main, () => {
+    ann = publisher()
+    answered = ann.post("/edit/orders-base/4", "")
+    expect answered.int_at("tries") == 5 and answered.json_at("verdicts.1.passed") == "false"
+    expect ann.post("/edit/orders-base/5", "").body
+      == `{"verdicts":[],"tries":5,"is_unavailable":true}`
+  })
 }
