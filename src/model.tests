@@ -1,82 +1,315 @@
-// Runs generated edits against the server, and compares each verdict with a model that has no
-// cache and no order of layers. The model looks a setting up through the parents, as a person
-// would.
-import json
-import server/scenarios { TestClient }
-import ./scenes { profile_of, sign_up, with_server }
+// Runs generated edits against the server, and compares each verdict with a model that has no cache
+// and merges nothing. The model looks each setting up through the parents, as a person would. It
+// shares no type with the server.
+import json { Json }
+import server/scenarios { TestClient, kill, start }
+import ./scenes { sign_up, with_server }
 
-type Node = a | b | c | contract
+// There are few of each, so that steps often name the same one.
+type Parent = a | b | c | d
+type Dataset = orders | users
+type Version = v1 | v2
+type Column = x | y
+type Kind = int | text
+type Value = red | green | blue
 type Rows = Int where 0 <= it <= 3
-type Step = define(Node, List<Parent>, Rows?) | post(Rows)
-type Parent = a | b | c
+type Few<T> = List<T> where it.size <= 3
 
-data Body is json.Json { extends: List<Text>, min_rows: Int? }
-type Model { bodies: Map<Text, Body> = Map(), rows: Int = 0 }
+data Columns<T> { x: T? = none, y: T? = none }
 
-fn Model.inherits(self, name: Str, ancestor: Str) -> Bool {
-  @bodies[name].extends.any(parent => parent == ancestor or @inherits(parent, ancestor))
+fn Columns.at<T: Copy>(self, column: Column) -> T? {
+  if column is :x { @x } else { @y }
 }
 
-// The settings that no descendant overrides. The spec lets any of them win.
-fn Model.candidates(self) -> List<Int> {
-  setters = @bodies.keys().filter(name => {
-    @bodies[name].min_rows is not none and (name == "contract" or @inherits("contract", name))
-  })
+// None is left out of the JSON, and `some(none)` is a null.
+data Rules { kind: Kind?? = none, nullable: Bool? = none, allowed: Few<Value>?? = none }
 
-  setters
-    .filter(name => not setters.any(other => @inherits(other, name)))
-    .filter_map(name => @bodies[name].min_rows)
+data Body is Json {
+  extends: Few<Parent> = [],
+  columns: Columns<Rules> = Columns {},
+  min_rows: Rows?? = none,
+  max_rows: Rows?? = none,
 }
 
-fn Model.run(edit self, ann: TestClient, step: Step) {
-  match step {
-    :define(node, parents, min_rows) => {
-      body = Body {
-        extends: parents.map(parent => Text(parent.name)),
-        min_rows: min_rows.map(n => Int(n)),
-      }
+data Statistics { kind: Kind, nulls: Rows = 0, values: Few<Value>? = none }
+data Profile is Json { rows: Rows, columns: Columns<Statistics> }
 
-      path = if node is :contract {
-        "/datasets/orders/contract"
-      } else {
-        "/definitions/{node.name}"
-      }
+Rules is Json { kind as "type" }
+Statistics is Json { kind as "type" }
 
-      is_cycle = body.extends.any(parent => parent == node.name or @inherits(parent, node.name))
-      expect ann.put(path, json.encode(body)).status() == if is_cycle { 409 } else { 200 }
-      if not is_cycle { @bodies[node.name] = body }
-    }
-    :post(rows) => {
-      _ = ann.delete("/datasets/orders/versions/v")
-      expect ann.put("/datasets/orders/versions/v", profile_of(rows)).status() == 201
-      @rows = rows
-    }
+// Most generated statistics contradict the count of rows, and the server would only refuse them.
+fn Profile.made_possible(self) -> Profile {
+  columns = Columns {
+    x: @columns.x.map(column => column.made_possible(@rows)),
+    y: @columns.y.map(column => column.made_possible(@rows)),
+  }
+
+  Profile { rows: @rows, columns }
+}
+
+fn Statistics.made_possible(self, rows: Rows) -> Statistics {
+  if @nulls >= rows {
+    return Statistics { kind: @kind, nulls: rows, values: @values.map(_ => []) }
+  }
+
+  if @values?.size == 0 { Statistics { ..self, values: none } } else { self }
+}
+
+type Step =
+  | define(Parent, Body)
+  | undefine(Parent)
+  | set_contract(Dataset, Body)
+  | delete_dataset(Dataset)
+  | post(Dataset, Version, Profile)
+  | withdraw(Dataset, Version)
+  | crash
+
+// `versions` is in the order that they were posted.
+type Model {
+  definitions: Map<Parent, Body> = Map(),
+  contracts: Map<Dataset, Body> = Map(),
+  versions: Map<(Dataset, Version), Profile> = Map(),
+}
+
+fn Model.inherits(self, body: Body, ancestor: Parent) -> Bool {
+  body.extends.any(parent => parent == ancestor or @inherits(@definitions[parent], ancestor))
+}
+
+fn Model.add_ancestors(self, body: Body, edit order: List<Parent>) {
+  for parent in body.extends {
+    @add_ancestors(@definitions[parent], edit order)
+    order.push_unique(parent)
   }
 }
 
-test "after any edits, the verdict is the model's" (steps: List<Step>) with scenarios {
+fn Model.ancestors(self, body: Body) -> List<Parent> {
+  var order = List<Parent>()
+  @add_ancestors(body, edit order)
+  order
+}
+
+// The contract's own setting, or else one that no child overrides. Of unrelated parents, the one
+// that's reached later wins.
+fn Model.setting<T: Copy + Owned>(self, contract: Body, read: fn(Body) -> T?) -> T? {
+  if read(contract) is some(own) { return own }
+  setters = @ancestors(contract).filter(name => read(@definitions[name]) is not none)
+  winner = try setters.last_where(name => {
+    not setters.any(other => @inherits(@definitions[other], name))
+  })
+
+  read(@definitions[winner])
+}
+
+// These are written as the server shows a resolved contract.
+data ResolvedRules { kind: Kind?, nullable: Bool, allowed: Few<Value>? }
+data Resolved { columns: Columns<ResolvedRules>, min_rows: Rows?, max_rows: Rows? }
+
+ResolvedRules is Json { kind as "type" }
+Resolved is Json
+
+fn Model.rules(self, contract: Body, column: Column) -> ResolvedRules? {
+  _ = try @setting(contract, body => body.columns.at(column))
+  ResolvedRules {
+    kind: @setting(contract, body => (try body.columns.at(column)).kind) else none,
+    nullable: @setting(contract, body => (try body.columns.at(column)).nullable) else true,
+    allowed: @setting(contract, body => (try body.columns.at(column)).allowed) else none,
+  }
+}
+
+fn Model.resolved(self, contract: Body) -> Resolved {
+  Resolved {
+    columns: Columns { x: @rules(contract, :x), y: @rules(contract, :y) },
+    min_rows: @setting(contract, body => body.min_rows) else none,
+    max_rows: @setting(contract, body => body.max_rows) else none,
+  }
+}
+
+// Each is "column rule".
+fn Resolved.violations(self, profile: Profile) -> List<Text> {
+  var found = List<Text>()
+  if profile.rows < (@min_rows else 0) { found.push("- min_rows") }
+  if profile.rows > (@max_rows else 3) { found.push("- max_rows") }
+  for column in Column.all {
+    wanted = @columns.at(column) else continue
+    actual = profile.columns.at(column) else {
+      found.push("{column.name} present")
+      continue
+    }
+
+    if actual.kind != (wanted.kind else actual.kind) { found.push("{column.name} type") }
+    if actual.nulls > 0 and not wanted.nullable { found.push("{column.name} nullable") }
+    if wanted.allowed is some(allowed) and actual.nulls < profile.rows {
+      is_kept = actual.values is some(values) and values.all(value => allowed.has(value))
+      if not is_kept { found.push("{column.name} allowed") }
+    }
+  }
+
+  found
+}
+
+fn Model.has_parents(self, body: Body) -> Bool { body.extends.all(name => @definitions.has(name)) }
+
+// Makes the change if it's allowed, and returns the status that the server should answer with.
+fn Model.apply(edit self, step: Step) -> Int {
+  match step {
+    :define(name, body) => {
+      if not @has_parents(body) or @inherits(body, name) { return 409 }
+      if @definitions.put(name, body) is none { 201 } else { 200 }
+    }
+    :undefine(name) => {
+      if not @definitions.has(name) { return 404 }
+      bodies = @definitions.values() + @contracts.values()
+      if bodies.any(body => body.extends.has(name)) { return 409 }
+      _ = @definitions.swap_remove(name)
+      204
+    }
+    :set_contract(dataset, body) => {
+      if not @has_parents(body) { return 409 }
+      if @contracts.put(dataset, body) is none { 201 } else { 200 }
+    }
+    :delete_dataset(dataset) => {
+      if not @contracts.has(dataset) { return 404 }
+      if @versions.keys().any(key => key.0 == dataset) { return 409 }
+      _ = @contracts.swap_remove(dataset)
+      204
+    }
+    :post(dataset, version, profile) => {
+      if not @contracts.has(dataset) { return 404 }
+      if @versions.get((dataset, version)) is some(existing) {
+        return if existing == profile.made_possible() { 200 } else { 409 }
+      }
+
+      @versions[(dataset, version)] = profile.made_possible()
+      201
+    }
+    :withdraw(dataset, version) => {
+      if not @versions.has((dataset, version)) { return 404 }
+      @versions.retain((key, _) => key != (dataset, version))
+      204
+    }
+    :crash => 200
+  }
+}
+
+fn version_path(dataset: Dataset, version: Version) -> Text {
+  "/datasets/{dataset.name}/versions/{version.name}"
+}
+
+fn send(ann: TestClient, step: Step) -> Int {
+  reply = match step {
+    :define(name, body) => ann.put("/definitions/{name.name}", json.encode(body))
+    :undefine(name) => ann.delete("/definitions/{name.name}")
+    :set_contract(dataset, body) => ann.put("/datasets/{dataset.name}/contract", json.encode(body))
+    :delete_dataset(dataset) => ann.delete("/datasets/{dataset.name}")
+    :post(dataset, version, profile) => {
+      ann.put(version_path(dataset, version), json.encode(profile.made_possible()))
+    }
+    :withdraw(dataset, version) => ann.delete(version_path(dataset, version))
+    :crash => {
+      kill()
+      start([])
+      ann.get("/healthz")
+    }
+  }
+
+  reply.status()
+}
+
+data Shown is Json { inherits: List<Parent>, contract: Resolved }
+data Violation { column: Text?, rule: Text }
+
+data Verdict is Json {
+  dataset: Dataset,
+  version: Version,
+  passed: Bool,
+  violations: List<Violation>,
+}
+
+fn Model.expect_verdict(self, ann: TestClient, path: Str, dataset: Dataset, version: Version) {
+  reply = ann.get(path)
+  profile = @versions.get((dataset, version)) else {
+    expect reply.status() == 404
+    return
+  }
+
+  verdict = json.decode<Verdict>(reply.body)
+  expected = @resolved(@contracts[dataset]).violations(profile)
+  expect verdict.dataset == dataset and verdict.version == version
+  expect verdict.violations.map(it => "{it.column else "-"} {it.rule}").sorted()
+    == expected.sorted()
+  expect verdict.passed == expected.is_empty()
+}
+
+// Asking for every verdict also fills the cache, so the next step has entries to make stale.
+fn Model.expect_agreement(self, ann: TestClient) {
+  for dataset in Dataset.all {
+    if @contracts.get(dataset) is some(contract) {
+      shown = json.decode<Shown>(ann.get("/datasets/{dataset.name}/contract/resolved").body)
+      expect shown == Shown { inherits: @ancestors(contract), contract: @resolved(contract) }
+    }
+
+    for version in Version.all {
+      @expect_verdict(ann, "{version_path(dataset, version)}/verdict", dataset, version)
+    }
+
+    // If it has no versions, any name will do.
+    latest = @versions.keys().last_where(key => key.0 == dataset)?.1 else :v1
+    @expect_verdict(ann, "/datasets/{dataset.name}/verdict", dataset, latest)
+  }
+}
+
+// Orders inherits every kind of rule through a diamond, so that even one step has some to lift.
+fn first_steps() -> List<Step> {
+  strict = Rules { kind: some(:int), nullable: false, allowed: some(some([:red])) }
+  breaks_each = Statistics { kind: :text, nulls: 1, values: some([:red, :green]) }
+  keeps_each = Statistics { kind: :int, values: some([:red]) }
+  [
+    :define(:a, Body { columns: Columns { x: strict }, min_rows: some(1), max_rows: some(2) }),
+    :define(:b, Body { extends: [:a] }),
+    :define(:c, Body { extends: [:a] }),
+    :set_contract(:orders, Body { extends: [:b, :c] }),
+    :set_contract(:users, Body { extends: [:b] }),
+    :post(:orders, :v1, Profile { rows: 3, columns: Columns { x: breaks_each, y: keeps_each } }),
+    :post(:users, :v1, Profile { rows: 2, columns: Columns { x: keeps_each, y: breaks_each } }),
+  ]
+}
+
+fn run(steps: [Step]) {
   with_server(() => {
     ann = sign_up("ann")
     var model = Model {}
-    for node in Node.all {
-      model.bodies[node.name] = Body { extends: [], min_rows: none }
-    }
-
-    for parent in Parent.all { _ = ann.put("/definitions/{parent.name}", `{}`) }
-    _ = ann.put("/datasets/orders/contract", `{}`)
-    model.run(ann, :post(1))
-
+    for step in first_steps() { expect send(ann, step) == model.apply(step) }
+    model.expect_agreement(ann)
     for step in steps {
-      model.run(ann, step)
-      resolved = ann.get("/datasets/orders/contract/resolved").json_at("contract.min_rows").to_int()
-      if resolved is some(least) {
-        expect model.candidates().has(least)
-      } else {
-        expect model.candidates().is_empty()
-      }
-
-      expect ann.get("/datasets/orders/verdict").json_at("passed")
-        == "{model.rows >= (resolved else 0)}"
+      expect send(ann, step) == model.apply(step)
+      model.expect_agreement(ann)
     }
   })
+}
+
+type Steps = List<Step> where it.size <= 40
+
+test "after any edits, each verdict is the model's" (steps: Steps) with scenarios {
+  set_time_limit(120s)
+  run(steps)
+}
+
+test "each rule can be lifted at each depth, and comes back when that's undone" with scenarios {
+  lifts: List<Body> = [
+    Body { min_rows: some(none) },
+    Body { max_rows: some(none) },
+    Body { columns: Columns { x: Rules { kind: some(none) } } },
+    Body { columns: Columns { x: Rules { nullable: true } } },
+    Body { columns: Columns { x: Rules { allowed: some(none) } } },
+  ]
+
+  var steps = List<Step>()
+  for lift in lifts {
+    for body in [lift, Body {}] { steps.push(:define(:b, Body { ..body, extends: [:a] })) }
+    for body in [lift, Body {}] {
+      steps.push(:set_contract(:orders, Body { ..body, extends: [:b, :c] }))
+    }
+  }
+
+  run(steps)
 }
