@@ -8,7 +8,7 @@ import ./contract { Name }
 import ./judging
 import ./pages
 import ./quotas
-import ./state { database }
+import ./state { database, State }
 
 pub fn add_routes(edit router: http.Router<Text>) {
   router.with(quotas.resolving_routes, group => group.read("GET /", show))
@@ -40,12 +40,20 @@ fn show(visitor: IfSignedIn<Text>, request: Request, watched: Watched) -> Respon
   page.html(200, pages.dashboard(datasets, cards))
 }
 
-// The page fetches itself again at each event. An edit to any definition sends one, since this runs
-// every second and can't afford to walk a lineage. The cache makes a needless fetch cheap.
+// The page fetches itself again at each event.
 fn events(caller: SignedIn<Text>, edit out: http.Stream, request: Request, watched: Watched) {
   updates.notify_on_change(request, caller.id, edit out, () => {
-    state = database.state()
-    latest = watched.dataset.filter_map(dataset => state.latest_version(dataset))
-    some((state.last_revision(), latest))
+    some(change_mark(database.state(), watched.dataset))
   })
+}
+
+// Differs after any change to what the page shows, and never comes back to what it was, since
+// several changes can fall between two looks. An edit to any definition changes it, as this runs
+// every second and can't afford to walk a lineage. The cache makes a needless fetch cheap.
+fn change_mark(state: State, datasets: [Name]) -> (Int, List<Int>) {
+  latest = datasets.filter_map(dataset => {
+    state.versions.get((dataset, try state.latest_version(dataset)))?.posting
+  })
+
+  (state.last_revision(), latest)
 }

@@ -1,5 +1,6 @@
 import server/scenarios { OpenStream, TestClient, anonymous }
 import ./scenes { extending, profile_of, sign_up, with_server }
+import ./state { Version }
 
 with scenarios
 
@@ -82,6 +83,31 @@ test "a live page is told of each change to what it shows" {
     _ = ann.put("/datasets/users/versions/v1", profile_of(rows: 1))
     expect not is_told(live)
   })
+}
+
+fn post(edit state: State, version: Name) {
+  posting = state.next_posting()
+  row = Version {
+    owner: "ann",
+    size: 1,
+    profile_id: "{posting}",
+    posted_at: Moment.epoch(),
+    posting,
+  }
+
+  state.versions.put(("orders", version), row)
+}
+
+// A scene's server looks after each save, but a busy one may only look every 10 s.
+test "a version that's replaced between two looks is noticed, though its name is the same" {
+  var state = State {}
+  post(edit state, "v1")
+  seen = change_mark(state, ["orders"])
+
+  post(edit state, "v2")
+  state.versions.remove(("orders", "v1"))  // It's not the latest, so this uses up no revision.
+  post(edit state, "v1")
+  expect change_mark(state, ["orders"]) != seen
 }
 
 test "the events need a session, and end with it" {
