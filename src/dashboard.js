@@ -1,10 +1,13 @@
 // Keeps the page of verdicts up to date, and sends the login form without leaving the page.
 const status = document.querySelector("#status");
 const retryMs = 3000;
+const maxSilenceMs = 45000; // The server sends a heartbeat every 15 s.
 
 let isConnected = false;
 let isStale = false; // The server has reported a change that no fetch has begun to cover.
 let isFetching = false;
+
+const sleep = (ms) => new Promise((resume) => setTimeout(resume, ms));
 
 function showStatus() {
   const isLive = isConnected && !isStale && !isFetching;
@@ -17,8 +20,12 @@ async function fetchVerdicts() {
   if (!response.ok) throw new Error(`the page got ${response.status}`);
   const page = new DOMParser().parseFromString(await response.text(), "text/html");
   const verdicts = page.querySelector("main");
-  if (verdicts) document.querySelector("main").replaceWith(verdicts);
-  else location.reload(); // The session has ended, so this is the login form.
+  if (verdicts) return document.querySelector("main").replaceWith(verdicts);
+
+  // The session has ended, so this is the login form. The old verdicts are on show until the reload
+  // is done, so this fetch never counts as finished.
+  location.reload();
+  await new Promise(() => {});
 }
 
 // Only one fetch runs at a time, so that an older answer can't replace a newer one.
@@ -33,27 +40,52 @@ async function refresh() {
       await fetchVerdicts();
     } catch {
       isStale = true;
-      await new Promise((resume) => setTimeout(resume, retryMs));
+      await sleep(retryMs);
     }
   }
   isFetching = false;
   showStatus();
 }
 
-function listen() {
-  const events = new EventSource(`/events${location.search}`);
-  events.addEventListener("changed", () => {
-    isConnected = true;
-    refresh();
-  });
-  events.addEventListener("error", () => {
+// Returns or throws once the stream is over. An EventSource hides the heartbeats, so it couldn't
+// tell a connection that has died from a quiet one.
+async function readEvents() {
+  const connection = new AbortController();
+  const abortIfSilent = () => setTimeout(() => connection.abort(), maxSilenceMs);
+  let watchdog = abortIfSilent();
+  try {
+    const options = { cache: "no-store", signal: connection.signal };
+    const response = await fetch(`/events${location.search}`, options);
+    if (!response.ok) {
+      refresh(); // If the session has ended, this leads to the login form.
+      return;
+    }
+
+    const reader = response.body.pipeThrough(new TextDecoderStream()).getReader();
+    let unfinishedLine = "";
+    for (let chunk = await reader.read(); !chunk.done; chunk = await reader.read()) {
+      clearTimeout(watchdog);
+      watchdog = abortIfSilent();
+      const lines = (unfinishedLine + chunk.value).split("\n");
+      unfinishedLine = lines.pop();
+      if (lines.includes("event: changed")) {
+        isConnected = true;
+        refresh();
+      }
+    }
+  } finally {
+    clearTimeout(watchdog);
+  }
+}
+
+// Each new stream begins with an event, which covers whatever was missed.
+async function listen() {
+  for (;;) {
+    await readEvents().catch(() => {});
     isConnected = false;
     showStatus();
-    // A browser reconnects by itself, unless the stream was refused.
-    if (events.readyState !== EventSource.CLOSED) return;
-    refresh();
-    setTimeout(listen, retryMs);
-  });
+    await sleep(retryMs);
+  }
 }
 
 async function logIn(event) {

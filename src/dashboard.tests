@@ -124,6 +124,6 @@ test "the events need a session, and end with it" {
 test "the page's script is served" {
   with_server(() => {
     expect anonymous().get("/").contains(`src="/dashboard.js"`)
-    expect anonymous().get("/dashboard.js").contains("EventSource")
+    expect anonymous().get("/dashboard.js").contains("/events")
   })
 }
