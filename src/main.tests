@@ -27,6 +27,7 @@ test "no route lets one team change what another owns" {
   set_time_limit(5m)
   access_test.run(with_server, set_up_team, [
     :shared("GET /"),
+    :shared("GET /dashboard.js"),
     :shared("GET /events"),
     :shared("GET /definitions/*"),
     :shared("GET /datasets"),
