@@ -9,10 +9,11 @@
 1. A version passes only if every rule of its resolved contract holds. A rule that the profile can't show to hold counts as violated.
 2. A failed verdict lists each violated rule once, with its column, and lists nothing else.
 3. A child's setting overrides its parent's, field by field, and what the child leaves out is inherited.
-4. No definition includes itself. An edit that would close a cycle is refused, with the whole cycle named.
+4. No definition includes itself. An edit that would close a cycle is refused, with the whole cycle named. Whatever is extended exists.
 5. Once any definition in a contract has changed, nobody is given a verdict from before the change.
 6. Only its owner changes a definition or a contract, and only a dataset's owner or its own pipelines post its versions.
 7. A version's profile never changes while that version exists.
+8. The page says "Live" only while its stream is open, and it has fetched every change that it was told of.
 
 ## Other rules
 - A column that the contract doesn't name is ignored. A child can lift an inherited column's rules, but not the need for the column.
@@ -29,6 +30,7 @@
 - The latest version is the one that was first posted most recently, whatever its name. A deleted version's name can be posted again, with any profile.
 - Deleting a dataset revokes its keys. A key gets 401 on a route that isn't for keys.
 - The page watches up to 100 datasets, and shows the first 100 violations of each, with a link to the rest.
+- If the page hears nothing for 45 s, it stops saying "Live" and connects again. Until then, it can't tell that its connection has died.
 - The name of a definition, a dataset or a version has 1 to 200 letters, digits or `_-.:+=`, and can't begin with a dot. A column's name may have 1,000 bytes, and a type 10,000.
 - A definition or a contract may take 1 MiB, and a profile 8 MiB.
 - An account may have 10,000 definitions and 10,000 contracts, with 16 MiB of each, and 100,000 versions with 8 GiB of profiles. A save past that gets 409.

@@ -74,17 +74,29 @@ An error is `{"error": CODE, "message": TEXT}`.
 
 ## What's proved
 
+**Verdicts**
 - Given a resolved contract and a profile, a verdict passes exactly when every rule holds, and lists each violated rule once, with its column, and nothing else. The wording of its messages is only tested.
-- Given a contract's layers in order, each resolved setting comes from the last layer that sets it.
-- The order of a contract's ancestors has every one of them, once, and after its own parents. A cycle that's named is a real one, from a name back to itself. It's only tested that a sound chain is accepted, that its order has nothing else, that unrelated parents go from left to right, and that the routes use it to build the layers and to refuse each cycle.
-- No route lets anyone but its owner change a definition or a contract, edits a stored version or profile, or deletes a dataset that has versions.
-- Every edit to a definition or a contract gets a higher revision than all earlier ones.
 
-These rely on the server library's store and sign-in.
+**Inheritance**
+- A contract is resolved from the stored rows of all of its ancestors and no others, each once and after its own parents, and then from its own. Each setting comes from the last of those that sets it. So a contract's own settings always win, and it needs each column that a parent names. That unrelated parents go from left to right is only tested.
+- No route can leave a cycle among the definitions, or a definition or a contract whose parent is missing. So gathering a stored contract's ancestors never panics. That it finishes is only tested.
+- The check on a definition's parents passes every edit that leaves the definitions sound, and a cycle that it names is a real one, from a name back to itself. The routes' replies are only tested.
+
+**No stale verdict**
+- If two requests have the same cache key, they have the same resolved contract and the same profile, whatever was changed between them. A verdict is looked up under its own key, and worked out from that contract and that profile.
+- Verdicts are only returned if a last look at each of their contracts passes, in data that's read after they were worked out. It passes exactly when neither the contract nor anything that it inherits has been saved or deleted since the try began. No route can reach the cache without it.
+- These rest on another proof, for every route: an edited row gets a higher number than all before it, and so does a version that's posted again.
+- The proof stops at the library. It doesn't show that the cache returns what was put under a key, or that the store gives its latest data. Nor does it show that a route asks about the dataset and version in its path, or finds the latest version. Those are tested. An edit can still be saved while a reply is on its way.
+
+**Stored data**
+- No route lets anyone but its owner change a definition or a contract, or deletes a dataset that has versions.
+- Each version has its profile, and no route edits a version, or changes or removes its profile while it exists.
+
+These rely on the server library's store and sign-in. What's proved of stored data holds from an empty store on, and data that an earlier build saved isn't checked at startup.
 
 ## What's checked at run time, or only tested
 
-- That no stale verdict is returned isn't proved as a whole. The cache's key is the revision of every layer, along with the profile's id, and each call checks those revisions again before it answers. That's tested against a model with no cache, and under races, crashes and disk faults.
 - Every change is checked for the quotas, and that only a dataset's owner or keys post its versions.
+- Generated edits, postings, deletions and crashes are run against a model that has no cache. It has every kind of rule, and the `null` that lifts one. Other tests have races, disk faults and an edit in the middle of a check.
 - Keys, the page's markup and its events are tested on a simulated server. test/largest.py sends the built one an 8 MiB profile, a chain of 10,000 definitions and a contract of 1.6 million columns.
-- The page's script, src/dashboard.js, has no test, and hasn't been run in a browser.
+- test/page.sh tests that the page's script doesn't say "Live" over an old verdict, in each order of four edits, replies and failures, and against the built server. It uses Node.js with a stand-in for the page, and is skipped if there's no `nodejs` command. The script hasn't been run in a browser.

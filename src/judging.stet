@@ -169,6 +169,7 @@ fn Subject.cached_verdict(self, request: Request) -> Verdict {
     identical(judged, self) and identical(@stored_profile(), some(profile))
   }
 
+  // A proof doesn't know that `read` passes on the State that it's given, so this names it again.
   cached.any_answer("verdicts", cache_lifetime, @key(), () => {
     now = Clock.now()
     saved_state.read(request, @found_in, _ => @judge(@found_in.profile(@posted.profile_id), now))

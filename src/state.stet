@@ -244,7 +244,7 @@ pub State is saved_state.Stored {
     kept_never_edited = tx.keeps_rule("a version is never edited", never_edited)
     proved require kept_never_edited
 
-    // The same goes for a version that's deleted and posted again.
+    // This keeps a version that's deleted and posted again from getting the old one's verdict.
     (last_posting, new_last_posting) = (before.last_posting(), after.last_posting())
     numbered = last_posting <= new_last_posting
       and versions.all_changes(before.versions, (_, _, now) => {
@@ -279,6 +279,7 @@ pub State is saved_state.Stored {
 
     quotas.guard(before, after, edit tx)
 
+    // These never run. They say what the rules above add up to (validity.stet).
     if not tx.skips_proof {
       proved require if before.is_valid() { after.is_valid() }
       proved require if before.is_valid() { profile_stays }
