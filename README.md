@@ -84,7 +84,7 @@ An error is `{"error": CODE, "message": TEXT}`.
 
 **No stale verdict**
 - If two requests have the same cache key, they have the same resolved contract and the same profile, whatever was changed between them. A verdict is looked up under its own key, and worked out from that contract and that profile.
-- Verdicts are only returned if a last look at each of their contracts passes, in data that's read after they were worked out. It passes exactly when neither the contract nor anything that it inherits has been saved or deleted since the try began. No route can reach the cache without it.
+- Verdicts are only returned if a last look at each of their contracts passes, in data that's read after they were worked out. It passes exactly when neither the contract nor anything that it inherits has been saved or deleted since it was read for the check. No route can reach the cache without it.
 - These rest on another proof, for every route: an edited row gets a higher number than all before it, and so does a version that's posted again.
 - The proof stops at the library. It doesn't show that the cache returns what was put under a key, or that the store gives its latest data. Nor does it show that a route asks about the dataset and version in its path, or finds the latest version. Those are tested. An edit can still be saved while a reply is on its way.
 

@@ -158,6 +158,8 @@ pub fn State.fault_of(self, name: Name) -> lineage.Broken? {
     @has_parents_of(@definitions.row(name)) and @is_on_no_cycle(name)
   }
 
+  claim if result is some(:cycle(names)) { @is_cycle(names) }
+
   // So no edit is refused that would leave the definitions sound.
   claim if @has_every_parent() and @has_no_cycle() { result is none }
 
