@@ -1,4 +1,6 @@
+import server/cached
 import server/scenarios { OpenStream, TestClient, anonymous }
+import ./main as service
 import ./scenes { extending, profile_of, sign_up, with_server }
 import ./state { Version }
 
@@ -58,6 +60,27 @@ test "a long verdict is cut short, with a link to all of it" {
     shown = ann.get("/?dataset=orders").body
     expect shown.count("is missing") == 100 and shown.contains("See all 101 violations")
     expect shown.contains("/datasets/orders/versions/v1/verdict")
+  })
+}
+
+// The real server, with a cache that a test can fill.
+fn main() -> u8 {
+  with cached.Store = cached.MemoryStore.new(1 << 20) { service.main() }
+}
+
+// Each check puts its answer in the cache.
+fn checks_so_far() -> Int { cached.Store.add.calls.size }
+
+test "a page isn't worked out again, though its verdicts are larger than the cache" {
+  scenarios.run(main, () => {
+    ann = publisher()
+    _ = ann.put("/datasets/users/versions/v1", profile_of(rows: 5))
+    columns = List.filled_by(12_000, i => "\"c{i}\":\{}").join(",")
+    _ = ann.put("/definitions/base", "\{\"columns\":\{{columns}}}")
+    for _ in 0..2 {
+      expect ann.get("/?dataset=orders&dataset=users").body.count("See all 12,000") == 2
+      expect checks_so_far() == 2
+    }
   })
 }
 

@@ -84,6 +84,21 @@ def many_columns():
     assert len(verdict["violations"]) == len(resolved["contract"]["columns"]) == 16 * 104_000
 
 
+def full_page():
+    """Each of the page's 100 datasets has 100 violations, which quote two of the longest types."""
+    sign_up("full")
+    names = [f"c{i}" for i in range(100)]
+    call(201, "PUT", "/definitions/long", {"columns": {name: {"type": "<" * 10_000} for name in names}})
+    profile = {"rows": 0, "columns": {name: {"type": ">" * 10_000, "nulls": 0} for name in names}}
+    datasets = [f"full{i}" for i in range(100)]
+    for dataset in datasets:
+        call(201, "PUT", f"/datasets/{dataset}/contract", {"extends": ["long"]})
+        call(201, "PUT", f"/datasets/{dataset}/versions/v1", profile)
+    path = "/?" + "&".join(f"dataset={dataset}" for dataset in datasets)
+    for label in ["show a full page", "show it again"]:
+        assert call(200, "GET", path, label=label).count("has 100 violations") == 100
+
+
 def deep_contract():
     """A profile of 8 MiB of values meets a chain of 10,000 definitions. Returns its verdict."""
     sign_up("deep")
@@ -116,6 +131,7 @@ server = start()
 try:
     wide_profile()
     many_columns()
+    full_page()
     deep_contract()
 
     server.kill()
