@@ -1,8 +1,10 @@
+import json
 import server/cached
 import server/scenarios { OpenStream, TestClient, anonymous }
 import ./main as service
 import ./scenes { extending, profile_of, sign_up, with_server }
 import ./state { Version }
+import ./violations { Rule }
 
 with scenarios
 
@@ -81,6 +83,65 @@ test "a page isn't worked out again, though its verdicts are larger than the cac
       expect ann.get("/?dataset=orders&dataset=users").body.count("See all 12,000") == 2
       expect checks_so_far() == 2
     }
+  })
+}
+
+// Returns a definition and a profile that break `rule` in each of these columns.
+fn breaking(rule: Rule, names: [Text], text: Str) -> (Text, Text) {
+  var wanted = json.object(), actual = json.object()
+  for name in names {
+    wanted = wanted.object(name, match rule {
+      :type_name => json.object().put("type", "not {text}")
+      :allowed => json.object().put("allowed", List<Text>())
+      else => json.object()
+    })
+
+    if rule is not :present {
+      values = List.filled_by(10, i => "{i}{text.first_bytes(100)}")
+      column = json.object().put("type", text).put("nulls", 0).put("values", values)
+      actual = actual.object(name, column)
+    }
+  }
+
+  (
+    json.object().object("columns", wanted).finish(),
+    json.object().put("rows", 10).object("columns", actual).finish(),
+  )
+}
+
+// Each case makes two verdicts that are too large to be cached together, by the count of their
+// violations, or by any text that one quotes.
+test "whatever makes a verdict large, its card is small, true and worked out once" {
+  set_time_limit(120s)
+  (rule, name_size, text_size, count) = each(
+    (Rule.present, 5, 0, 12_000),
+    (Rule.present, 1_000, 0, 600),
+    (Rule.type_name, 5, 400, 700),
+    (Rule.type_name, 1_000, 9_990, 30),
+    (Rule.allowed, 5, 100, 600),
+    (Rule.allowed, 1_000, 100, 300),
+  )
+
+  scenarios.run(main, () => {
+    ann = publisher()
+    names = List.filled_by(count, i => i.zero_pad(name_size))
+    (definition, profile) = breaking(rule, names, "x".repeat(text_size))
+    expect ann.put("/definitions/base", definition).status() == 200
+    for dataset in ["orders", "users"] {
+      expect ann.put("/datasets/{dataset}/versions/v2", profile).status() == 201
+    }
+
+    shown = ann.get("/?dataset=orders&dataset=users").body
+    expect shown.size < 2 * 80_000
+    expect ann.get("/?dataset=orders&dataset=users").body == shown and checks_so_far() == 2
+
+    // Each card begins as the whole verdict does, which is still given in full.
+    whole = ann.get("/datasets/orders/verdict")
+    expect whole.body.size > 1 << 19 and whole.int_at("violations.size") == count
+    expect shown.count("See all {count.with_commas()} violations") == 2
+    listed = shown.count("<code>") / 2
+    expect listed > 0
+    for name in names[..listed] { expect shown.count("<code>{name}</code>") == 2 }
   })
 }
 
