@@ -27,7 +27,8 @@ fn show(visitor: IfSignedIn<Text>, request: Request, watched: Watched) -> Respon
   judged = judging.current_each(
     request,
     state => datasets.filter_map(dataset => (dataset, try state.latest_version(dataset))),
-    verdict => (verdict.dataset, pages.verdict(verdict)),
+    :brief,
+    brief => (brief.verdict.dataset, pages.verdict(brief)),
   )
 
   summaries = Map.of_pairs(judged)

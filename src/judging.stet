@@ -15,6 +15,10 @@ const cache_lifetime = 24h
 
 const max_tries = 5
 
+// A verdict can have far more than a person would read, or than the cache could hold for a page.
+const max_brief_violations = 100
+const max_brief_bytes = 64 << 10
+
 // `resolution` rises whenever the contract or anything that it inherits from is saved.
 pub data Verdict is Json {
   dataset: Text,
@@ -24,6 +28,34 @@ pub data Verdict is Json {
   resolution: Int,
   posted_at: Moment,
   checked_at: Moment,
+}
+
+pub type Length = whole | brief
+
+// `verdict` has just the first violations if it's brief. `violation_count` counts them all.
+pub data Excerpt is Json { verdict: Verdict, violation_count: Size }
+
+fn Verdict.excerpt(take self, length: Length) -> Excerpt {
+  claim result.violation_count == @violations.size
+  claim result.verdict
+    == Verdict { ..self, violations: @violations[..result.verdict.violations.size] }
+  claim if length is :whole { result.verdict == self }
+
+  violation_count = @violations.size
+  var verdict = self
+  if length is :brief { verdict.violations.truncate(brief_count(verdict.violations)) }
+  Excerpt { verdict, violation_count }
+}
+
+// Any one violation fits, since the texts that it quotes are limited.
+fn brief_count(found: [Violation]) -> Size {
+  var bytes = 0
+  for at, violation in found.first_items(max_brief_violations) {
+    bytes += (violation.column?.size else 0) + violation.message.size
+    if bytes > max_brief_bytes { return at }
+  }
+
+  min(found.size, max_brief_violations)
 }
 
 // What a verdict is about: one posting of a version, and every layer of its contract. It keeps the
@@ -60,21 +92,36 @@ fn subject(state: Frozen<State>, dataset: Name, version: Name) -> Subject {
 // A revision names one content for good, so this list stands for the fully resolved contract, and
 // a hit needn't merge the layers. An edit to any of them leads to another key, so no entry ever has
 // to be removed.
-data Key is Json { dataset: Text, version: Text, posting: Int, revisions: List<Int> }
+data Key is Json {
+  dataset: Text,
+  version: Text,
+  posting: Int,
+  revisions: List<Int>,
+  length: Length,
+}
 
-fn Subject.key(self) -> Key {
+fn Subject.key(self, length: Length) -> Key {
   Key {
     dataset: @dataset,
     version: @version,
     posting: @posted.posting,
     revisions: @layers.revisions(),
+    length,
   }
 }
 
 // A cached verdict is the one that a new check would give, whatever was changed in between.
-pub proof fn one_key_has_one_verdict(a: Subject, b: Subject, profile: Profile, now: Moment) {
-  require a.found_in.is_valid() and b.found_in.follows(a.found_in) and a.key() == b.key()
+pub proof fn one_key_has_one_verdict(
+  a: Subject,
+  b: Subject,
+  lengths: (Length, Length),
+  profile: Profile,
+  now: Moment,
+) {
+  require a.found_in.is_valid() and b.found_in.follows(a.found_in)
+  require a.key(lengths.0) == b.key(lengths.1)
 
+  claim lengths.0 == lengths.1
   claim identical(a.layers.rows, b.layers.rows) and a.layers.resolved() == b.layers.resolved()
   claim identical(a.stored_profile(), b.stored_profile()) and a.stored_profile() is not none
   claim a.judge(profile, now) == b.judge(profile, now)
@@ -90,7 +137,9 @@ pub fn current(
   dataset: Name,
   version_in: pure fn(State) -> Name fails error.Error,
 ) -> Verdict {
-  current_each(request, state => [(dataset, version_in(state))], verdict => verdict)[0]
+  claim before current_each<Verdict>(_, _, length, _) { length is :whole }
+
+  current_each(request, state => [(dataset, version_in(state))], :whole, whole => whole.verdict)[0]
 }
 
 // Returns what `show` makes of the verdict on each version that `find` names. Checks can take a
@@ -98,7 +147,8 @@ pub fn current(
 pub fn current_each<T: Copy + Owned>(
   request: Request,
   find: Find,
-  show: fn(take Verdict) -> T,
+  length: Length,
+  show: fn(take Excerpt) -> T,
 ) -> List<T> {
   // The last look is at just the subjects of the verdicts that are returned, and comes after them.
   claim if succeeds {
@@ -112,13 +162,15 @@ pub fn current_each<T: Copy + Owned>(
     after show_each returned _ { are_current called }
   }
 
+  claim before show_each<T>(_, _, cut_to, _) { cut_to == length }
+
   for _ in 0..max_tries {
     state = database.state()
     subjects = saved_state.read(request, state, stored => {
       find(stored).map(((dataset, version)) => subject(state, dataset, version))
     })
 
-    shown = show_each(request, subjects, show)
+    shown = show_each(request, subjects, length, show)
     if are_current(subjects) { return shown }
   }
 
@@ -131,13 +183,14 @@ pub fn current_each<T: Copy + Owned>(
 fn show_each<T: Copy + Owned>(
   request: Request,
   subjects: [Subject],
-  show: fn(take Verdict) -> T,
+  length: Length,
+  show: fn(take Excerpt) -> T,
 ) -> List<T> {
-  claim before Subject.cached_verdict(found, _) {
-    any listed in subjects { identical(listed, found) }
+  claim before Subject.cached_verdict(found, _, cut_to) {
+    cut_to == length and any listed in subjects { identical(listed, found) }
   }
 
-  subjects.map(found => show(found.cached_verdict(request)))
+  subjects.map(found => show(found.cached_verdict(request, length)))
 }
 
 // This doesn't wait, so that an edit has the least time to slip in after it.
@@ -159,20 +212,26 @@ fn Subject.is_current(self, latest: State) -> Bool {
     or @layers.have_their_revisions_in(latest, @dataset)
 }
 
-fn Subject.cached_verdict(self, request: Request) -> Verdict {
-  claim before cached.any_answer<Key, Verdict>(_, _, key, _) { key == @key() }
+// A brief verdict has an entry of its own. If it were cut from the whole one's, a page of large
+// verdicts would push each of them out of the cache before it was asked for again.
+fn Subject.cached_verdict(self, request: Request, length: Length) -> Excerpt {
+  claim before cached.any_answer<Key, Excerpt>(_, _, key, _) { key == @key(length) }
   claim if succeeds {
-    last cached.any_answer<Key, Verdict> returned kept and kept == result
+    last cached.any_answer<Key, Excerpt> returned kept and kept == result
   }
 
   claim before Subject.judge(judged, profile, _) {
     identical(judged, self) and identical(@stored_profile(), some(profile))
   }
 
+  claim before Verdict.excerpt(_, cut_to) { cut_to == length }
+
   // A proof doesn't know that `read` passes on the State that it's given, so this names it again.
-  cached.any_answer("verdicts", cache_lifetime, @key(), () => {
+  cached.any_answer("verdicts", cache_lifetime, @key(length), () => {
     now = Clock.now()
-    saved_state.read(request, @found_in, _ => @judge(@found_in.profile(@posted.profile_id), now))
+    saved_state.read(request, @found_in, _ => {
+      @judge(@found_in.profile(@posted.profile_id), now).excerpt(length)
+    })
   })
 }
 

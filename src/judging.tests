@@ -67,23 +67,19 @@ fn ask_during_edits(
   edits: Int,
 ) -> Interrupted {
   var tries = 0
-  verdicts = current_each(
-    request,
-    _ => [("users", "v1"), ("orders", "v1")],
-    verdict => {
-      if verdict.dataset == "orders" {
-        tries += 1
-        if tries <= edits {
-          database.change(caller, (state, tx) => {
-            row = state.revise(tx, Definition { min_rows: some(6) })
-            state.definitions.put(name, row)
-          })
-        }
+  verdicts = current_each(request, _ => [("users", "v1"), ("orders", "v1")], :whole, whole => {
+    if whole.verdict.dataset == "orders" {
+      tries += 1
+      if tries <= edits {
+        database.change(caller, (state, tx) => {
+          row = state.revise(tx, Definition { min_rows: some(6) })
+          state.definitions.put(name, row)
+        })
       }
+    }
 
-      verdict
-    },
-  ) catch error.Error { status: 503, .. } {
+    whole.verdict
+  }) catch error.Error { status: 503, .. } {
     // The library would send it as 500, since this route has saved something.
     return Interrupted { verdicts: [], tries, is_unavailable: true }
   }

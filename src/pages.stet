@@ -1,13 +1,10 @@
 // The markup of the consumers' page.
 import markup
 import ./contract { Name }
-import ./judging { Verdict }
+import ./judging { Excerpt }
 import ./violations { Violation }
 
 pub const max_watched = 100
-
-// A verdict can have far more than a person would read, so the page links to the rest.
-const max_shown_violations = 100
 
 const style: Html = embed "pages.style.html"
 
@@ -84,13 +81,14 @@ pub fn no_verdict(has_contract: Bool) -> Html {
   }
 }
 
-pub fn verdict(shown: Verdict) -> Html {
+pub fn verdict(brief: Excerpt) -> Html {
+  shown = brief.verdict
   about = "Version {shown.version}, posted at {shown.posted_at}"
   if shown.passed { return "<p><b class='passed'>Passed</b> {about}</p>" }
 
-  rows = shown.violations.first_items(max_shown_violations).map(violation_row)
-  count = shown.violations.size.with_noun("violation", "violations")
-  more: Html = if rows.size < shown.violations.size {
+  rows = shown.violations.map(violation_row)
+  count = brief.violation_count.with_noun("violation", "violations")
+  more: Html = if rows.size < brief.violation_count {
     "<p><a href='/datasets/{shown.dataset}/versions/{shown.version}/verdict'>See all {count}</a></p>"
   } else {
     ""
