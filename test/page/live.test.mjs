@@ -19,7 +19,7 @@ class Scene {
   timers = new Set();
 
   tab = openTab(url, page(0), {
-    fetch: (path, options) => (path === url ? this.#page() : this.#events(path, options)),
+    fetch: (path, options) => (path === url ? this.#page(options) : this.#events(path, options)),
     setTimeout: (run, ms) => {
       const timer = { run, at: this.now + ms };
       this.timers.add(timer);
@@ -29,9 +29,16 @@ class Scene {
   });
 
   // The answer is from when it was asked for, however late it arrives.
-  #page() {
+  #page({ signal } = {}) {
     const html = page(this.revision);
-    return new Promise((resolve, reject) => this.fetches.push({ html, resolve, reject }));
+    return new Promise((resolve, reject) => {
+      const fetch = { html, resolve, reject, signal };
+      this.fetches.push(fetch);
+      signal?.addEventListener("abort", () => {
+        this.fetches = this.fetches.filter((other) => other !== fetch);
+        reject(signal.reason);
+      });
+    });
   }
 
   async #events(path, { signal }) {
@@ -70,6 +77,11 @@ class Scene {
   lose() {
     this.fetches.pop()?.reject(new Error("the server can't be reached"));
     return settle();
+  }
+
+  // The fetch's connection dies, and nothing tells the page.
+  hang() {
+    this.fetches.pop();
   }
 
   async wait(seconds) {
@@ -126,6 +138,20 @@ test("a connection that dies silently is given up, and a quiet one is kept", asy
   await scene.wait(45);
   scene.expect("Reconnecting…", 0);
   await scene.wait(3);
+  await scene.answer();
+  scene.expect("Live", 1);
+});
+
+test("a fetch whose connection dies silently is given up, and made again", async () => {
+  const scene = await liveScene();
+  await scene.edit();
+  scene.hang();
+  for (let i = 0; i < 4; i++) {
+    await scene.wait(15);
+    await scene.send(":\n\n");
+    scene.expect("Updating…", 0);
+  }
+
   await scene.answer();
   scene.expect("Live", 1);
 });
