@@ -84,6 +84,23 @@ class Scene {
     this.fetches.pop();
   }
 
+  // Answers with just the headers, and returns the stream that the body would follow on.
+  beginAnswer() {
+    const fetch = this.fetches.pop();
+    let stream;
+    const body = new ReadableStream({ start: (started) => (stream = started) });
+    fetch?.signal?.addEventListener("abort", () => stream.error(fetch.signal.reason));
+    fetch?.resolve(new Response(body));
+    return stream;
+  }
+
+  async waitWithHeartbeats(seconds) {
+    for (let left = seconds; left > 0; left -= 15) {
+      await this.send(":\n\n");
+      await this.wait(Math.min(left, 15));
+    }
+  }
+
   async wait(seconds) {
     for (let i = 0; i < seconds; i++) {
       this.now += 1000;
@@ -146,14 +163,24 @@ test("a fetch whose connection dies silently is given up, and made again", async
   const scene = await liveScene();
   await scene.edit();
   scene.hang();
-  for (let i = 0; i < 4; i++) {
-    await scene.wait(15);
-    await scene.send(":\n\n");
-    scene.expect("Updating…", 0);
-  }
-
+  await scene.waitWithHeartbeats(60);
+  scene.expect("Updating…", 0);
   await scene.answer();
   scene.expect("Live", 1);
+});
+
+test("a page that arrives slowly is waited for", async () => {
+  const scene = await liveScene();
+  await scene.edit();
+  const body = scene.beginAnswer();
+  for (const byte of Buffer.from(page("é"))) {
+    await scene.waitWithHeartbeats(40);
+    body.enqueue(Buffer.of(byte));
+  }
+
+  body.close();
+  await settle();
+  scene.expect("Live", "é");
 });
 
 test("once the session has ended, the page reloads and is never live again", async () => {
@@ -180,6 +207,8 @@ const steps = {
   answer: (scene) => scene.answer(),
   fail: (scene) => scene.answer({ status: 503 }),
   lose: (scene) => scene.lose(),
+  hang: (scene) => scene.hang(),
+  stall: (scene) => (scene.beginAnswer(), settle()),
   cut: (scene) => scene.cut(),
   close: (scene) => scene.cut({ cleanly: true }),
   wait: (scene) => scene.wait(3),
@@ -199,6 +228,10 @@ test("in any order of four events, a live page is current, and it ends up live",
       await steps[step](scene);
       const isCurrent = scene.stream !== null && scene.tab.verdicts === `${scene.revision}`;
       assert.ok(isCurrent || (scene.tab.status !== "Live" && scene.tab.isDimmed), `${sequence}`);
+    }
+
+    if (sequence.includes("hang") || sequence.includes("stall")) {
+      await scene.waitWithHeartbeats(45);
     }
 
     await scene.wait(3);
