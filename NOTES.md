@@ -30,7 +30,7 @@
 - The latest version is the one that was first posted most recently, whatever its name. A deleted version's name can be posted again, with any profile.
 - Deleting a dataset revokes its keys. A key gets 401 on a route that isn't for keys.
 - The page watches up to 100 datasets, and shows the first 100 violations of each, or as many as fit in 64 KiB, with a link to the rest. Only that part is cached for it, so the page and the API each check a version once.
-- If the page hears nothing for 45 s, it stops saying "Live" and connects again. Until then, it can't tell that its connection has died.
+- If the page hears nothing for 45 s, it stops saying "Live" and connects again. Until then, it can't tell that its connection has died. A fetch of the verdicts that's silent for as long is made again too.
 - The name of a definition, a dataset or a version has 1 to 200 letters, digits or `_-.:+=`, and can't begin with a dot. A column's name may have 1,000 bytes, and a type 10,000.
 - A definition or a contract may take 1 MiB, and a profile 8 MiB.
 - An account may have 10,000 definitions and 10,000 contracts, with 16 MiB of each, and 100,000 versions with 8 GiB of profiles. A save past that gets 409.

@@ -15,10 +15,34 @@ function showStatus() {
   document.body.classList.toggle("stale", !isLive);
 }
 
+// Passes on the reply's text as it arrives, and returns whether the server accepted the request. It
+// throws if the connection fails, or is silent for so long that it must have died.
+async function read(path, onText) {
+  const connection = new AbortController();
+  const abortIfSilent = () => setTimeout(() => connection.abort(), maxSilenceMs);
+  let watchdog = abortIfSilent();
+  try {
+    const response = await fetch(path, { cache: "no-store", signal: connection.signal });
+    if (!response.ok) return false;
+
+    const reader = response.body.getReader();
+    const decoder = new TextDecoder();
+    for (let chunk = await reader.read(); !chunk.done; chunk = await reader.read()) {
+      clearTimeout(watchdog);
+      watchdog = abortIfSilent();
+      onText(decoder.decode(chunk.value, { stream: true }));
+    }
+    return true;
+  } finally {
+    clearTimeout(watchdog);
+  }
+}
+
 async function fetchVerdicts() {
-  const response = await fetch(location.href);
-  if (!response.ok) throw new Error(`the page got ${response.status}`);
-  const page = new DOMParser().parseFromString(await response.text(), "text/html");
+  let html = "";
+  const isAccepted = await read(location.href, (text) => (html += text));
+  if (!isAccepted) throw new Error("the page was refused");
+  const page = new DOMParser().parseFromString(html, "text/html");
   const verdicts = page.querySelector("main");
   if (verdicts) return document.querySelector("main").replaceWith(verdicts);
 
@@ -50,32 +74,16 @@ async function refresh() {
 // Returns or throws once the stream is over. An EventSource hides the heartbeats, so it couldn't
 // tell a connection that has died from a quiet one.
 async function readEvents() {
-  const connection = new AbortController();
-  const abortIfSilent = () => setTimeout(() => connection.abort(), maxSilenceMs);
-  let watchdog = abortIfSilent();
-  try {
-    const options = { cache: "no-store", signal: connection.signal };
-    const response = await fetch(`/events${location.search}`, options);
-    if (!response.ok) {
-      refresh(); // If the session has ended, this leads to the login form.
-      return;
+  let unfinishedLine = "";
+  const isAccepted = await read(`/events${location.search}`, (text) => {
+    const lines = (unfinishedLine + text).split("\n");
+    unfinishedLine = lines.pop();
+    if (lines.includes("event: changed")) {
+      isConnected = true;
+      refresh();
     }
-
-    const reader = response.body.pipeThrough(new TextDecoderStream()).getReader();
-    let unfinishedLine = "";
-    for (let chunk = await reader.read(); !chunk.done; chunk = await reader.read()) {
-      clearTimeout(watchdog);
-      watchdog = abortIfSilent();
-      const lines = (unfinishedLine + chunk.value).split("\n");
-      unfinishedLine = lines.pop();
-      if (lines.includes("event: changed")) {
-        isConnected = true;
-        refresh();
-      }
-    }
-  } finally {
-    clearTimeout(watchdog);
-  }
+  });
+  if (!isAccepted) refresh(); // If the session has ended, this leads to the login form.
 }
 
 // Each new stream begins with an event, which covers whatever was missed.

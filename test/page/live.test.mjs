@@ -29,12 +29,12 @@ class Scene {
   });
 
   // The answer is from when it was asked for, however late it arrives.
-  #page({ signal } = {}) {
+  #page({ signal }) {
     const html = page(this.revision);
     return new Promise((resolve, reject) => {
       const fetch = { html, resolve, reject, signal };
       this.fetches.push(fetch);
-      signal?.addEventListener("abort", () => {
+      signal.addEventListener("abort", () => {
         this.fetches = this.fetches.filter((other) => other !== fetch);
         reject(signal.reason);
       });
@@ -89,7 +89,7 @@ class Scene {
     const fetch = this.fetches.pop();
     let stream;
     const body = new ReadableStream({ start: (started) => (stream = started) });
-    fetch?.signal?.addEventListener("abort", () => stream.error(fetch.signal.reason));
+    fetch?.signal.addEventListener("abort", () => stream.error(fetch.signal.reason));
     fetch?.resolve(new Response(body));
     return stream;
   }
@@ -231,7 +231,10 @@ test("in any order of four events, a live page is current, and it ends up live",
     }
 
     if (sequence.includes("hang") || sequence.includes("stall")) {
-      await scene.waitWithHeartbeats(45);
+      for (let i = 0; i < 3; i++) {
+        await scene.waitWithHeartbeats(15);
+        await scene.answer();
+      }
     }
 
     await scene.wait(3);

@@ -49,7 +49,7 @@ export function openTab(url, html, world) {
     AbortController,
     DOMParser,
     FormData,
-    TextDecoderStream,
+    TextDecoder,
     URLSearchParams,
     ...world,
   });
