@@ -26,6 +26,17 @@ test "a version can be posted again, but not with another profile" {
   })
 }
 
+test "a retry is accepted though it lists a column's values in another order" {
+  with_server(() => {
+    ann = owner_of_orders()
+    profile = `{"rows":2,"columns":{"a":{"type":"t","nulls":0,"values":["x","y"]}}}`
+    expect ann.put(v1, profile).status() == 201
+    expect ann.put(v1, profile.replace(`"x","y"`, `"y","x"`)).status() == 200
+    expect ann.put(v1, profile.replace(`"x","y"`, `"x","z"`)).status() == 409
+    expect ann.get(v1).body == profile
+  })
+}
+
 test "of two profiles that race for one version, the one that's acknowledged is kept" {
   with_server(() => {
     ann = owner_of_orders()
