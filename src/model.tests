@@ -55,6 +55,15 @@ fn Statistics.made_possible(self, rows: Rows) -> Statistics {
   if @values?.size == 0 { Statistics { ..self, values: none } } else { self }
 }
 
+// What a profile says of the data. That's which values a column has, and not how they're listed.
+fn Profile.meaning(self) -> (Rows, List<(Kind, Rows, List<Value>?)?>) {
+  columns = Column.all.map(name => @columns.at(name).map(column => {
+    (column.kind, column.nulls, column.values.map(values => Value.all.filter(it => values.has(it))))
+  }))
+
+  (@rows, columns)
+}
+
 type Step =
   | define(Parent, Body)
   | undefine(Parent)
@@ -176,7 +185,7 @@ fn Model.apply(edit self, step: Step) -> Int {
     :post(dataset, version, profile) => {
       if not @contracts.has(dataset) { return 404 }
       if @versions.get((dataset, version)) is some(existing) {
-        return if existing == profile.made_possible() { 200 } else { 409 }
+        return if existing.meaning() == profile.made_possible().meaning() { 200 } else { 409 }
       }
 
       @versions[(dataset, version)] = profile.made_possible()
@@ -292,6 +301,30 @@ type Steps = List<Step> where it.size <= 40
 test "after any edits, each verdict is the model's" (steps: Steps) with scenarios {
   set_time_limit(120s)
   run(steps)
+}
+
+// Generated steps seldom post two profiles that are nearly the same.
+test "a repeat is accepted just if it says the same of the data" (
+  first: Profile,
+  other: Statistics,
+  values: Few<Value>,
+) with scenarios {
+  set_time_limit(120s)
+  x = Statistics { kind: :text, values }
+  posted = Profile { rows: 3, columns: Columns { ..first.columns, x } }
+  alternatives: List<Statistics?> = [
+    Statistics { ..x, values: values.reversed() },
+    Statistics { ..x, values: Set.of(values).keys() },
+    Statistics { ..x, values: other.values },
+    Statistics { ..x, kind: other.kind },
+    Statistics { ..x, nulls: other.nulls },
+    none,
+  ]
+
+  repeats =
+    alternatives.map(it => Profile { ..posted, columns: Columns { ..posted.columns, x: it } })
+  profiles = [posted, Profile { ..posted, rows: first.rows }] + repeats
+  run(profiles.map(profile => Step.post(:orders, :v2, profile)))
 }
 
 test "each rule can be lifted at each depth, and comes back when that's undone" with scenarios {
