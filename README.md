@@ -63,7 +63,7 @@ A profile has `rows`, and for each column its `type`, its count of `nulls` and, 
 | `DELETE /definitions/NAME`, `/datasets/D` | Its owner | Delete a definition that nothing extends, or a dataset that has no versions |
 | `GET /datasets/D/contract/resolved` | Members | Show the resolved rules, and what they inherit from |
 | `GET`, `POST /datasets/D/keys`, `DELETE /datasets/D/keys/ID` | Its owner | Manage pipelines' keys. Ten minutes after logging in, `POST` also needs `password` |
-| `PUT /datasets/D/versions/V` | Its owner or its keys | Post a profile. The same one again gets 200, and a different one 409 |
+| `PUT /datasets/D/versions/V` | Its owner or its keys | Post a profile. The same one again gets 200, whatever the order of its columns and values, and a different one 409 |
 | `GET /datasets/D/versions`, `/datasets/D/versions/V` | Members | List versions, newest first, or show a profile |
 | `DELETE /datasets/D/versions/V` | Its owner | Delete a version |
 | `GET /datasets/D/versions/V/verdict`, `/datasets/D/verdict` | Members or any key | Get the verdict on that version, or on the latest |

@@ -22,3 +22,18 @@ pub fn Profile.impossible_column(self) -> ColumnName? {
 
   none
 }
+
+// Whether the two say the same of the data, in whatever order they list columns and values.
+pub fn Profile.is_same_as(self, other: Profile) -> Bool {
+  @rows == other.rows
+    and @columns.all((name, _) => other.columns.has(name))
+    and other.columns.all((name, theirs) => {
+      @columns.get(name) is some(ours) and ours.is_same_as(theirs)
+    })
+}
+
+fn ColumnProfile.is_same_as(self, other: ColumnProfile) -> Bool {
+  if @type_name != other.type_name or @nulls != other.nulls { return false }
+  @values == other.values
+    or (@values is some(ours) and other.values is some(theirs) and Set.of(ours) == Set.of(theirs))
+}

@@ -4,9 +4,10 @@ import server/saved_state { Tx }
 import ./state { SavedTable, State }
 
 // For the routes that take or send a definition, and those that take or send a profile. Either can
-// take longer than a request is usually given.
+// take longer than a request is usually given, and a repeated profile is compared with a stored
+// one.
 pub const definition_routes = http.Options { max_body: 1 << 20, cpu: 5s }
-pub const profile_routes = http.Options { max_body: 8 << 20, cpu: 5s }
+pub const profile_routes = http.Options { max_body: 8 << 20, cpu: 5s, memory: 512 << 20 }
 
 // For the routes that resolve a contract. It may inherit a whole quota of columns, and a verdict
 // may have a violation for each.

@@ -55,7 +55,7 @@ fn put(
   database.write(request, caller, (state, tx) => {
     access.require_owner_or_pipeline(state, tx, caller, dataset)
     if state.versions.get((dataset, version)) is some(existing) {
-      if state.profile(existing.profile_id) != profile {
+      if not state.profile(existing.profile_id).is_same_as(profile) {
         fail error.conflict("that version already has a different profile", code: "version_exists")
       }
 

@@ -62,6 +62,19 @@ pub spec fn is_safe_to_use(contract: Contract, profile: Profile) -> Bool {
     }
 }
 
+// A pipeline that's told that its profile is already stored gets the verdict that its own deserves.
+pub proof fn a_repeat_breaks_the_same_rules(
+  stored: Profile,
+  repeat: Profile,
+  contract: Contract,
+  column: ColumnName?,
+  rule: Rule,
+) {
+  claim if stored.is_same_as(repeat) {
+    is_violated(contract, stored, column, rule) == is_violated(contract, repeat, column, rule)
+  }
+}
+
 spec fn times_listed(found: [Violation], column: ColumnName?, rule: Rule) -> Int {
   found.count(violation => violation.column == column and violation.rule == rule)
 }

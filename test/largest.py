@@ -69,6 +69,19 @@ def wide_profile():
     call(204, "DELETE", path, label="delete it")
 
 
+def reordered_repeat():
+    """A profile with about as many distinct values as can fit is posted again in another order."""
+    sign_up("again")
+    call(201, "PUT", "/datasets/again/contract", {})
+    characters = [chr(code) for code in range(32, 127) if chr(code) not in '"\\']
+    texts = ("".join(text) for size in (3, 4) for text in itertools.product(characters, repeat=size))
+    values = list(itertools.islice(texts, 1_313_000))
+    profile = {"rows": len(values), "columns": {"c": {"type": "t", "nulls": 0, "values": values}}}
+    call(201, "PUT", "/datasets/again/versions/v1", profile)
+    values.reverse()
+    call(200, "PUT", "/datasets/again/versions/v1", profile, "repeat 1.3 million values, reversed")
+
+
 def many_columns():
     """A contract inherits a whole quota of columns, and all of them are missing."""
     sign_up("many")
@@ -130,6 +143,7 @@ def deep_contract():
 server = start()
 try:
     wide_profile()
+    reordered_repeat()
     many_columns()
     full_page()
     deep_contract()
