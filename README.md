@@ -7,7 +7,7 @@ An HTTP service that says whether a version of a dataset meets its contract. Tea
     stet build
     tmp/main
 
-It listens on `HOST` and `PORT` (127.0.0.1 and 8080), and keeps its data in the folder `DATA` (./data). Anyone who can reach it can sign up and read every verdict, so keep it on a private network.
+It listens on `HOST` and `PORT` (127.0.0.1 and 8080), and keeps its data in the folder `DATA` (./data). Anyone who can reach it can sign up and read every verdict and profile, with the values in it, so keep it on a private network.
 
 Sign up, save a shared definition and a contract, and make a key for the pipeline:
 
@@ -43,12 +43,14 @@ A contract and a shared definition have the same fields, which are all optional.
 
 | Field | Rule |
 |-|-|
-| `extends` | The shared definitions to inherit from. Each applies once, after its own parents, from left to right |
+| `extends` | The shared definitions to inherit from. They apply from left to right, each after its own parents, and later ones win. One that's reached twice applies only the first time |
 | `min_rows`, `max_rows` | Inclusive bounds on the count of rows. Their violations have a null `column` |
 | `columns.NAME` | The column has to be `present` |
 | `columns.NAME.type` | The profile's type has to be exactly this text |
 | `columns.NAME.nullable` | If it's false, the column can't have nulls |
 | `columns.NAME.allowed` | Every value but null has to be one of these strings |
+
+If two parents share an ancestor, check `/datasets/D/contract/resolved`. The contract can get a setting that neither parent has by itself, as NOTES.md's first question shows.
 
 A profile has `rows`, and for each column its `type`, its count of `nulls` and, if the contract limits them, all of its distinct `values` as strings.
 
@@ -76,9 +78,11 @@ An error is `{"error": CODE, "message": TEXT}`.
 
 **Verdicts**
 - Given a resolved contract and a profile, a verdict passes exactly when every rule holds, and lists each violated rule once, with its column, and nothing else. The wording of its messages is only tested.
+- Cutting a verdict short for the page keeps its result, its count of violations and its first ones. How many are kept is only tested.
+- If a repeated profile is taken to be the same as the stored one, the two break the same rules of any contract.
 
 **Inheritance**
-- A contract is resolved from the stored rows of all of its ancestors and no others, each once and after its own parents, and then from its own. Each setting comes from the last of those that sets it. So a contract's own settings always win, and it needs each column that a parent names. That unrelated parents go from left to right is only tested.
+- A contract is resolved from the stored rows of all of its ancestors and no others, each once and after its own parents, and then from its own. Each setting comes from the last of those that sets it. So a contract's own settings always win, and it needs each column that a parent names. The proof allows any order of unrelated parents, so which of those wins is only tested.
 - No route can leave a cycle among the definitions, or a definition or a contract whose parent is missing. So gathering a stored contract's ancestors never panics. That it finishes is only tested.
 - The check on a definition's parents passes every edit that leaves the definitions sound, and a cycle that it names is a real one, from a name back to itself. The routes' replies are only tested.
 
@@ -86,7 +90,7 @@ An error is `{"error": CODE, "message": TEXT}`.
 - If two requests have the same cache key, they have the same resolved contract and the same profile, whatever was changed between them. A verdict is looked up under its own key, and worked out from that contract and that profile.
 - Verdicts are only returned if a last look at each of their contracts passes, in data that's read after they were worked out. It passes exactly when neither the contract nor anything that it inherits has been saved or deleted since it was read for the check. No route can reach the cache without it.
 - These rest on another proof, for every route: an edited row gets a higher number than all before it, and so does a version that's posted again.
-- The proof stops at the library. It doesn't show that the cache returns what was put under a key, or that the store gives its latest data. Nor does it show that a route asks about the dataset and version in its path, or finds the latest version. Those are tested. An edit can still be saved while a reply is on its way.
+- The proof stops at the library. It doesn't show that the cache returns what was put under a key, or that the store gives its latest data. Nor does it show that a route asks about the dataset and version in its path, finds the latest version, or sends the verdict as it got it. Those are tested. An edit can still be saved while a reply is on its way.
 
 **Stored data**
 - No route lets anyone but its owner change a definition or a contract, or deletes a dataset that has versions.
@@ -96,7 +100,8 @@ These rely on the server library's store and sign-in. What's proved of stored da
 
 ## What's checked at run time, or only tested
 
+- A profile is taken at its word. Refusing one that contradicts its count of rows is only tested.
 - Every change is checked for the quotas, and that only a dataset's owner or keys post its versions.
 - Generated edits, postings, deletions and crashes are run against a model that has no cache. It has every kind of rule, and the `null` that lifts one. Other tests have races, disk faults and an edit in the middle of a check.
-- Keys, the page's markup and its events are tested on a simulated server. test/largest.py sends the built one an 8 MiB profile, a chain of 10,000 definitions and a contract of 1.6 million columns.
-- test/page.sh tests that the page's script doesn't say "Live" over an old verdict, in each order of four edits, replies and failures, and against the built server. It uses Node.js with a stand-in for the page, and is skipped if there's no `nodejs` command. The script hasn't been run in a browser.
+- Keys, the page's markup, its use of the cache and its events are tested on a simulated server. test/largest.py sends the built one an 8 MiB profile, a chain of 10,000 definitions, a contract of 1.6 million columns and a page of 100 datasets.
+- test/page.sh tests that the page's script doesn't say "Live" over an old verdict, and recovers, in each order of four edits, replies, failures and silences, and against the built server. It uses Node.js with a stand-in for the page, and is skipped if there's no `nodejs` command. The script hasn't been run in a browser.

@@ -28,6 +28,27 @@ test "a later parent overrides an earlier one, and the contract overrides both" 
   })
 }
 
+// This is the first of NOTES.md's open questions. The owner may want another answer.
+test "a definition that's reached twice keeps its first place, even against a later parent's order" {
+  with_server(() => {
+    ann = sign_up("ann")
+    _ = ann.put("/definitions/lenient", `{"min_rows":0}`)
+    _ = ann.put("/definitions/strict", `{"min_rows":9}`)
+    _ = ann.put("/definitions/standard", extending(["lenient", "strict"]))
+    cases: List<(List<Str>, Int)> = [
+      (["strict"], 9),
+      (["standard"], 9),
+      (["standard", "strict"], 9),
+      (["strict", "standard"], 0),
+    ]
+
+    for (parents, min_rows) in cases {
+      _ = ann.put("/datasets/orders/contract", extending(parents))
+      expect ann.get("/datasets/orders/contract/resolved").int_at("contract.min_rows") == min_rows
+    }
+  })
+}
+
 test "a contract needs its parents, and keeps them from being deleted" {
   with_server(() => {
     (ann, bo) = (sign_up("ann"), sign_up("bo"))
