@@ -28,8 +28,7 @@ test "a later parent overrides an earlier one, and the contract overrides both" 
   })
 }
 
-// This is the first of NOTES.md's open questions. The owner may want another answer.
-test "a definition that's reached twice keeps its first place, even against a later parent's order" {
+test "a setting that lost inside a parent doesn't come back through that parent" {
   with_server(() => {
     ann = sign_up("ann")
     _ = ann.put("/definitions/lenient", `{"min_rows":0}`)
@@ -39,7 +38,7 @@ test "a definition that's reached twice keeps its first place, even against a la
       (["strict"], 9),
       (["standard"], 9),
       (["standard", "strict"], 9),
-      (["strict", "standard"], 0),
+      (["strict", "standard"], 9),
     ]
 
     for (parents, min_rows) in cases {
