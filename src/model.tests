@@ -2,6 +2,7 @@
 // and merges nothing. The model looks each setting up through the parents, as a person would. It
 // shares no type with the server.
 import json { Json }
+import random
 import server/scenarios { TestClient, kill, start }
 import ./scenes { sign_up, with_server }
 
@@ -34,6 +35,8 @@ data Body is Json {
 data Statistics { kind: Kind, nulls: Rows = 0, values: Few<Value>? = none }
 data Profile is Json { rows: Rows, columns: Columns<Statistics> }
 
+Kind is Json
+Value is Json
 Rules is Json { kind as "type" }
 Statistics is Json { kind as "type" }
 
@@ -97,16 +100,26 @@ fn Model.ancestors(self, body: Body) -> List<Parent> {
   order
 }
 
-// The contract's own setting, or else one that no child overrides. Of unrelated parents, the one
-// that's reached later wins.
-fn Model.setting<T: Copy + Owned>(self, contract: Body, read: fn(Body) -> T?) -> T? {
-  if read(contract) is some(own) { return own }
-  setters = @ancestors(contract).filter(name => read(@definitions[name]) is not none)
-  winner = try setters.last_where(name => {
-    not setters.any(other => @inherits(@definitions[other], name))
-  })
+// The body's own setting, or else the one that the winning parent offers.
+fn Model.setting<T: Copy + Owned>(self, body: Body, read: fn(Body) -> T?) -> T? {
+  read(body) else read(@definitions[try @inherited_writer(body, it => read(it) is not none)])
+}
 
-  read(@definitions[winner])
+// Each parent offers what it has by itself. A later offer replaces an earlier one, unless its
+// writer is one of the earlier parents or an ancestor of one.
+fn Model.inherited_writer(self, body: Body, writes: fn(Body) -> Bool) -> Parent? {
+  var winner: Parent? = none
+  for at, parent in body.extends {
+    offered = if writes(@definitions[parent]) {
+      parent
+    } else {
+      @inherited_writer(@definitions[parent], writes) else continue
+    }
+
+    if not @inherits(Body { extends: body.extends[..at] }, offered) { winner = offered }
+  }
+
+  winner
 }
 
 // These are written as the server shows a resolved contract.
@@ -342,6 +355,77 @@ test "each rule can be lifted at each depth, and comes back when that's undone" 
     for body in [lift, Body {}] {
       steps.push(:set_contract(:orders, Body { ..body, extends: [:b, :c] }))
     }
+  }
+
+  run(steps)
+}
+
+// Leaves the setting out half of the time.
+fn draw_setting<T: Copy + Owned>(edit rng: random.Rng, choices: [T]) -> T? {
+  choices.get(rng.below(2 * choices.size))
+}
+
+fn draw_rules(edit rng: random.Rng) -> Rules {
+  Rules {
+    kind: draw_setting<Kind?>(edit rng, [none, :int, :text]),
+    nullable: draw_setting(edit rng, [false, true]),
+    allowed: draw_setting<Few<Value>?>(edit rng, [none, some([:red]), some([:red, :green])]),
+  }
+}
+
+// Generated steps seldom give several definitions the same parents in different orders. That takes
+// two that are unrelated, so the first two extend nothing.
+fn draw_body(edit rng: random.Rng, possible_parents: [Parent]) -> Body {
+  var parents = copy possible_parents
+  rng.shuffle(edit parents)
+  Body {
+    extends: if parents.size < 2 { [] } else { parents.first_items(2 + rng.below(2)) },
+    columns: Columns { x: draw_rules(edit rng), y: draw_rules(edit rng) },
+    min_rows: draw_setting<Rows?>(edit rng, [none, 1, 2, 3]),
+    max_rows: draw_setting<Rows?>(edit rng, [none, 0, 1, 2]),
+  }
+}
+
+fn draw_definitions(edit rng: random.Rng) -> List<Step> {
+  Parent.all.map(name => Step.define(name, draw_body(edit rng, Parent.all[..Int(name)])))
+}
+
+// Each setting as JSON, so that they can all be compared alike.
+fn Resolved.settings(self) -> List<Text> {
+  [json.encode(@min_rows), json.encode(@max_rows)] + Column.all.flat_map(column => {
+    rules = @columns.at(column) else ResolvedRules { kind: none, nullable: true, allowed: none }
+    [json.encode(rules.kind), json.encode(rules.nullable), json.encode(rules.allowed)]
+  })
+}
+
+fn settings_under(ann: TestClient, extends: Few<Parent>) -> List<Text> {
+  expect send(ann, :set_contract(:orders, Body { extends })) is 200 | 201
+  json.decode<Shown>(ann.get("/datasets/orders/contract/resolved").body).contract.settings()
+}
+
+// This asks only the server, so it can't share a mistake with the model.
+test "an inherited setting is one that a parent has by itself" (seed: u64) with scenarios {
+  set_time_limit(120s)
+  var rng = random.new(seed)
+  with_server(() => {
+    ann = sign_up("ann")
+    for _ in 0..10 {
+      for step in draw_definitions(edit rng) { expect send(ann, step) is 200 | 201 }
+      extends = draw_body(edit rng, Parent.all).extends
+      parents = extends.map(parent => settings_under(ann, [parent]))
+      for at, setting in settings_under(ann, extends) {
+        expect parents.any(parent => parent[at] == setting)
+      }
+    }
+  })
+}
+
+test "however the parents are tangled, each verdict is the model's" (seed: u64) with scenarios {
+  set_time_limit(120s)
+  var rng = random.new(seed), steps = List<Step>()
+  for _ in 0..4 {
+    steps.append(draw_definitions(edit rng))
+    steps.push(:set_contract(:orders, draw_body(edit rng, Parent.all)))
   }
 
   run(steps)
