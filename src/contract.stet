@@ -1,5 +1,6 @@
 // What a contract or a shared definition says. The two have the same shape.
 import json { Json }
+import ./precedence { Hierarchy }
 
 const name_characters =
   ascii_set("abcdefghijklmnopqrstuvwxyzABCDEFGHIJKLMNOPQRSTUVWXYZ0123456789_-.:+=")
@@ -84,19 +85,81 @@ spec fn looked_up_rows(layers: [Frozen<Definition>]) -> (Count?, Count?) {
   (last.min_rows else min_rows, last.max_rows else max_rows)
 }
 
-pub spec fn Contract.is_resolved_from(self, layers: [Frozen<Definition>]) -> Bool {
-  (@min_rows, @max_rows) == looked_up_rows(layers)
-    and every name: ColumnName { @columns.get(name) == looked_up(layers, name) }
+// Each of these is inherited by itself.
+type Setting =
+  | min_rows
+  | max_rows
+  | type_name(ColumnName)
+  | nullable(ColumnName)
+  | allowed(ColumnName)
+
+fn Definition.settings(self) -> List<Setting> {
+  var written = List<Setting>()
+  if @min_rows is not none { written.push(:min_rows) }
+  if @max_rows is not none { written.push(:max_rows) }
+  for name, column in @columns {
+    if column.type_name is not none { written.push(:type_name(name)) }
+    if column.nullable is not none { written.push(:nullable(name)) }
+    if column.allowed is not none { written.push(:allowed(name)) }
+  }
+
+  written
 }
 
-// `layers` has each parent before its children, and the contract's own definition last.
-pub fn resolve(layers: [Frozen<Definition>]) -> Contract {
-  claim result.is_resolved_from(layers)
+// `layers` has each parent before its children, and the contract's own definition last. `parents`
+// has each one's `extends`, as positions in `layers`.
+pub fn resolve(layers: [Frozen<Definition>], take parents: List<List<Size>>) -> Contract {
+  var resolved = overlay(layers)
+  if parents.all(extends => extends.size <= 1) { return resolved }
+  hierarchy = Hierarchy(parents)
+  var winners = Map<List<Size>, Size?>()  // Many settings can have the same writers.
+  for setting, writers in disputed(layers, hierarchy) {
+    winner = winners.get_or_insert_by(writers, () => hierarchy.winner(writers))
+    if winner is some(at) { resolved.take_from(layers[at], setting) }
+  }
+
+  resolved
+}
+
+// Gives the columns their order, and each setting its last writer's value. That's the whole answer
+// unless two layers rank the same ancestors differently.
+fn overlay(layers: [Frozen<Definition>]) -> Contract {
+  claim (result.min_rows, result.max_rows) == looked_up_rows(layers)
+  claim every name: ColumnName { result.columns.get(name) == looked_up(layers, name) }
 
   var resolved = Contract {}
   for layer in layers { resolved.override_with(layer) }
 
   resolved
+}
+
+// Returns the settings that their last writer may not win, with all of their writers.
+fn disputed(layers: [Frozen<Definition>], hierarchy: Hierarchy) -> Map<Setting, List<Size>> {
+  var writers = Map<Setting, List<Size>>()
+  for at, layer in layers {
+    if hierarchy.may_beat_a_later_layer(at) {
+      for setting in layer.settings() { writers[setting] = [] }
+    }
+  }
+
+  if writers.is_empty() { return writers }
+  for at, layer in layers {
+    for setting in layer.settings() {
+      if edit writers.get(setting) is some(found) { found.push(at) }
+    }
+  }
+
+  writers
+}
+
+fn Contract.take_from(edit self, writer: Definition, setting: Setting) {
+  match setting {
+    :min_rows => @min_rows = writer.min_rows else none
+    :max_rows => @max_rows = writer.max_rows else none
+    :type_name(name) => @columns[name].type_name = writer.columns[name].type_name else none
+    :nullable(name) => @columns[name].nullable = writer.columns[name].nullable else true
+    :allowed(name) => @columns[name].allowed = writer.columns[name].allowed else none
+  }
 }
 
 fn Contract.override_with(edit self, layer: Definition) {

@@ -3,8 +3,7 @@ import ./contract { ColumnName, Contract, Definition, Name }
 import ./lineage
 import ./state { Saved, State }
 
-// `rows` has the row of each of the `ancestors`, in the order that they apply, and then the
-// contract's own.
+// `rows` has the row of each of the `ancestors`, in their order, and then the contract's own.
 pub data Layers { ancestors: List<Name>, rows: List<Saved> }
 
 // Whether these are all of the layers that `own` has in `state`, and no others.
@@ -58,10 +57,13 @@ pub fn Layers.have_their_revisions_in(self, state: State, dataset: Name) -> Bool
   state.contracts.get(dataset)?.revision == @rows[@ancestors.size].revision
 }
 
-pub fn Layers.resolved(self) -> Contract {
-  claim result.is_resolved_from(@definitions())
+pub fn Layers.resolved(self) -> Contract { contract.resolve(@definitions(), @parents()) }
 
-  contract.resolve(@definitions())
+// Returns each row's `extends`, as positions in `rows`.
+fn Layers.parents(self) -> List<List<Size>> {
+  var positions = Map<Name, Size>()
+  for at, name in @ancestors { positions[name] = at }
+  @rows.map(row => row.definition.extends.map(parent => positions[parent]))
 }
 
 // What a team counts on when it writes a contract: nothing that it inherits overrides it, and no

@@ -1,4 +1,4 @@
-// Works out which definitions a contract inherits from, and the order in which they apply.
+// Works out which definitions a contract inherits from, and lists each after its parents.
 import ./contract { Name }
 
 // A cycle begins and ends with the same name, and each name in it extends the next.
@@ -64,8 +64,7 @@ spec fn is_chain(path: [Visit], parents_of: ParentsOf) -> Bool {
 }
 
 // Returns `extends` and all that they inherit from, with each definition after its parents. One
-// that's reached twice keeps its first place. If it came again, it would undo the overrides of the
-// child that reached it first.
+// that's reached twice keeps its first place.
 pub fn of(extends: [Name], parents_of: ParentsOf) -> List<Name> {
   claim if succeeds { is_lineage(result, extends, parents_of) }
 
