@@ -1,6 +1,6 @@
 // What a contract or a shared definition says. The two have the same shape.
 import json { Json }
-import ./precedence { Hierarchy }
+import ./precedence { Hierarchy, Parents }
 
 const name_characters =
   ascii_set("abcdefghijklmnopqrstuvwxyzABCDEFGHIJKLMNOPQRSTUVWXYZ0123456789_-.:+=")
@@ -108,11 +108,11 @@ fn Definition.settings(self) -> List<Setting> {
 
 // `layers` has each parent before its children, and the contract's own definition last. `parents`
 // has each one's `extends`, as positions in `layers`.
-pub fn resolve(layers: [Frozen<Definition>], take parents: List<List<Size>>) -> Contract {
+pub fn resolve(layers: [Frozen<Definition>], take parents: Parents) -> Contract {
   var resolved = overlay(layers)
   if parents.all(extends => extends.size <= 1) { return resolved }
   hierarchy = Hierarchy(parents)
-  var winners = Map<List<Size>, Size?>()  // Many settings can have the same writers.
+  var winners = Map<List<Int>, Int?>()  // Many settings can have the same writers.
   for setting, writers in disputed(layers, hierarchy) {
     winner = winners.get_or_insert_by(writers, () => hierarchy.winner(writers))
     if winner is some(at) { resolved.take_from(layers[at], setting) }
@@ -134,10 +134,10 @@ fn overlay(layers: [Frozen<Definition>]) -> Contract {
 }
 
 // Returns the settings that their last writer may not win, with all of their writers.
-fn disputed(layers: [Frozen<Definition>], hierarchy: Hierarchy) -> Map<Setting, List<Size>> {
-  var writers = Map<Setting, List<Size>>()
+fn disputed(layers: [Frozen<Definition>], hierarchy: Hierarchy) -> Map<Setting, List<Int>> {
+  var writers = Map<Setting, List<Int>>()
   for at, layer in layers {
-    if hierarchy.may_beat_a_later_layer(at) {
+    if hierarchy.overtakes_another(at) {
       for setting in layer.settings() { writers[setting] = [] }
     }
   }

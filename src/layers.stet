@@ -1,6 +1,7 @@
 // Gathers the stored rows that a contract is resolved from.
 import ./contract { ColumnName, Contract, Definition, Name }
 import ./lineage
+import ./precedence { Parents }
 import ./state { Saved, State }
 
 // `rows` has the row of each of the `ancestors`, in their order, and then the contract's own.
@@ -60,8 +61,8 @@ pub fn Layers.have_their_revisions_in(self, state: State, dataset: Name) -> Bool
 pub fn Layers.resolved(self) -> Contract { contract.resolve(@definitions(), @parents()) }
 
 // Returns each row's `extends`, as positions in `rows`.
-fn Layers.parents(self) -> List<List<Size>> {
-  var positions = Map<Name, Size>()
+fn Layers.parents(self) -> Parents {
+  var positions = Map<Name, Int>()
   for at, name in @ancestors { positions[name] = at }
   @rows.map(row => row.definition.extends.map(parent => positions[parent]))
 }
