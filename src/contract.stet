@@ -58,120 +58,187 @@ pub Column is Json {
 
 pub Contract is Json { writes_null = true }
 
-// A column's rules as a person would look them up: ask the last layer for each field, and if it
-// doesn't say, the one before. None means that no layer names the column.
-spec fn looked_up(layers: [Frozen<Definition>], name: ColumnName) -> Column? {
-  claim every layer in layers {
-    if layer.columns.has(name) { result is not none }
-  }
-
-  last = layers.last() else return none
-  overridden(looked_up(layers[..layers.size - 1], name), last.columns.get(name))
-}
-
-spec fn overridden(inherited: Column?, settings: ColumnSettings?) -> Column? {
-  own = settings else return inherited
-  parent = inherited else Column { type_name: none, nullable: true, allowed: none }
-  Column {
-    type_name: own.type_name else parent.type_name,
-    nullable: own.nullable else parent.nullable,
-    allowed: own.allowed else parent.allowed,
-  }
-}
-
-spec fn looked_up_rows(layers: [Frozen<Definition>]) -> (Count?, Count?) {
-  last = layers.last() else return (none, none)
-  (min_rows, max_rows) = looked_up_rows(layers[..layers.size - 1])
-  (last.min_rows else min_rows, last.max_rows else max_rows)
-}
-
 // Each of these is inherited by itself.
-type Setting =
+pub type Setting =
   | min_rows
   | max_rows
   | type_name(ColumnName)
   | nullable(ColumnName)
   | allowed(ColumnName)
 
-fn Definition.settings(self) -> List<Setting> {
-  var written = List<Setting>()
-  if @min_rows is not none { written.push(:min_rows) }
-  if @max_rows is not none { written.push(:max_rows) }
-  for name, column in @columns {
-    if column.type_name is not none { written.push(:type_name(name)) }
-    if column.nullable is not none { written.push(:nullable(name)) }
-    if column.allowed is not none { written.push(:allowed(name)) }
-  }
+pub type Value = rows(Count?) | type_name(TypeName?) | nullable(Bool) | allowed(List<Text>?)
 
-  written
+// None means that the definition doesn't spell this setting out.
+pub spec fn Definition.written(self, setting: Setting) -> Value? {
+  match setting {
+    :min_rows => Value.rows(try @min_rows)
+    :max_rows => Value.rows(try @max_rows)
+    :type_name(name) => Value.type_name(try (try @columns.get(name)).type_name)
+    :nullable(name) => Value.nullable(try (try @columns.get(name)).nullable)
+    :allowed(name) => Value.allowed(try (try @columns.get(name)).allowed)
+  }
 }
 
-// `layers` has each parent before its children, and the contract's own definition last. `parents`
-// has each one's `extends`, as positions in `layers`.
-pub fn resolve(layers: [Frozen<Definition>], take parents: Parents) -> Contract {
+pub spec fn Contract.value(self, setting: Setting) -> Value {
+  match setting {
+    :min_rows => :rows(@min_rows)
+    :max_rows => :rows(@max_rows)
+    :type_name(name) => :type_name((@columns.get(name) else Column {}).type_name)
+    :nullable(name) => :nullable((@columns.get(name) else Column {}).nullable)
+    :allowed(name) => :allowed((@columns.get(name) else Column {}).allowed)
+  }
+}
+
+pub spec fn writers_of(layers: [Frozen<Definition>], setting: Setting) -> [Int] {
+  claim every at in result {
+    0 <= at < layers.size and layers[at].written(setting) is not none
+  }
+
+  claim every at, layer in layers {
+    if layer.written(setting) is not none { result.has(at) }
+  }
+
+  claim result.size <= layers.size and every at in result { at <= result[result.size - 1] }
+
+  last = layers.last() else return []
+  earlier = writers_of(layers[..layers.size - 1], setting)
+  if last.written(setting) is none { earlier } else { earlier + [layers.size - 1] }
+}
+
+// A setting that has no writer makes no rule.
+spec fn value_from(layers: [Frozen<Definition>], writer: Int?, setting: Setting) -> Value {
+  at = writer else return Contract {}.value(setting)
+  layers.get(at)?.written(setting) else Contract {}.value(setting)
+}
+
+// The setting that the layer `at` has when it's resolved by itself.
+pub spec fn value_at(
+  layers: [Frozen<Definition>],
+  parents: Parents,
+  at: Int,
+  setting: Setting,
+) -> Value {
+  value_from(layers, precedence.writer_for(parents, writers_of(layers, setting), at), setting)
+}
+
+spec fn Contract.has_the_columns_of(self, layers: [Frozen<Definition>]) -> Bool {
+  every name: ColumnName {
+    @columns.has(name) == any layer in layers { layer.columns.has(name) }
+  }
+}
+
+pub spec fn Contract.is_resolved_from(
+  self,
+  layers: [Frozen<Definition>],
+  parents: Parents,
+) -> Bool {
+  @has_the_columns_of(layers) and every setting: Setting {
+    @value(setting) == value_at(layers, parents, layers.size - 1, setting)
+  }
+}
+
+// `layers` has the contract's ancestors, and then its own definition.
+pub fn resolve(layers: [Frozen<Definition>], parents: Parents) -> Contract {
+  proved require parents.size == layers.size and precedence.is_lineage(parents)
+  claim result.is_resolved_from(layers, parents)
+
   var resolved = overlay(layers)
-  if parents.all(extends => extends.size <= 1) { return resolved }
+  prove every setting: Setting {
+    precedence.ends_with_its_highest(writers_of(layers, setting), parents)
+  }
+
+  if parents.all(extends => extends.size <= 1) {
+    prove every setting: Setting {
+      resolved.value(setting) == value_at(layers, parents, layers.size - 1, setting)
+    } by {
+      precedence.the_last_writer_wins_a_chain(parents, writers_of(layers, setting))
+    }
+
+    return resolved
+  }
+
   hierarchy = Hierarchy(parents)
+  disputes = disputed(layers, hierarchy)
+  prove every setting: Setting {
+    if not disputes.has(setting) {
+      resolved.value(setting) == value_at(layers, parents, layers.size - 1, setting)
+    }
+  } by {
+    precedence.the_last_writer_wins_if_none_overtakes(hierarchy, writers_of(layers, setting))
+  }
+
   var winners = Map<List<Int>, Int?>()  // Many settings can have the same writers.
-  for setting, writers in disputed(layers, hierarchy) {
+  for setting, writers in disputes {
+    invariant resolved.has_the_columns_of(layers)
+    invariant every known, winner in winners {
+      winner == precedence.writer_for(parents, known, layers.size - 1)
+    }
+
+    invariant every done: Setting {
+      _rest.has(done) or resolved.value(done) == value_at(layers, parents, layers.size - 1, done)
+    }
+
     winner = winners.get_or_insert_by(writers, () => hierarchy.winner(writers))
-    if winner is some(at) { resolved.take_from(layers[at], setting) }
+      else panic("a disputed setting has a writer")
+    resolved.take_from(layers[winner], setting)
   }
 
   resolved
 }
 
 // Gives the columns their order, and each setting its last writer's value. That's the whole answer
-// unless two layers rank the same ancestors differently.
+// unless a layer overtakes another.
 fn overlay(layers: [Frozen<Definition>]) -> Contract {
-  claim (result.min_rows, result.max_rows) == looked_up_rows(layers)
-  claim every name: ColumnName { result.columns.get(name) == looked_up(layers, name) }
+  claim result.has_the_columns_of(layers)
+  claim every setting: Setting {
+    result.value(setting) == value_from(layers, writers_of(layers, setting).last(), setting)
+  }
 
   var resolved = Contract {}
-  for layer in layers { resolved.override_with(layer) }
+  for at, layer in layers {
+    invariant resolved.has_the_columns_of(layers[..at])
+    invariant every setting: Setting {
+      resolved.value(setting)
+        == value_from(layers, writers_of(layers[..at], setting).last(), setting)
+    }
+
+    resolved.override_with(layer)
+  }
 
   resolved
 }
 
-// Returns the settings that their last writer may not win, with all of their writers.
-fn disputed(layers: [Frozen<Definition>], hierarchy: Hierarchy) -> Map<Setting, List<Int>> {
-  var writers = Map<Setting, List<Int>>()
-  for at, layer in layers {
-    if hierarchy.overtakes_another(at) {
-      for setting in layer.settings() { writers[setting] = [] }
-    }
-  }
-
-  if writers.is_empty() { return writers }
-  for at, layer in layers {
-    for setting in layer.settings() {
-      if edit writers.get(setting) is some(found) { found.push(at) }
-    }
-  }
-
-  writers
-}
-
-fn Contract.take_from(edit self, writer: Definition, setting: Setting) {
-  match setting {
-    :min_rows => @min_rows = writer.min_rows else none
-    :max_rows => @max_rows = writer.max_rows else none
-    :type_name(name) => @columns[name].type_name = writer.columns[name].type_name else none
-    :nullable(name) => @columns[name].nullable = writer.columns[name].nullable else true
-    :allowed(name) => @columns[name].allowed = writer.columns[name].allowed else none
-  }
-}
-
 fn Contract.override_with(edit self, layer: Definition) {
-  claim @min_rows == (layer.min_rows else old @min_rows)
-  claim @max_rows == (layer.max_rows else old @max_rows)
   claim every name: ColumnName {
-    @columns.get(name) == overridden((old @columns).get(name), layer.columns.get(name))
+    @columns.has(name) == ((old @columns).has(name) or layer.columns.has(name))
+  }
+
+  claim every setting: Setting {
+    @value(setting) == (layer.written(setting) else (old self).value(setting))
   }
 
   if layer.min_rows is some(setting) { @min_rows = setting }
   if layer.max_rows is some(setting) { @max_rows = setting }
   for name, settings in layer.columns {
+    invariant every other: ColumnName {
+      @columns.has(other)
+        == ((old @columns).has(other) or (layer.columns.has(other) and not _rest.has(other)))
+    }
+
+    invariant every other: ColumnName {
+      was = (old @columns).get(other) else Column {}
+      (@columns.get(other) else Column {})
+        == if layer.columns.get(other) is some(own) and not _rest.has(other) {
+          Column {
+            type_name: own.type_name else was.type_name,
+            nullable: own.nullable else was.nullable,
+            allowed: own.allowed else was.allowed,
+          }
+        } else {
+          was
+        }
+    }
+
     @columns.get_or_insert(name, Column {}).override_with(settings)
   }
 }
@@ -180,4 +247,94 @@ fn Column.override_with(edit self, settings: ColumnSettings) {
   if settings.type_name is some(setting) { @type_name = setting }
   if settings.nullable is some(setting) { @nullable = setting }
   if settings.allowed is some(setting) { @allowed = setting }
+}
+
+// Returns the settings that their last writer may not win, with all of their writers.
+fn disputed(layers: [Frozen<Definition>], hierarchy: Hierarchy) -> Map<Setting, List<Int>> {
+  claim every setting, writers in result { writers == writers_of(layers, setting) }
+  claim every setting: Setting {
+    result.has(setting) or every at, layer in layers {
+      layer.written(setting) is none or not hierarchy.overtakes_another(at)
+    }
+  }
+
+  var writers = Map<Setting, List<Int>>()
+  for at, layer in layers {
+    invariant every _, found in writers { found.is_empty() }
+    invariant every setting: Setting {
+      writers.has(setting) or every done in 0..at {
+        layers[done].written(setting) is none or not hierarchy.overtakes_another(done)
+      }
+    }
+
+    if hierarchy.overtakes_another(at) {
+      for setting in layer.settings() { writers[setting] = [] }
+    }
+  }
+
+  if writers.is_empty() { return writers }
+  spec chosen = writers
+  for at, layer in layers {
+    invariant every setting: Setting { writers.has(setting) == chosen.has(setting) }
+    invariant every setting, found in writers { found == writers_of(layers[..at], setting) }
+
+    add_writer(edit writers, layer, at)
+  }
+
+  writers
+}
+
+fn add_writer(edit writers: Map<Setting, List<Int>>, layer: Definition, at: Int) {
+  claim every setting: Setting { writers.has(setting) == (old writers).has(setting) }
+  claim every setting, was in old writers {
+    writers[setting] == if layer.written(setting) is none { was } else { was + [at] }
+  }
+
+  settings = layer.settings()
+  for done, setting in settings {
+    invariant every other: Setting { writers.has(other) == (old writers).has(other) }
+    invariant every other, was in old writers {
+      writers[other] == if settings[..done].has(other) { was + [at] } else { was }
+    }
+
+    if edit writers.get(setting) is some(found) { found.push(at) }
+  }
+}
+
+fn Definition.settings(self) -> List<Setting> {
+  claim every setting: Setting { result.has(setting) == (@written(setting) is not none) }
+  claim every at, setting in result { not result[..at].has(setting) }
+
+  var found = List<Setting>()
+  if @min_rows is not none { found.push(:min_rows) }
+  if @max_rows is not none { found.push(:max_rows) }
+  for name, column in @columns {
+    invariant every at, setting in found { not found[..at].has(setting) }
+    invariant every setting: Setting {
+      found.has(setting)
+        == (@written(setting) is not none
+          and not (setting is :type_name(later) | :nullable(later) | :allowed(later)
+            and _rest.has(later)))
+    }
+
+    if column.type_name is not none { found.push(:type_name(name)) }
+    if column.nullable is not none { found.push(:nullable(name)) }
+    if column.allowed is not none { found.push(:allowed(name)) }
+  }
+
+  found
+}
+
+fn Contract.take_from(edit self, writer: Definition, setting: Setting) {
+  claim every name: ColumnName { @columns.has(name) == (old @columns).has(name) }
+  claim every other: Setting { other == setting or @value(other) == (old self).value(other) }
+  claim if writer.written(setting) is some(value) { @value(setting) == value }
+
+  match setting {
+    :min_rows => @min_rows = writer.min_rows else none
+    :max_rows => @max_rows = writer.max_rows else none
+    :type_name(name) => @columns[name].type_name = writer.columns[name].type_name else none
+    :nullable(name) => @columns[name].nullable = writer.columns[name].nullable else true
+    :allowed(name) => @columns[name].allowed = writer.columns[name].allowed else none
+  }
 }

@@ -1,11 +1,20 @@
 // Gathers the stored rows that a contract is resolved from.
-import ./contract { ColumnName, Contract, Definition, Name }
+import ./contract { ColumnName, Contract, Definition, Name, Setting }
 import ./lineage
 import ./precedence { Parents }
 import ./state { Saved, State }
 
 // `rows` has the row of each of the `ancestors`, in their order, and then the contract's own.
-pub data Layers { ancestors: List<Name>, rows: List<Saved> }
+pub type Layers { pub readonly ancestors: List<Name>, pub readonly rows: List<Saved> }
+  claim @rows.size == @ancestors.size + 1
+  claim every at, name in @ancestors { not @ancestors[..at].has(name) }
+  claim every at, row in @rows {
+    every parent in row.definition.extends { @ancestors[..at].has(parent) }
+  }
+
+  claim every name in @ancestors {
+    any row in @rows { row.definition.extends.has(name) }
+  }
 
 // Whether these are all of the layers that `own` has in `state`, and no others.
 pub spec fn Layers.are_of(self, own: Saved, state: State) -> Bool {
@@ -58,38 +67,62 @@ pub fn Layers.have_their_revisions_in(self, state: State, dataset: Name) -> Bool
   state.contracts.get(dataset)?.revision == @rows[@ancestors.size].revision
 }
 
-pub fn Layers.resolved(self) -> Contract { contract.resolve(@definitions(), @parents()) }
+// Whether `parents` has each row's `extends`, as positions in `rows`.
+pub spec fn Layers.are_linked_by(self, parents: Parents) -> Bool {
+  parents.size == @rows.size and every at, row in @rows {
+    parents[at].size == row.definition.extends.size
+      and every n, name in row.definition.extends { @ancestors.get(parents[at][n]) == name }
+  }
+}
 
-// Returns each row's `extends`, as positions in `rows`.
-fn Layers.parents(self) -> Parents {
+pub fn Layers.parents(self) -> Parents {
+  claim @are_linked_by(result)
+  claim precedence.is_lineage(result)
+
   var positions = Map<Name, Int>()
-  for at, name in @ancestors { positions[name] = at }
+  for at, name in @ancestors {
+    invariant every known, position in positions { @ancestors.get(position) == known }
+
+    positions[name] = at
+  }
+
   @rows.map(row => row.definition.extends.map(parent => positions[parent]))
 }
 
-// What a team counts on when it writes a contract: nothing that it inherits overrides it, and no
-// parent's column is dropped.
+pub fn Layers.resolved(self) -> Contract {
+  claim result.is_resolved_from(@definitions(), @parents())
+
+  contract.resolve(@definitions(), @parents())
+}
+
+// What a team counts on when it writes a contract: nothing that it inherits overrides it, it gets
+// no setting that none of its parents has, and no parent's column is dropped.
 pub proof fn a_contract_has_the_last_word(
+  resolved: Contract,
   found: Layers,
+  parents: Parents,
   own: Saved,
   state: State,
+  setting: Setting,
   name: ColumnName,
 ) {
-  require found.are_of(own, state)
+  require found.are_of(own, state) and found.are_linked_by(parents)
+  require precedence.is_lineage(parents) and resolved.is_resolved_from(found.definitions(), parents)
 
-  spec resolved = found.resolved()
-  claim if own.definition.min_rows is some(setting) { resolved.min_rows == setting }
-  claim if own.definition.max_rows is some(setting) { resolved.max_rows == setting }
-  claim if own.definition.columns.get(name) is some(settings) {
-    resolved.columns.get(name) is some(column)
-      and column.type_name == (settings.type_name else column.type_name)
-      and column.nullable == (settings.nullable else column.nullable)
-      and column.allowed == (settings.allowed else column.allowed)
+  claim if own.definition.written(setting) is some(value) { resolved.value(setting) == value }
+  claim if own.definition.written(setting) is none and not own.definition.extends.is_empty() {
+    any parent in parents[found.ancestors.size] {
+      resolved.value(setting) == contract.value_at(found.definitions(), parents, parent, setting)
+    }
   }
 
+  claim if own.definition.columns.has(name) { resolved.columns.has(name) }
   claim every parent in own.definition.extends {
     if state.definitions.row(parent) is some(row) and row.definition.columns.has(name) {
       resolved.columns.has(name)
     }
   }
+
+  writers = contract.writers_of(found.definitions(), setting)
+  precedence.an_inherited_writer_is_a_parents(parents, writers, found.ancestors.size)
 }

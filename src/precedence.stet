@@ -13,6 +13,13 @@ pub spec fn come_first(parents: Parents) -> Bool {
   }
 }
 
+// Whether parents come first, and each layer but the last is the parent of another.
+pub spec fn is_lineage(parents: Parents) -> Bool {
+  parents.size > 0 and come_first(parents) and every layer in 0..parents.size - 1 {
+    any extends in parents { extends.has(layer) }
+  }
+}
+
 spec fn parent_count(parents: Parents, layer: Int) -> Int { parents.get(layer)?.size else 0 }
 
 // None is only for arguments that `come_first` and `parent_count` rule out.
@@ -21,7 +28,7 @@ spec fn nth_parent(parents: Parents, layer: Int, n: Int) -> Int? {
   if 0 <= parent < layer { parent } else { none }
 }
 
-pub spec fn includes(parents: Parents, layer: Int, other: Int) -> Bool {
+spec fn includes(parents: Parents, layer: Int, other: Int) -> Bool {
   other == layer or is_reached(parents, layer, parent_count(parents, layer), other)
 }
 

@@ -221,3 +221,54 @@ proof fn the_best_offer_was_made(parents: Parents, writers: [Int], layer: Int, c
 
   if count > 0 { the_best_offer_was_made(parents, writers, layer, count - 1) }
 }
+
+proof fn the_contract_includes(parents: Parents, layer: Int) {
+  decreases parents.size - layer
+  require is_lineage(parents) and 0 <= layer < parents.size
+  claim includes(parents, parents.size - 1, layer)
+
+  top = parents.size - 1
+  if parents.find_where(extends => extends.has(layer)) is some(child)
+      and parents[child].find(layer) is some(n) {
+    the_contract_includes(parents, child)
+    more_parents_reach_more(parents, child, n + 1, parent_count(parents, child), layer)
+    reaching_carries_over(parents, top, parent_count(parents, top), child, layer)
+  }
+}
+
+pub spec fn ends_with_its_highest(writers: [Int], parents: Parents) -> Bool {
+  every writer in writers { 0 <= writer <= writers[writers.size - 1] < parents.size }
+}
+
+pub proof fn the_last_writer_wins_if_none_overtakes(hierarchy: Hierarchy, writers: [Int]) {
+  require is_lineage(hierarchy.parents) and ends_with_its_highest(writers, hierarchy.parents)
+  require every writer in writers { not hierarchy.overtakes_another(writer) }
+  claim writer_for(hierarchy.parents, writers, hierarchy.parents.size - 1) == writers.last()
+
+  if writers.last() is some(last) {
+    the_contract_includes(hierarchy.parents, last)
+    the_last_writer_wins(
+      hierarchy.parents,
+      hierarchy.overtakes,
+      writers,
+      hierarchy.parents.size - 1,
+      last,
+    )
+  }
+}
+
+pub proof fn the_last_writer_wins_a_chain(parents: Parents, writers: [Int]) {
+  require is_lineage(parents) and ends_with_its_highest(writers, parents)
+  require every extends in parents { extends.size <= 1 }
+  claim writer_for(parents, writers, parents.size - 1) == writers.last()
+
+  if writers.last() is some(last) {
+    the_contract_includes(parents, last)
+    overtakes = range_list(0, parents.size)
+    prove every child in 0..parents.size {
+      has_overtaking_in(parents, overtakes, child, parent_count(parents, child))
+    }
+
+    the_last_writer_wins(parents, overtakes, writers, parents.size - 1, last)
+  }
+}
