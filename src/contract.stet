@@ -196,7 +196,6 @@ fn overlay(layers: [Frozen<Definition>]) -> Contract {
 
   var resolved = Contract {}
   for at, layer in layers {
-    invariant resolved.has_the_columns_of(layers[..at])
     invariant every setting: Setting {
       resolved.value(setting)
         == value_from(layers, writers_of(layers[..at], setting).last(), setting)

@@ -97,9 +97,6 @@ pub fn Hierarchy.new(take parents: Parents) -> Hierarchy {
   for layer, extends in parents {
     invariant ancestry.size == layer and overtakes.size == parents.size
     invariant is_ancestry(parents, ancestry)
-    invariant every earlier in 0..layer {
-      has_overtaking_in(parents, overtakes, earlier, parent_count(parents, earlier))
-    }
 
     spec before = overtakes
     var reached = BitSet.new(), highest = 0
@@ -132,12 +129,6 @@ pub fn Hierarchy.new(take parents: Parents) -> Hierarchy {
       highest = max(highest, parent)
     }
 
-    prove every earlier in 0..layer {
-      has_overtaking_in(parents, overtakes, earlier, parent_count(parents, earlier))
-    } by {
-      raising_keeps_overtaking(parents, before, overtakes, earlier, parent_count(parents, earlier))
-    }
-
     reached.add(layer)
     ancestry.push(reached)
   }
@@ -157,7 +148,6 @@ fn note_overtaking(edit overtakes: List<Int>, brings: BitSet, reached: BitSet, h
   var added = copy brings, from = 0
   added.remove_all(reached)
   while added.first_from(from) is some(layer) and layer < highest {
-    invariant is_raised(old overtakes, overtakes)
     invariant every done in 0..min(from, overtakes.size) {
       if added.has(done) { overtakes[done] >= highest }
     }
@@ -189,6 +179,7 @@ pub fn Hierarchy.winner(self, writers: [Int]) -> Int? {
   var offers = Map<Int, Int?>(), waiting = List<Visit>()
   var visit = @visit(@parents.size - 1, writers)
   loop {
+    // Each offer that's known, and each visit so far, is what the rule gives.
     invariant every asked, offer in offers { offer == writer_for(@parents, writers, asked) }
     invariant visit.is_sound(@parents, writers)
     invariant every child in waiting { child.is_sound(@parents, writers) }
@@ -216,7 +207,6 @@ fn Hierarchy.hear_next_parent(
   claim visit.is_sound(@parents, writers) and visit.asked == old visit.asked
 
   parent = @parents[visit.layer][visit.done]
-  prove nth_parent(@parents, visit.layer, visit.done) == parent
   prove every writer in writers {
     if includes(@parents, parent, writer) {
       is_reached(@parents, visit.layer, parent_count(@parents, visit.layer), writer)
@@ -258,7 +248,6 @@ fn Hierarchy.visit(self, asked: Int, writers: [Int]) -> Visit {
 
   var layer = asked
   while @sole_source(layer, inherited) is some(n) {
-    invariant 0 <= layer < @parents.size
     invariant writer_for(@parents, writers, layer) == writer_for(@parents, writers, asked)
     invariant every writer in writers { inherited.has(writer) == includes(@parents, layer, writer) }
 
@@ -279,8 +268,6 @@ fn Hierarchy.sole_source(self, layer: Int, writers: [Int]) -> Size? {
   }
 
   for n, parent in @parents[layer] {
-    invariant every writer in writers { not is_reached(@parents, layer, n, writer) }
-
     if writers.any(writer => @ancestry[parent].has(writer)) {
       return if writers.all(writer => @ancestry[parent].has(writer)) { n } else { none }
     }

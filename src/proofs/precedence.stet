@@ -198,15 +198,10 @@ proof fn a_sole_source_decides(parents: Parents, writers: [Int], layer: Int, n: 
   }
 
   count = parent_count(parents, layer)
-  prove nth_parent(parents, layer, n) == parent
   prove every writer in writers {
     if includes(parents, parent, writer) { is_reached(parents, layer, count, writer) }
   } by {
     more_parents_reach_more(parents, layer, n + 1, count, writer)
-  }
-
-  prove every writer in writers { not is_reached(parents, layer, n, writer) } by {
-    more_parents_reach_more(parents, layer, n, count, writer)
   }
 
   later_offers_are_ignored(parents, writers, layer, n + 1, count)
@@ -265,9 +260,6 @@ pub proof fn the_last_writer_wins_a_chain(parents: Parents, writers: [Int]) {
   if writers.last() is some(last) {
     the_contract_includes(parents, last)
     overtakes = range_list(0, parents.size)
-    prove every child in 0..parents.size {
-      has_overtaking_in(parents, overtakes, child, parent_count(parents, child))
-    }
 
     the_last_writer_wins(parents, overtakes, writers, parents.size - 1, last)
   }
