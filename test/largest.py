@@ -4,6 +4,7 @@ import http.client
 import itertools
 import json
 import os
+import random
 import string
 import subprocess
 import time
@@ -112,6 +113,54 @@ def full_page():
         assert call(200, "GET", path, label=label).count("has 100 violations") == 100
 
 
+def tangled_contract():
+    """1,000 definitions share ancestors in random orders, and 100,000 of their settings compete."""
+    sign_up("tangled")
+    draw = random.Random(0)
+    bodies = []
+    for i in range(1_000):
+        parents = draw.sample(range(max(i - 50, 0), i), min(i, 4))
+        columns = {f"c{n}": {"type": f"t{i}"} for n in draw.sample(range(10_000), 100)}
+        bodies.append((parents, columns))
+        call(201, "PUT", f"/definitions/t{i}", {"extends": [f"t{j}" for j in parents], "columns": columns})
+    bodies.append((draw.sample(range(950, 1_000), 50), {}))
+    call(201, "PUT", "/datasets/tangled/contract", {"extends": [f"t{j}" for j in bodies[-1][0]]})
+    call(201, "PUT", "/datasets/tangled/versions/v1", {"rows": 0, "columns": {}})
+    began = time.monotonic()
+    call(200, "GET", "/datasets/tangled/verdict", label="check against 1,000 tangled definitions")
+    assert time.monotonic() - began < 1
+
+    # README.md's rule, for some of the columns. A lineage has a bit for each definition in it.
+    resolved = call(200, "GET", "/datasets/tangled/contract/resolved")["contract"]["columns"]
+    for column in draw.sample(sorted(resolved), 200):
+        offers, lineages = [], []
+        for i, (parents, columns) in enumerate(bodies):
+            writer, earlier = None, 0
+            for parent in parents:
+                if offers[parent] is not None and not earlier >> offers[parent] & 1:
+                    writer = offers[parent]
+                earlier |= lineages[parent]
+            offers.append(i if column in columns else writer)
+            lineages.append(earlier | 1 << i)
+        assert resolved[column]["type"] == f"t{offers[-1]}"
+
+
+def deep_dispute():
+    """Each link of a long chain puts `strict` first, as the contract [strict, standard] does."""
+    sign_up("disputed")
+    for name, nullable in [("lenient", True), ("strict", False)]:
+        columns = {f"c{i}": {"nullable": nullable} for i in range(30_000)}
+        call(201, "PUT", f"/definitions/{name}", {"columns": columns})
+    call(201, "PUT", "/definitions/link0", {"extends": ["lenient", "strict"]})
+    for i in range(1, 9_998):
+        call(201, "PUT", f"/definitions/link{i}", {"extends": ["strict", f"link{i - 1}"]})
+    call(201, "PUT", "/datasets/disputed/contract", {"extends": ["link9997"]})
+    profile = {"rows": 1, "columns": {name: {"type": "t", "nulls": 1} for name in columns}}
+    call(201, "PUT", "/datasets/disputed/versions/v1", profile)
+    verdict = call(200, "GET", "/datasets/disputed/verdict", label="settle a dispute 10,000 deep")
+    assert len(verdict["violations"]) == len(columns)
+
+
 def deep_contract():
     """A profile of 8 MiB of values meets a chain of 10,000 definitions. Returns its verdict."""
     sign_up("deep")
@@ -146,6 +195,8 @@ try:
     reordered_repeat()
     many_columns()
     full_page()
+    tangled_contract()
+    deep_dispute()
     deep_contract()
 
     server.kill()
