@@ -1,14 +1,12 @@
 # Notes
 
 ## Open questions
-- **Which of two unrelated parents wins?** The spec only says that a child overrides its parent. For now it's the one that's first reached later, going through `extends` from left to right. **That can pass a version that each of the contract's parents would fail.** Say `standard` extends `[lenient, strict]`, so `strict` wins in it. A contract that extends `[strict, standard]` reaches `strict` first, and so gets `lenient`'s setting. Adding `strict` to an earlier parent does the same. One alternative is to refuse any edit that orders two definitions both ways, as Python does, but then another team's contract could block an edit to yours. Another is to let the stricter setting win. Either would change or refuse some stored contracts.
-- **Who may have an account?** The spec doesn't say. For now, anyone who can reach the server may sign up, and every account may read every definition, contract, verdict and profile, since consumers depend on other teams' datasets. A profile has all of a column's distinct values. Any account can also take an unused name, or keep a definition from being deleted by extending it, and four full accounts fill a server that has 1 GB. So keep the server on a private network. The alternative is sign-up by invitation.
-- **Is a team more than one login?** For now it's one account, which owns what it creates. Ownership can't be handed over, a password can't be changed or reset, and an account can't be deleted, since others may inherit from it. It has up to 20 sessions, so a 21st login ends the one that has been idle longest.
+None.
 
 ## What must always hold
 1. A version passes only if every rule of its resolved contract holds. A rule that the profile can't show to hold counts as violated.
 2. A failed verdict lists each violated rule once, with its column, and lists nothing else.
-3. A child's setting overrides its parent's, field by field, and what the child leaves out is inherited.
+3. A contract's or a definition's own setting overrides all that it inherits, field by field, and what it leaves out is inherited. An inherited setting is always one that at least one direct parent has, when that parent is resolved by itself.
 4. No definition includes itself. An edit that would close a cycle is refused, with the whole cycle named. Whatever is extended exists.
 5. Once any definition in a contract has changed, nobody is given a verdict from before the change.
 6. Only its owner changes a definition or a contract, and only a dataset's owner or its own pipelines post its versions.
@@ -16,6 +14,10 @@
 8. The page says "Live" only while its stream is open, and it has fetched every change that it was told of.
 
 ## Other rules
+- Anyone who can reach the server may sign up, so it belongs on a private network. Every member may read every definition, contract, verdict and profile, with all of its values. Any account can take an unused name, or keep a definition from being deleted by extending it, and four full accounts fill a server that has 1 GB.
+- A team is one account, which owns what it creates. Ownership can't be handed over, a password can't be changed or reset, and an account can't be deleted, since others may inherit from it. It has up to 20 sessions, so a 21st login ends the one that has been idle longest.
+- No edit is refused because of how it orders its parents.
+- `inherits` lists each ancestor once, after its own parents, where it's first reached from left to right. Columns, and so violations, are in the order that this list and then the contract first name them, whichever setting wins.
 - A column that the contract doesn't name is ignored. A child can lift an inherited column's rules, but not the need for the column.
 - A missing column is one violation, and its other rules aren't listed.
 - Column names, types and values are compared exactly, so case matters, and "1" isn't "1.0".
@@ -34,5 +36,5 @@
 - The name of a definition, a dataset or a version has 1 to 200 letters, digits or `_-.:+=`, and can't begin with a dot. A column's name may have 1,000 bytes, and a type 10,000.
 - A definition or a contract may take 1 MiB, and a profile 8 MiB.
 - An account may have 10,000 definitions and 10,000 contracts, with 16 MiB of each, and 100,000 versions with 8 GiB of profiles. A save past that gets 409.
-- A check may use 1 GiB of memory, which covers a whole account's definitions. A contract that inherits millions of columns from several accounts can get 507, and so does the whole of a page that watches it.
+- A check may use 1 GiB of memory, which covers a whole account's definitions. A contract that inherits millions of columns from several accounts can get 507. So can one with over 100,000 ancestors, unless they form a plain chain. One that's too tangled to work out in 30 s gets 504, and never a guessed verdict. Either error fails the whole of a page that watches it.
 - The cache takes a 32nd of the server's memory, and drops what has been unused longest.

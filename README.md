@@ -43,14 +43,22 @@ A contract and a shared definition have the same fields, which are all optional.
 
 | Field | Rule |
 |-|-|
-| `extends` | The shared definitions to inherit from. They apply from left to right, each after its own parents, and later ones win. One that's reached twice applies only the first time |
+| `extends` | The shared definitions to inherit from. Later ones win, by the rule below |
 | `min_rows`, `max_rows` | Inclusive bounds on the count of rows. Their violations have a null `column` |
 | `columns.NAME` | The column has to be `present` |
 | `columns.NAME.type` | The profile's type has to be exactly this text |
 | `columns.NAME.nullable` | If it's false, the column can't have nulls |
 | `columns.NAME.allowed` | Every value but null has to be one of these strings |
 
-If two parents share an ancestor, check `/datasets/D/contract/resolved`. The contract can get a setting that neither parent has by itself, as NOTES.md's first question shows.
+Contracts and definitions are both resolved as follows, for each setting by itself: `min_rows`, `max_rows`, and each column's `type`, `nullable` and `allowed`.
+
+1. Its own setting wins.
+2. Otherwise each parent in `extends` offers the setting that it has when it's resolved by itself. The offer's *writer* is the definition that spells that setting out. A `null` that lifts a rule is a setting like any other.
+3. Going from left to right, a later parent's offer replaces an earlier one, unless its writer is one of the earlier parents or an ancestor of one. Then it's ignored.
+
+So a setting that lost inside a parent never comes back through that parent. If `standard` extends `[lenient, strict]`, then `[strict, standard]` and `[standard, lenient]` both get `strict`'s setting.
+
+Where two parents rank the same definitions in opposite orders, no answer suits both, and the rule still decides. If `reversed` extends `[strict, lenient]`, then `[standard, reversed]` gets `strict`'s setting, and `[reversed, standard]` gets `lenient`'s. `/datasets/D/contract/resolved` shows what a contract got.
 
 A profile has `rows`, and for each column its `type`, its count of `nulls` and, if the contract limits them, all of its distinct `values` as strings.
 
@@ -82,7 +90,8 @@ An error is `{"error": CODE, "message": TEXT}`.
 - If a repeated profile is taken to be the same as the stored one, the two break the same rules of any contract.
 
 **Inheritance**
-- A contract is resolved from the stored rows of all of its ancestors and no others, each once and after its own parents, and then from its own. Each setting comes from the last of those that sets it. So a contract's own settings always win, and it needs each column that a parent names. The proof allows any order of unrelated parents, so which of those wins is only tested.
+- A contract is resolved from the stored rows of all of its ancestors and no others, each once and after its own parents, and then from its own. It needs just the columns that those name. The order of its columns, and of unrelated ancestors in `inherits`, is only tested.
+- Each resolved setting is the one that the three steps above give, however the parents are tangled. So a contract's own settings always win, and any other is one that those steps give a direct parent. That resolving finishes without a panic, and how fast, is only tested.
 - No route can leave a cycle among the definitions, or a definition or a contract whose parent is missing. So gathering a stored contract's ancestors never panics. That it finishes is only tested.
 - The check on a definition's parents passes every edit that leaves the definitions sound, and a cycle that it names is a real one, from a name back to itself. The routes' replies are only tested.
 
@@ -102,6 +111,6 @@ These rely on the server library's store and sign-in. What's proved of stored da
 
 - A profile is taken at its word. Refusing one that contradicts its count of rows is only tested.
 - Every change is checked for the quotas, and that only a dataset's owner or keys post its versions.
-- Generated edits, postings, deletions and crashes are run against a model that has no cache. It has every kind of rule, and the `null` that lifts one. Other tests have races, disk faults and an edit in the middle of a check.
-- Keys, the page's markup, its use of the cache and its events are tested on a simulated server. test/largest.py sends the built one an 8 MiB profile, a chain of 10,000 definitions, a contract of 1.6 million columns and a page of 100 datasets.
+- Generated edits, postings, deletions and crashes are run against a model that has no cache. It has every kind of rule, the `null` that lifts one, and parents that share ancestors in different orders. Other tests have races, disk faults and an edit in the middle of a check.
+- Keys, the page's markup, its use of the cache and its events are tested on a simulated server. test/largest.py sends the built one an 8 MiB profile, two chains of 10,000 definitions, 1,000 tangled ones, a contract of 1.6 million columns and a page of 100 datasets.
 - test/page.sh tests that the page's script doesn't say "Live" over an old verdict, and recovers, in each order of four edits, replies, failures and silences, and against the built server. It uses Node.js with a stand-in for the page, and is skipped if there's no `nodejs` command. The script hasn't been run in a browser.

@@ -66,6 +66,7 @@ pub type Setting =
   | nullable(ColumnName)
   | allowed(ColumnName)
 
+// What a setting is set to. Only claims use this.
 pub type Value = rows(Count?) | type_name(TypeName?) | nullable(Bool) | allowed(List<Text>?)
 
 // None means that the definition doesn't spell this setting out.
@@ -147,6 +148,7 @@ pub fn resolve(layers: [Frozen<Definition>], parents: Parents) -> Contract {
     precedence.ends_with_its_highest(writers_of(layers, setting), parents)
   }
 
+  // A plain chain needs no Hierarchy, whose memory grows with the square of its size.
   if parents.all(extends => extends.size <= 1) {
     prove every setting: Setting {
       resolved.value(setting) == value_at(layers, parents, layers.size - 1, setting)

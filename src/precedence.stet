@@ -81,7 +81,8 @@ pub proof fn an_inherited_writer_is_a_parents(parents: Parents, writers: [Int], 
 }
 
 // `ancestry` has each layer's own position and its ancestors'. A layer *overtakes* a later one if
-// some child reaches the later one first. `overtakes` has the last that each one does, or 0.
+// some layer reaches that one through an earlier parent, and so ranks them the other way round.
+// `overtakes` has the highest position that each layer overtakes, or 0.
 pub type Hierarchy { pub readonly parents: Parents, ancestry: List<BitSet>, overtakes: List<Int> }
   claim come_first(@parents) and @ancestry.size == @parents.size == @overtakes.size
   claim is_ancestry(@parents, @ancestry)
@@ -144,7 +145,7 @@ fn note_overtaking(edit overtakes: List<Int>, brings: BitSet, reached: BitSet, h
     if brings.has(layer) and not reached.has(layer) { overtakes[layer] >= highest }
   }
 
-  if highest == 0 { return }
+  if highest == 0 { return }  // This saves a copy for each layer's first parent.
   var added = copy brings, from = 0
   added.remove_all(reached)
   while added.first_from(from) is some(layer) and layer < highest {
