@@ -80,13 +80,20 @@ pub spec fn Definition.written(self, setting: Setting) -> Value? {
   }
 }
 
+// This and `no_rule` don't use the records' defaults, so that a slip in those would be caught.
+spec fn unconstrained() -> Column { Column { type_name: none, nullable: true, allowed: none } }
+
+spec fn no_rule(setting: Setting) -> Value {
+  Contract { columns: Map(), min_rows: none, max_rows: none }.value(setting)
+}
+
 pub spec fn Contract.value(self, setting: Setting) -> Value {
   match setting {
     :min_rows => :rows(@min_rows)
     :max_rows => :rows(@max_rows)
-    :type_name(name) => :type_name((@columns.get(name) else Column {}).type_name)
-    :nullable(name) => :nullable((@columns.get(name) else Column {}).nullable)
-    :allowed(name) => :allowed((@columns.get(name) else Column {}).allowed)
+    :type_name(name) => :type_name((@columns.get(name) else unconstrained()).type_name)
+    :nullable(name) => :nullable((@columns.get(name) else unconstrained()).nullable)
+    :allowed(name) => :allowed((@columns.get(name) else unconstrained()).allowed)
   }
 }
 
@@ -106,10 +113,9 @@ pub spec fn writers_of(layers: [Frozen<Definition>], setting: Setting) -> [Int] 
   if last.written(setting) is none { earlier } else { earlier + [layers.size - 1] }
 }
 
-// A setting that has no writer makes no rule.
 spec fn value_from(layers: [Frozen<Definition>], writer: Int?, setting: Setting) -> Value {
-  at = writer else return Contract {}.value(setting)
-  layers.get(at)?.written(setting) else Contract {}.value(setting)
+  at = writer else return no_rule(setting)
+  layers.get(at)?.written(setting) else no_rule(setting)
 }
 
 // The setting that the layer `at` has when it's resolved by itself.
