@@ -1,17 +1,20 @@
 # Notes
 
 ## Open questions
-None.
+- Does rule 5 cover a preview? It's taken not to, since rule 10 lets a preview describe any one moment of its request. So a preview, or a `would_break` reply, doesn't begin again if a definition is edited while it's being worked out, and its `passed_before` may then be from before that edit.
 
 ## What must always hold
 1. A version passes only if every rule of its resolved contract holds. A rule that the profile can't show to hold counts as violated.
 2. A failed verdict lists each violated rule once, with its column, and lists nothing else.
 3. A contract's or a definition's own setting overrides all that it inherits, field by field, and what it leaves out is inherited. An inherited setting is always one that at least one direct parent has, when that parent is resolved by itself.
 4. No definition includes itself. An edit that would close a cycle is refused, with the whole cycle named. Whatever is extended exists.
-5. Once any definition in a contract has changed, nobody is given a verdict from before the change.
+5. Once any definition in a contract has changed, nobody is given a verdict from before the change, or from an edit that wasn't saved.
 6. Only its owner changes a definition or a contract, and only a dataset's owner or its own pipelines post its versions.
 7. A version's profile never changes while that version exists.
 8. The page says "Live" only while its stream is open, and it has fetched every change that it was told of.
+9. A safe save never turns a dataset's latest version from passed to failed, whatever else is posted, deleted or edited at the same time.
+10. A preview describes one moment during its request: the verdicts then, and just what they would have been if the edit had been saved then.
+11. A preview or a refused save leaves no trace in any verdict, `resolution`, `revision` or page.
 
 ## Other rules
 - Anyone who can reach the server may sign up, so it belongs on a private network. Every member may read every definition, contract, verdict and profile, with all of its values. Any account can take an unused name, or keep a definition from being deleted by extending it, and four full accounts fill a server that has 1 GB.
@@ -29,6 +32,12 @@ None.
 - A `min_rows` above `max_rows` is accepted, since an ancestor's edit can cause that too. Every version then fails.
 - Every save counts as an edit, even if it changes nothing. Old versions are judged by today's contract, and earlier verdicts aren't kept.
 - If a contract is edited during a check, the check begins again. After five tries, the caller gets 503.
+- An `inherits` that's empty, or that couldn't be a name, gets 404 like any other unknown definition.
+- A preview doesn't look at quotas. A safe save that's over one gets that refusal, and not `would_break`.
+- A contract's preview for a name that has no contract reaches nothing. A reached dataset that has no versions isn't resolved, so it can't be too large to check.
+- A save gets 400 if `safe` is empty or is given twice.
+- A safe save guards only the versions that are latest when it's saved. One that's posted later, or that becomes the latest by a deletion, can still fail.
+- If its datasets change while a safe save checks them, it checks those again, or all of them if a definition that they inherit was edited. After five tries, the caller gets 503.
 - The latest version is the one that was first posted most recently, whatever its name. A deleted version's name can be posted again, with any profile.
 - Deleting a dataset revokes its keys. A key gets 401 on a route that isn't for keys.
 - The page watches up to 100 datasets, and shows the first 100 violations of each, or as many as fit in 64 KiB, with a link to the rest. Only that part is cached for it, so the page and the API each check a version once.
@@ -36,5 +45,5 @@ None.
 - The name of a definition, a dataset or a version has 1 to 200 letters, digits or `_-.:+=`, and can't begin with a dot. A column's name may have 1,000 bytes, and a type 10,000.
 - A definition or a contract may take 1 MiB, and a profile 8 MiB.
 - An account may have 10,000 definitions and 10,000 contracts, with 16 MiB of each, and 100,000 versions with 8 GiB of profiles. A save past that gets 409.
-- A check may use 1 GiB of memory, which covers a whole account's definitions. A contract that inherits millions of columns from several accounts can get 507. So can one with over 100,000 ancestors, unless they form a plain chain. One that's too tangled to work out in 30 s gets 504, and never a guessed verdict. Either error fails the whole of a page that watches it.
+- A check may use 1 GiB of memory, which covers a whole account's definitions. A contract that inherits millions of columns from several accounts can get 507. So can one with over 100,000 ancestors, unless they form a plain chain. One that's too tangled to work out in 30 s gets 504, and never a guessed verdict. Either error fails the whole of a page that watches it, and of a preview or a safe save that reaches it. Those two have the 1 GiB and the 30 s for all of their datasets together.
 - The cache takes a 32nd of the server's memory, and drops what has been unused longest.
