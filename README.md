@@ -67,7 +67,7 @@ A profile has `rows`, and for each column its `type`, its count of `nulls` and, 
 | Route | Who | What |
 |-|-|-|
 | `POST /join`, `/login`, `/logout` | Anyone | Start or end a session, which is a cookie |
-| `GET /definitions`, `/datasets` | Members | List names. Page with `limit`, and `from` set to the last reply's `next` |
+| `GET /definitions`, `/datasets` | Members | List names. Page with `limit`, and `from` set to the last reply's `next`. `inherits=NAME` lists just those that inherit that definition, at any depth |
 | `GET /definitions/NAME`, `/datasets/D/contract` | Members | Show it as it was written, with its owner |
 | `PUT /definitions/NAME`, `/datasets/D/contract` | Its owner, who is whoever saved it first | Save it. A cycle gets 409, with `"cycle": ["a", "b", "a"]` |
 | `DELETE /definitions/NAME`, `/datasets/D` | Its owner | Delete a definition that nothing extends, or a dataset that has no versions |

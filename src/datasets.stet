@@ -6,9 +6,10 @@ import server/http { Request, Response, SignedIn }
 import server/verbs { Verbs }
 import ./access
 import ./contract { Contract, Definition, Name }
+import ./heirs
 import ./layers
 import ./quotas
-import ./replies { Listing, Paging, SavedView }
+import ./replies { Filter, Listing, Paging, SavedView }
 import ./state { database }
 
 pub fn add_routes(edit router: http.Router<Text>) {
@@ -24,8 +25,11 @@ pub fn add_routes(edit router: http.Router<Text>) {
   })
 }
 
-fn list(_: SignedIn<Text>, request: Request, paging: Paging) -> Listing {
-  database.read(request, state => replies.listing(state.contracts, paging))
+fn list(_: SignedIn<Text>, request: Request, paging: Paging, filter: Filter) -> Listing {
+  database.read(request, state => {
+    only = filter.ancestor_in(state).map(ancestor => heirs.datasets(state, ancestor))
+    replies.listing(state.contracts, paging, only)
+  })
 }
 
 fn show_contract(_: SignedIn<Text>, dataset: Name) -> SavedView {

@@ -4,8 +4,9 @@ import server/http { Request, Response, SignedIn }
 import server/verbs { Verbs }
 import ./access
 import ./contract { Definition, Name }
+import ./heirs
 import ./quotas
-import ./replies { Listing, Paging, SavedView }
+import ./replies { Filter, Listing, Paging, SavedView }
 import ./state { database }
 
 pub fn add_routes(edit router: http.Router<Text>) {
@@ -17,8 +18,11 @@ pub fn add_routes(edit router: http.Router<Text>) {
   })
 }
 
-fn list(_: SignedIn<Text>, request: Request, paging: Paging) -> Listing {
-  database.read(request, state => replies.listing(state.definitions, paging))
+fn list(_: SignedIn<Text>, request: Request, paging: Paging, filter: Filter) -> Listing {
+  database.read(request, state => {
+    only = filter.ancestor_in(state).map(ancestor => heirs.definitions(state, ancestor))
+    replies.listing(state.definitions, paging, only)
+  })
 }
 
 fn show(_: SignedIn<Text>, name: Name) -> SavedView {

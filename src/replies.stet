@@ -1,9 +1,10 @@
 // The replies that several routes share, and the refusals that name what the client sent.
+import error
 import json { Json }
 import server/http { Response }
 import ./contract { Definition, Name }
 import ./lineage
-import ./state { database, Saved, SavedTable }
+import ./state { database, Saved, SavedTable, State }
 
 pub type PageSize = Int where 1 <= it <= 1_000
 pub data Paging is http.Query { from: Text = "", limit: PageSize = 100 }
@@ -11,8 +12,23 @@ pub data Paging is http.Query { from: Text = "", limit: PageSize = 100 }
 pub data Listing { names: List<Text>, next: Text? }
 pub Listing is Json { writes_null = true }
 
-pub fn listing(rows: SavedTable, paging: Paging) -> Listing {
-  page = rows.all().page<Text>(paging.from, paging.limit, (name, _) => name)
+// An empty `inherits` is an unknown name, and not a wish for every row.
+pub data Filter { inherits: Text? = none }
+pub Filter is http.Query { null_is_none = false }
+
+// Fails with 404 if the filter names a definition that doesn't exist.
+pub fn Filter.ancestor_in(self, state: State) -> Name? {
+  name = Name.of(try @inherits)
+  if name is some(ancestor) and state.definitions.has(ancestor) { return ancestor }
+  fail error.not_found()
+}
+
+// Lists the rows that are in `only`, or all of them if that's none.
+pub fn listing(rows: SavedTable, paging: Paging, only: Set<Name>?) -> Listing {
+  page = rows.all().page<Text>(paging.from, paging.limit, (name, _) => {
+    if only is some(names) and not names.has(name) { none } else { name }
+  })
+
   Listing { names: page.items, next: page.next }
 }
 

@@ -1,0 +1,52 @@
+// Two teams and their data, for the tests of what an edit reaches and what it would break.
+import json
+import server/scenarios { TestClient }
+import ./scenes { extending, sign_up }
+
+pub const with_hrk = `{"columns":{"currency":{"allowed":["EUR","USD","HRK"]}}}`
+pub const without_hrk = `{"columns":{"currency":{"allowed":["EUR","USD"]}}}`
+
+// Posts a version of 10 rows.
+pub fn post(
+  sales: TestClient,
+  dataset: Str,
+  version: Str,
+  currencies: List<Text>,
+  null_amounts: Int = 0,
+) {
+  currency = json.object().put("type", "string").put("nulls", 0).put("values", currencies)
+  amount = json.object().put("type", "decimal").put("nulls", null_amounts)
+  columns = json.object().object("currency", currency).object("amount", amount)
+  profile = json.object().put("rows", 10).object("columns", columns).finish()
+  expect sales.put("/datasets/{dataset}/versions/{version}", profile).status() == 201
+}
+
+// Returns `platform`, who owns the definitions, and `sales`, who owns the datasets.
+pub fn two_teams() -> (TestClient, TestClient) {
+  (platform, sales) = (sign_up("platform"), sign_up("sales"))
+  expect platform.put("/definitions/currency", with_hrk).status() == 201
+  money = `{"extends":["currency"],"columns":{"amount":{"nullable":false}}}`
+  expect platform.put("/definitions/money", money).status() == 201
+
+  contracts: List<(Text, Text)> = [
+    ("orders", extending(["money", "currency"])),
+    ("quotes", extending(["money"])),
+    ("legacy", `{"extends":["money"],"columns":{"currency":{"allowed":["HRK"]}}}`),
+    ("dirty", extending(["money"])),
+    ("empty", extending(["money"])),
+    ("other", `{}`),
+  ]
+
+  for (dataset, body) in contracts {
+    expect sales.put("/datasets/{dataset}/contract", body).status() == 201
+  }
+
+  post(sales, "orders", "v1", ["EUR"])
+  post(sales, "orders", "v2", ["EUR", "HRK"])
+  post(sales, "quotes", "v1", ["HRK"])
+  post(sales, "quotes", "v2", ["EUR"])
+  post(sales, "legacy", "v1", ["HRK"])
+  post(sales, "dirty", "v1", ["HRK"], null_amounts: 2)
+  post(sales, "other", "v1", ["HRK"])
+  (platform, sales)
+}
