@@ -6,10 +6,12 @@ import server/http { Request, Response, SignedIn }
 import server/verbs { Verbs }
 import ./access
 import ./contract { Contract, Definition, Name }
+import ./edits { Edit }
 import ./heirs
 import ./layers
 import ./quotas
 import ./replies { Filter, Listing, Paging, SavedView }
+import ./saving
 import ./state { database }
 
 pub fn add_routes(edit router: http.Router<Text>) {
@@ -51,14 +53,7 @@ fn put_contract(
   dataset: Name,
   definition: Definition,
 ) -> Response {
-  database.write(request, caller, (state, tx) => {
-    previous = state.contracts.get(dataset)
-    access.require_owner_or_free(tx.user_id, previous)
-    if state.unknown_parent(definition) is some(parent) { return replies.refusal(:unknown(parent)) }
-    saved = state.revise(tx, definition)
-    state.contracts.put(dataset, saved)
-    replies.receipt(dataset, is_new: previous is none)
-  })
+  saving.save(caller, request, Edit { target: :contract(dataset), definition })
 }
 
 fn delete(caller: SignedIn<Text>, request: Request, dataset: Name) -> Response {

@@ -4,9 +4,11 @@ import server/http { Request, Response, SignedIn }
 import server/verbs { Verbs }
 import ./access
 import ./contract { Definition, Name }
+import ./edits { Edit }
 import ./heirs
 import ./quotas
 import ./replies { Filter, Listing, Paging, SavedView }
+import ./saving
 import ./state { database }
 
 pub fn add_routes(edit router: http.Router<Text>) {
@@ -30,18 +32,7 @@ fn show(_: SignedIn<Text>, name: Name) -> SavedView {
 }
 
 fn put(caller: SignedIn<Text>, request: Request, name: Name, definition: Definition) -> Response {
-  database.write(request, caller, (state, tx) => {
-    previous = state.definitions.get(name)
-    access.require_owner_or_free(tx.user_id, previous)
-
-    // The edit is made in a copy, so that it's proved that no broken lineage is ever in the State.
-    var edited = copy state
-    saved = edited.revise(tx, definition)
-    edited.definitions.put(name, saved)
-    if edited.fault_of(name) is some(broken) { return replies.refusal(broken) }
-    state = edited
-    replies.receipt(name, is_new: previous is none)
-  })
+  saving.save(caller, request, Edit { target: :definition(name), definition })
 }
 
 fn delete(caller: SignedIn<Text>, request: Request, name: Name) -> Response {

@@ -13,7 +13,7 @@ import ./versions
 import ./state { Saved }
 
 fn revised(edit state: State, extends: List<Name>) -> Saved {
-  state.revise(saved_state.fake_tx("ann", Moment.epoch()), Definition { extends })
+  state.revise("ann", Definition { extends })
 }
 
 fn define(edit state: State, name: Name, extends: List<Name> = []) {
@@ -72,7 +72,7 @@ fn ask_during_edits(
       tries += 1
       if tries <= edits {
         database.change(caller, (state, tx) => {
-          row = state.revise(tx, Definition { min_rows: some(6) })
+          row = state.revise(tx.user_id, Definition { min_rows: some(6) })
           state.definitions.put(name, row)
         })
       }

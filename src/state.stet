@@ -86,9 +86,9 @@ pub fn State.next_posting(edit self) -> Int {
 }
 
 // Returns a row to save, with a revision of its own.
-pub fn State.revise(edit self, tx: Tx, definition: Definition) -> Saved {
+pub fn State.revise(edit self, owner: Str, definition: Definition) -> Saved {
   size = json.encode(definition).size
-  Saved { owner: tx.user_id, revision: @next_revision(), size, definition: Frozen.of(definition) }
+  Saved { owner, revision: @next_revision(), size, definition: Frozen.of(definition) }
 }
 
 pub fn State.contract(self, dataset: Name) -> Saved {

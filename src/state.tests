@@ -2,7 +2,7 @@
 // would notice if a rule were weakened or removed.
 
 fn saved(edit state: State, owner: Str, extends: List<Name> = []) -> Saved {
-  state.revise(saved_state.fake_tx(owner, Moment.epoch()), Definition { extends })
+  state.revise(owner, Definition { extends })
 }
 
 fn put_definition(edit state: State, name: Name, owner: Str, extends: List<Name> = []) {

@@ -1,0 +1,40 @@
+// An edit to a shared definition or a contract, apart from whether it's ever saved.
+import ./contract { Definition, Name }
+import ./lineage
+import ./state { Saved, State }
+
+pub type Target = definition(Name) | contract(Name)
+pub data Edit { target: Target, definition: Definition }
+
+pub fn Edit.name(self) -> Name {
+  match @target {
+    :definition(name) | :contract(name) => name
+  }
+}
+
+// The row that it would replace.
+pub fn Edit.previous_in(self, state: State) -> Saved? {
+  match @target {
+    :definition(name) => state.definitions.get(name)
+    :contract(dataset) => state.contracts.get(dataset)
+  }
+}
+
+// Returns a copy of `state` that has the edit, or fails with `lineage.Broken`. Since it's a copy,
+// it's proved that no broken lineage is ever in the stored State.
+pub fn Edit.applied_to(self, state: State, owner: Str) -> State {
+  var edited = copy state
+  saved = edited.revise(owner, @definition)
+  match @target {
+    :definition(name) => {
+      edited.definitions.put(name, saved)
+      if edited.fault_of(name) is some(broken) { fail broken }
+    }
+    :contract(dataset) => {
+      if state.unknown_parent(@definition) is some(parent) { fail lineage.Broken.unknown(parent) }
+      edited.contracts.put(dataset, saved)
+    }
+  }
+
+  edited
+}
