@@ -1,0 +1,62 @@
+// How an edit changes verdicts, as a preview reports it.
+import format
+import json { Json }
+import ./contract { ColumnName, Name }
+import ./violations { Rule, Violation }
+
+const max_listed_changes = 1_000
+const max_listed_violations = 20
+
+// How a version's verdict with an edit differs from the one without it. `added` and `removed` have
+// just the first violations, and their counts are of all.
+pub data Difference is Json {
+  passed_before: Bool,
+  passed_after: Bool,
+  added: List<Violation>,
+  added_count: Size,
+  removed: List<Violation>,
+  removed_count: Size,
+}
+
+// Returns none if the two verdicts have the same violations, whatever their words.
+pub fn between(before: [Violation], after: [Violation]) -> Difference? {
+  (added, added_count) = only_in(after, other: before)
+  (removed, removed_count) = only_in(before, other: after)
+  if added_count == 0 and removed_count == 0 { return none }
+  Difference {
+    passed_before: before.is_empty(),
+    passed_after: after.is_empty(),
+    added,
+    added_count,
+    removed,
+    removed_count,
+  }
+}
+
+// Returns the first of the violations that `other` lacks, and how many it lacks in all.
+fn only_in(found: [Violation], other: [Violation]) -> (List<Violation>, Size) {
+  var known = Set<(ColumnName?, Rule)>()
+  for violation in other { known.add((violation.column, violation.rule)) }
+  lacking = found.filter(violation => not known.has((violation.column, violation.rule)))
+  (copy lacking.first_items(max_listed_violations), lacking.size)
+}
+
+pub fn Difference.breaks(self) -> Bool { @passed_before and not @passed_after }
+
+// `owner` is the member's name, so that a reader knows whom to warn.
+pub data Change is Json {
+  dataset: Name,
+  owner: Text,
+  version: Name,
+  difference: format.Flat<Difference>,
+}
+
+pub data Preview is Json { reached: Size, changed: Size, broken: Size, changes: List<Change> }
+
+// `changes` has one for each changed dataset, in any order.
+pub fn preview(reached: Size, take changes: List<Change>) -> Preview {
+  (changed, broken) = (changes.size, changes.count(change => change.difference.value.breaks()))
+  changes.sort_by(change => (not change.difference.value.breaks(), change.dataset[..]))
+  changes.truncate(max_listed_changes)
+  Preview { reached, changed, broken, changes }
+}
