@@ -1,5 +1,5 @@
 // Two teams and their data, for the tests of what an edit reaches and what it would break.
-import json
+import json { Json }
 import server/scenarios { TestClient }
 import ./scenes { extending, sign_up }
 
@@ -49,4 +49,36 @@ pub fn two_teams() -> (TestClient, TestClient) {
   post(sales, "dirty", "v1", ["HRK"], null_amounts: 2)
   post(sales, "other", "v1", ["HRK"])
   (platform, sales)
+}
+
+pub fn passes(client: TestClient, dataset: Str) -> Bool {
+  client.get("/datasets/{dataset}/verdict").json_at("passed") == "true"
+}
+
+data Violation { column: Text?, rule: Text }
+
+data Change {
+  dataset: Text,
+  version: Text,
+  passed_before: Bool,
+  passed_after: Bool,
+  added: List<Violation>,
+  removed: List<Violation>,
+}
+
+data Preview is Json { reached: Int, changed: Int, broken: Int, changes: List<Change> }
+
+// A line for a preview's counts, and then one for each change.
+pub fn outline(body: Str) -> List<Text> {
+  preview = json.decode<Preview>(body)
+  counts: List<Text> = [
+    "reached {preview.reached}, changed {preview.changed}, broken {preview.broken}",
+  ]
+  counts + preview.changes.map(change => {
+    results =
+      [change.passed_before, change.passed_after].map(it => if it { "pass" } else { "fail" })
+    listed = change.added.map(it => "+{it.column else "null"}.{it.rule}")
+      + change.removed.map(it => "-{it.column else "null"}.{it.rule}")
+    "{change.dataset} {change.version} {results[0]} to {results[1]}: {listed.join(" ")}"
+  })
 }

@@ -16,6 +16,7 @@ import ./datasets
 import ./definitions
 import ./judging
 import ./keys
+import ./previews
 import ./state { database }
 import ./verdicts
 import ./versions
@@ -28,6 +29,7 @@ fn add_routes(edit router: http.Router<Text>) {
   accounts.add_routes(edit router)
   definitions.add_routes(edit router)
   datasets.add_routes(edit router)
+  previews.add_routes(edit router)
   keys.add_routes(edit router)
   versions.add_routes(edit router)
   verdicts.add_routes(edit router)

@@ -22,7 +22,7 @@ test "no sequence of requests breaks a rule" (seed: request_search.Seed) {
   request_search.run(with_server, seed, set_up_team)
 }
 
-// Everyone may extend any definition, and read everything but a dataset's keys.
+// Everyone may extend any definition, preview any edit, and read everything but a dataset's keys.
 test "no route lets one team change what another owns" {
   set_time_limit(5m)
   access_test.run(with_server, set_up_team, [
@@ -34,6 +34,8 @@ test "no route lets one team change what another owns" {
     :shared("GET /datasets/:dataset/contract/*"),
     :shared("GET /datasets/:dataset/versions/*"),
     :shared("GET /datasets/:dataset/verdict"),
+    :shared("POST /definitions/:name/preview"),
+    :shared("POST /datasets/:dataset/contract/preview"),
     // These take another team's name in `extends`. The rules in state.stet cover what they change.
     :shared("PUT /definitions/:name"),
     :shared("PUT /datasets/:dataset/contract"),
