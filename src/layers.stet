@@ -59,9 +59,12 @@ pub fn Layers.definitions(self) -> List<Frozen<Definition>> {
 
 pub fn Layers.revisions(self) -> List<Int> { @rows.map(row => row.revision) }
 
+// In bytes, as the quotas count them.
+pub fn Layers.size(self) -> Int { @rows.sum(row => row.size) }
+
 pub fn Layers.have_their_revisions_in(self, state: State, dataset: Name) -> Bool {
   for at, name in @ancestors {
-    if state.definitions.read(name, saved => saved.revision) != @rows[at].revision { return false }
+    if state.revision_of(name) != @rows[at].revision { return false }
   }
 
   state.contracts.get(dataset)?.revision == @rows[@ancestors.size].revision

@@ -8,7 +8,7 @@ import ./lineage
 import ./quotas
 import ./replies
 import ./state { database }
-import ./surveys
+import ./surveys { Survey }
 
 // These are POSTs because they have a body. As `read` routes, they can't save anything.
 pub fn add_routes(edit router: http.Router<Text>) {
@@ -41,7 +41,7 @@ fn show(request: Request, proposed: Edit) -> Response {
   // The members are read second, so that they include each owner in the State.
   (state, accounts) = (database.state(), database.members())
   saved_state.read(request, state, stored => {
-    survey = surveys.of(proposed, stored) catch broken { return replies.refusal(broken) }
+    survey = Survey(proposed).taken_in(stored) catch broken { return replies.refusal(broken) }
     http.json_of(200, survey.preview(accounts))
   })
 }

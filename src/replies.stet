@@ -1,7 +1,9 @@
 // The replies that several routes share, and the refusals that name what the client sent.
 import error
+import format
 import json { Json }
 import server/http { Response }
+import ./changes { Preview }
 import ./contract { Definition, Name }
 import ./lineage
 import ./state { database, Saved, SavedTable, State }
@@ -63,6 +65,15 @@ pub fn refusal(broken: lineage.Broken) -> Response {
     }
   }
 
+  http.json(409, json.encode(refused))
+}
+
+data WouldBreak is Json { error: Text, message: Text, preview: format.Flat<Preview> }
+
+pub fn would_break(take preview: Preview) -> Response {
+  message =
+    "this edit would break {preview.broken.with_noun("dataset", "datasets")}, so it wasn't saved"
+  refused = WouldBreak { error: "would_break", message, preview: format.Flat(preview) }
   http.json(409, json.encode(refused))
 }
 

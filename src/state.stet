@@ -121,6 +121,10 @@ pub fn State.unknown_parent(self, definition: Definition) -> Name? {
   definition.extends.first_where(parent => not @definitions.has(parent))
 }
 
+pub fn State.revision_of(self, name: Name) -> Int? {
+  @definitions.read(name, saved => saved.revision)
+}
+
 pub fn State.parents_of(self, name: Name) -> List<Name>? {
   claim result == @definitions.row(name)?.definition.extends
 

@@ -1,0 +1,117 @@
+import server/scenarios { TestClient }
+import ./currencies { outline, pad, passes, post, two_teams, with_hrk, without_hrk }
+import ./scenes { extending, sign_up, with_server }
+
+with scenarios
+
+const safely = "/definitions/currency?safe=true"
+
+// A small edit is judged inside its change, and a large one before it, so a scene runs with each.
+fn with_two_teams(scene: fn(TestClient, TestClient)) {
+  is_large = each(false, true)
+  with_server(() => {
+    (platform, sales) = two_teams()
+    if is_large { pad(platform) }
+    scene(platform, sales)
+  })
+}
+
+test "a safe save is refused until no dataset would go from passed to failed" {
+  with_two_teams((platform, sales) => {
+    paths = ["/definitions/currency", "/datasets/orders/verdict", "/?dataset=orders"]
+    before = paths.map(path => sales.get(path).body)
+    expect sales.put(safely, without_hrk).status() == 403
+
+    refused = platform.put(safely, without_hrk)
+    preview = sales.post("/definitions/currency/preview", without_hrk).body
+    expect refused.status() == 409 and outline(preview)[0] == "reached 5, changed 2, broken 1"
+    expect refused.body
+      == `{"error":"would_break","message":"this edit would break 1 dataset, so it wasn't saved",`
+        + preview[1..]
+    expect paths.map(path => sales.get(path).body) == before
+
+    post(sales, "orders", "v3", ["EUR"])
+    saved = platform.put(safely, without_hrk)
+    expect saved.status() == 200 and saved.body == `{"name":"currency"}` and passes(sales, "orders")
+    dirty = sales.get("/datasets/dirty/verdict")
+    expect [0, 1].map(i => dirty.text_at("violations.{i}.rule")) == ["allowed", "nullable"]
+
+    // The refusal used up no revision, so this is the one after the last save's.
+    revisions = ["/definitions/money", "/datasets/other/contract"].map(
+      path => sales.get(path).int_at("revision")
+    )
+    expect sales.get("/definitions/currency").int_at("revision") - 1 == revisions.max()
+  })
+}
+
+test "a contract can be saved safely too, and an unused name breaks nothing" {
+  with_two_teams((platform, sales) => {
+    body = `{"extends":["money"],"max_rows":9}`
+    refused = sales.put("/datasets/legacy/contract?safe=true", body)
+    expect refused.status() == 409 and refused.text_at("error") == "would_break"
+    expect outline(refused.body)
+      == ["reached 1, changed 1, broken 1", "legacy v1 pass to fail: +null.max_rows"]
+    expect passes(sales, "legacy")
+
+    expect platform.put("/datasets/legacy/contract?safe=true", body).status() == 403
+    expect sales.put("/datasets/dirty/contract?safe=true", body).status() == 200
+    expect sales.put("/datasets/fresh/contract?safe=true", body).status() == 201
+    expect sales.put("/definitions/fresh?safe=true", body).status() == 201
+  })
+}
+
+test "a typo can't drop the guard, and safe=false forces the edit" {
+  with_server(() => {
+    (platform, sales) = two_teams()
+    for query in [
+      "safe=yes",
+      "saef=true",
+      "safe",
+      "safe=",
+      "safe=1",
+      "safe=TRUE",
+      "Safe=true",
+      "safe%3Dtrue",
+      "safe=true&safe=false",
+      "safe=false&force=true",
+      "safe=true&force",
+    ] {
+      expect platform.put("/definitions/currency?{query}", without_hrk).status() == 400
+      expect sales.put("/datasets/orders/contract?{query}", `{"max_rows":9}`).status() == 400
+    }
+
+    expect passes(sales, "orders")
+    expect platform.put("/definitions/currency?safe=false", without_hrk).status() == 200
+    expect not passes(sales, "orders")
+  })
+}
+
+test "a cycle, an unknown parent and a quota are refused before what would break" {
+  set_time_limit(120s)
+  with_two_teams((platform, _) => {
+    expect platform.put(safely, `{"extends":["money"],"max_rows":9}`).text_at("error") == "cycle"
+    expect platform.put(safely, `{"extends":["nope"],"max_rows":9}`).text_at("error")
+      == "unknown_definition"
+
+    large = `{"columns":{"currency":{"allowed":["` + "x".repeat(1_040_000) + `"]}}}`
+    for i in 0..16 { _ = platform.put("/definitions/d{i}", large) }
+    refused = platform.put(safely, large)
+    expect refused.status() == 409 and refused.contains("16 MiB")
+    expect refused.body == platform.put("/definitions/currency", large).body
+    expect outline(platform.post("/definitions/currency/preview", large).body)[0]
+      == "reached 5, changed 3, broken 2"
+  })
+}
+
+test "a repeat gets the first reply, though the edit would break a dataset by now" {
+  with_two_teams((platform, sales) => {
+    keyed = platform.with_header("idempotency-key", "drop-hrk")
+    expect keyed.put(safely, without_hrk).status() == 409
+    post(sales, "orders", "v3", ["EUR"])
+    expect keyed.put(safely, without_hrk).status() == 200
+
+    _ = platform.put("/definitions/currency", with_hrk)
+    post(sales, "orders", "v4", ["HRK"])
+    expect keyed.put(safely, without_hrk).status() == 200 and passes(sales, "orders")
+  })
+}
