@@ -18,9 +18,13 @@ pub fn add_routes(edit router: http.Router<Text>) {
   router.read("GET /datasets", list)
   router.with(quotas.definition_routes, group => {
     group.read("GET /datasets/:dataset/contract", show_contract)
-    group.write("PUT /datasets/:dataset/contract", put_contract)
     group.write("DELETE /datasets/:dataset", delete)
   })
+
+  router.with(
+    quotas.saving_routes,
+    group => group.write("PUT /datasets/:dataset/contract", put_contract),
+  )
 
   router.with(quotas.resolving_routes, group => {
     group.read("GET /datasets/:dataset/contract/resolved", show_resolved)

@@ -15,9 +15,10 @@ pub fn add_routes(edit router: http.Router<Text>) {
   router.read("GET /definitions", list)
   router.with(quotas.definition_routes, group => {
     group.read("GET /definitions/:name", show)
-    group.write("PUT /definitions/:name", put)
     group.write("DELETE /definitions/:name", delete)
   })
+
+  router.with(quotas.saving_routes, group => group.write("PUT /definitions/:name", put))
 }
 
 fn list(_: SignedIn<Text>, request: Request, paging: Paging, filter: Filter) -> Listing {

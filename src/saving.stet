@@ -1,6 +1,7 @@
 // Saves an edit to a shared definition or a contract, and with `safe=true`, only if it breaks no
 // dataset.
 import error
+import tasks
 import url
 import server/http { Request, Response, SignedIn }
 import server/saved_state { Tx }
@@ -42,17 +43,9 @@ fn save_safely(caller: SignedIn<Text>, request: Request, proposed: Edit) -> Resp
   var survey = Survey(proposed)
   for _ in 0..max_tries {
     if try_to_save(caller, request, survey) is some(response) { return response }
-    (state, accounts) = (database.state(), database.members())
-    survey = saved_state.read(
-      request,
-      state,
-      stored => survey.taken_in(stored),
-    ) catch lineage.Broken(broken) {
-      return replies.refusal(broken)
-    }
-
-    if survey.breaks_any() {
-      return request.compute(() => replies.would_break(survey.preview(accounts)))
+    match look_again(request, survey) {
+      :refused(response) => return response
+      :harmless(newer) => survey = newer
     }
   }
 
@@ -78,5 +71,43 @@ fn try_to_save(caller: SignedIn<Text>, request: Request, survey: Survey) -> Resp
     response
   }) catch error.Error { code: "not_cleared", .. } {
     none
+  }
+}
+
+type Outcome = refused(Response) | harmless(Survey)
+
+fn look_again(request: Request, earlier: Survey) -> Outcome {
+  (state, accounts) = (database.state(), database.members())
+  with_limits_of_a_check(() => saved_state.read(request, state, stored => {
+    survey = earlier.taken_in(stored) catch broken {
+      return Outcome.refused(replies.refusal(broken))
+    }
+
+    if survey.breaks_any() {
+      return :refused(replies.would_break(survey.preview(accounts)))
+    }
+
+    :harmless(survey)
+  }))
+}
+
+// The library sends 507 and 504 only for a route that reads. This one would get 500 or 503.
+fn with_limits_of_a_check(look: concurrent fn() -> Outcome fails error.Error) -> Outcome {
+  tasks.isolated(limits: tasks.Limits { memory: quotas.max_check_memory }, look) catch failure {
+    fail match failure {
+      _ if tasks.cancel_reason() == :timed_out => error.with_client_message(
+        error.new(504, "a safe save ran out of time"),
+        "the datasets that this edit reaches take too long to check, so it wasn't saved",
+      )
+      tasks.StopReport(report) => match report.reason {
+        :memory => error.with_client_message(
+          error.new(507, "a safe save ran out of memory", code: "over_memory"),
+          "the datasets that this edit reaches are too large to check, so it wasn't saved",
+        )
+        :cpu | :canceled | :shutdown => error.unavailable("a safe save's survey was stopped")
+        :panic => panic("a safe save's survey panicked")
+      }
+      error.Error(other) => other
+    }
   }
 }

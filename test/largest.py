@@ -1,49 +1,13 @@
 #!/usr/bin/env python3
 """Sends the built server the largest inputs that its limits allow, and prints how long each took."""
-import http.client
 import itertools
-import json
-import os
 import random
 import string
-import subprocess
 import time
 
+from client import call, compact, send, sign_up, start
+
 MIB = 1 << 20
-cookie = ""
-
-
-def start():
-    server = subprocess.Popen([os.environ["PROGRAM"]], stdout=subprocess.PIPE)
-    assert server.stdout.readline(), "the server didn't start"
-    return server
-
-
-def compact(value):
-    return json.dumps(value, separators=(",", ":"))
-
-
-def send(method, path, body=None):
-    connection = http.client.HTTPConnection("127.0.0.1", int(os.environ["PORT"]), timeout=60)
-    headers = {"content-type": "application/json", "cookie": cookie}
-    connection.request(method, path, None if body is None else compact(body), headers)
-    return connection.getresponse()
-
-
-def call(status, method, path, body=None, label=None):
-    began = time.monotonic()
-    response = send(method, path, body)
-    text = response.read().decode()
-    if label:
-        print(f"{time.monotonic() - began:6.3f} s  {label}", flush=True)
-    assert response.status == status, f"{method} {path}: {response.status} {text[:200]}"
-    return json.loads(text) if text.startswith("{") else text
-
-
-def sign_up(name):
-    global cookie
-    response = send("POST", "/join", {"name": name, "password": "a long password"})
-    cookie = response.getheader("set-cookie").split(";")[0]
 
 
 def wide_profile():
