@@ -238,7 +238,7 @@ fn send(ann: TestClient, step: Step) -> Int {
 }
 
 data Shown is Json { inherits: List<Parent>, contract: Resolved }
-data Violation { column: Text?, rule: Text }
+data Violation { column: Text?, rule: Text, message: Text }
 
 data Verdict is Json {
   dataset: Dataset,
@@ -262,6 +262,111 @@ fn Model.expect_verdict(self, ann: TestClient, path: Str, dataset: Dataset, vers
   expect verdict.passed == expected.is_empty()
 }
 
+// An edit of either kind, with the path that saves it.
+fn edit_of(step: Step) -> (Text, Body)? {
+  match step {
+    :define(name, body) => ("/definitions/{name.name}", body)
+    :set_contract(dataset, body) => ("/datasets/{dataset.name}/contract", body)
+    else => none
+  }
+}
+
+fn Model.latest(self, dataset: Dataset) -> Version? {
+  @versions.keys().last_where(key => key.0 == dataset)?.1
+}
+
+fn Model.is_reached(self, dataset: Dataset, step: Step) -> Bool {
+  contract = @contracts.get(dataset) else return false
+  (step is :define(name, _) and @inherits(contract, name))
+    or (step is :set_contract(edited, _) and edited == dataset)
+}
+
+data Change {
+  dataset: Dataset,
+  version: Version,
+  passed_before: Bool,
+  passed_after: Bool,
+  added: List<Violation>,
+  added_count: Int,
+  removed: List<Violation>,
+  removed_count: Int,
+}
+
+data Preview is Json { reached: Int, changed: Int, broken: Int, changes: List<Change> }
+
+fn verdict_of(ann: TestClient, dataset: Dataset) -> Verdict {
+  json.decode<Verdict>(ann.get("/datasets/{dataset.name}/verdict").body)
+}
+
+fn Verdict.violations_not_in(self, other: Verdict) -> List<Violation> {
+  @violations.filter(ours => {
+    not other.violations.any(theirs => theirs.column == ours.column and theirs.rule == ours.rule)
+  })
+}
+
+// Previews an edit, saves it safely, and forces it if that's refused. The preview is compared with
+// the verdicts that the server gives before and after, which are in turn compared with the model's.
+fn Model.expect_a_true_preview(edit self, ann: TestClient, step: Step) {
+  (path, body) = edit_of(step) else {
+    expect send(ann, step) == @apply(step)
+    return
+  }
+
+  reached = Dataset.all.count(dataset => @is_reached(dataset, step))
+  judged = Dataset.all.filter(dataset => @latest(dataset) is not none)
+  previewed = ann.post("{path}/preview", json.encode(body))
+  @expect_agreement(ann)
+  before = judged.map(dataset => verdict_of(ann, dataset))
+
+  saved = ann.put("{path}?safe=true", json.encode(body))
+  if saved.status() == 409 { @expect_agreement(ann) }
+  status = @apply(step)
+  if status == 409 {
+    expect previewed.status() == 409 and saved.status() == 409 and saved.body == previewed.body
+    return
+  }
+
+  expect status == if saved.status() == 409 { send(ann, step) } else { saved.status() }
+  changes = before.filter_map(was => {
+    now = verdict_of(ann, was.dataset)
+    (added, removed) = (now.violations_not_in(was), was.violations_not_in(now))
+    if added.is_empty() and removed.is_empty() { return none }
+    Change {
+      dataset: was.dataset,
+      version: was.version,
+      passed_before: was.passed,
+      passed_after: now.passed,
+      added_count: added.size,
+      added,
+      removed_count: removed.size,
+      removed,
+    }
+  })
+
+  broken = changes.filter(change => change.passed_before and not change.passed_after)
+  listed = broken + changes.filter(change => not broken.has(change))
+  expected = Preview { reached, changed: changes.size, broken: broken.size, changes: listed }
+  expect json.decode<Preview>(previewed.body) == expected
+  expect (saved.status() == 409) == not broken.is_empty()
+  if not broken.is_empty() { expect json.decode<Preview>(saved.body) == expected }
+}
+
+fn Model.expect_heirs(self, ann: TestClient, ancestor: Parent) {
+  (definitions, datasets) = (
+    ann.get("/definitions?inherits={ancestor.name}"),
+    ann.get("/datasets?inherits={ancestor.name}"),
+  )
+  if not @definitions.has(ancestor) {
+    expect definitions.status() == 404 and datasets.status() == 404
+    return
+  }
+
+  heirs = Parent.all.filter(it => @definitions.get(it) is some(body) and @inherits(body, ancestor))
+  reached = Dataset.all.filter(it => @is_reached(it, :define(ancestor, Body {})))
+  expect definitions.json_at("names") == json.encode(heirs.map(it => it.name))
+  expect datasets.json_at("names") == json.encode(reached.map(it => it.name))
+}
+
 // Asking for every verdict also fills the cache, so the next step has entries to make stale.
 fn Model.expect_agreement(self, ann: TestClient) {
   for dataset in Dataset.all {
@@ -275,7 +380,7 @@ fn Model.expect_agreement(self, ann: TestClient) {
     }
 
     // If it has no versions, any name will do.
-    latest = @versions.keys().last_where(key => key.0 == dataset)?.1 else :v1
+    latest = @latest(dataset) else :v1
     @expect_verdict(ann, "/datasets/{dataset.name}/verdict", dataset, latest)
   }
 }
@@ -429,4 +534,42 @@ test "however the parents are tangled, each verdict is the model's" (seed: u64) 
   }
 
   run(steps)
+}
+
+fn run_with_previews(steps: [Step]) {
+  with_server(() => {
+    ann = sign_up("ann")
+    var model = Model {}
+    for step in first_steps() { expect send(ann, step) == model.apply(step) }
+    for step in steps {
+      model.expect_a_true_preview(ann, step)
+      model.expect_agreement(ann)
+      for ancestor in Parent.all { model.expect_heirs(ann, ancestor) }
+    }
+  })
+}
+
+type FewerSteps = List<Step> where it.size <= 20
+
+test "a preview is what its edit goes on to do, and a safe save is refused just if that breaks one" (
+  steps: FewerSteps,
+) with scenarios {
+  set_time_limit(120s)
+  run_with_previews(steps)
+}
+
+// Generated edits seldom leave a version passing, so that the next one could break it.
+test "previews and safe saves are right through tangled parents" (seed: u64) with scenarios {
+  set_time_limit(120s)
+  var rng = random.new(seed), steps = draw_definitions(edit rng)
+  keeps_most = Statistics { kind: :int, values: some([:red]) }
+  profile = Profile { rows: 2, columns: Columns { x: keeps_most, y: keeps_most } }
+  extends = draw_body(edit rng, Parent.all).extends
+  typed = Columns { x: Rules { kind: some(:int) }, y: Rules { kind: some(:int) } }
+  steps.push(:set_contract(:orders, Body { extends, max_rows: some(2) }))
+  steps.push(:set_contract(:users, Body { extends, columns: typed, min_rows: some(none) }))
+  for dataset in Dataset.all { steps.push(:post(dataset, :v2, profile)) }
+  for _ in 0..2 { steps.append(draw_definitions(edit rng)) }
+  steps.push(:set_contract(:users, draw_body(edit rng, Parent.all)))
+  run_with_previews(steps)
 }
