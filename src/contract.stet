@@ -215,7 +215,7 @@ fn overlay(layers: [Frozen<Definition>]) -> Contract {
   resolved
 }
 
-fn Contract.override_with(edit self, layer: Definition) {
+pub fn Contract.override_with(edit self, layer: Definition) {
   claim every name: ColumnName {
     @columns.has(name) == ((old @columns).has(name) or layer.columns.has(name))
   }

@@ -51,14 +51,6 @@ pub fn two_teams() -> (TestClient, TestClient) {
   (platform, sales)
 }
 
-// Makes what inherits `money` too large to judge inside a change, and alters no verdict.
-pub fn pad(platform: TestClient) {
-  padding = `{"columns":{"currency":{"allowed":["` + "x".repeat(600_000) + `"]}}}`
-  expect platform.put("/definitions/padding", padding).status() == 201
-  money = `{"extends":["padding","currency"],"columns":{"amount":{"nullable":false}}}`
-  expect platform.put("/definitions/money", money).status() == 200
-}
-
 pub fn passes(client: TestClient, dataset: Str) -> Bool {
   client.get("/datasets/{dataset}/verdict").json_at("passed") == "true"
 }

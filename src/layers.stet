@@ -98,6 +98,23 @@ pub fn Layers.resolved(self) -> Contract {
   contract.resolve(@definitions(), @parents())
 }
 
+// What a contract inherits, which depends only on its `extends`. The last of the `layers` stands in
+// for the contract, and has no settings.
+pub type Inheritance { pub readonly layers: Layers, resolved: Contract }
+
+pub fn Inheritance.new(extends: [Name], state: State) -> Inheritance {
+  bare = Saved { owner: "", revision: 0, size: 0, definition: Frozen.of(Definition { extends }) }
+  layers = of(bare, state)
+  Inheritance { resolved: layers.resolved(), layers }
+}
+
+// The resolved form of a contract that has these parents.
+pub fn Inheritance.under(self, own: Definition) -> Contract {
+  var resolved = copy @resolved
+  resolved.override_with(own)
+  resolved
+}
+
 // What a team counts on when it writes a contract: nothing that it inherits overrides it, it gets
 // no setting that none of its parents has, and no parent's column is dropped.
 pub proof fn a_contract_has_the_last_word(

@@ -12,8 +12,7 @@ import ./surveys { Survey }
 
 // These are POSTs because they have a body. As `read` routes, they can't save anything.
 pub fn add_routes(edit router: http.Router<Text>) {
-  options = http.Options { ..quotas.resolving_routes, max_body: quotas.definition_routes.max_body }
-  router.with(options, group => {
+  router.with(quotas.preview_routes, group => {
     group.read("POST /definitions/:name/preview", of_definition)
     group.read("POST /datasets/:dataset/contract/preview", of_contract)
   })

@@ -11,16 +11,13 @@ pub const profile_routes = http.Options { max_body: 8 << 20, cpu: 5s, memory: 51
 
 // For the routes that resolve a contract. It may inherit a whole quota of columns, and a verdict
 // may have a violation for each.
-pub const max_check_memory = 1 << 30
-pub const resolving_routes = http.Options { cpu: 10s, memory: max_check_memory }
+pub const resolving_routes = http.Options { cpu: 10s, memory: 1 << 30 }
 
-// For the routes that save a definition. A safe save needs room for a check, and for a copy of what
-// that finds.
-pub const saving_routes = http.Options {
-  ..definition_routes,
-  cpu: 10s,
-  memory: 3 * max_check_memory,
-}
+// A survey holds two verdicts at once, so it gets twice the memory of one. A safe save also holds
+// copies of what its survey found.
+pub const max_survey_memory = 2 << 30
+pub const preview_routes = http.Options { ..definition_routes, cpu: 10s, memory: max_survey_memory }
+pub const saving_routes = http.Options { ..preview_routes, memory: 2 * max_survey_memory }
 
 // Each message is sent with a 409.
 pub fn guard(before: State, after: State, edit tx: Tx) {

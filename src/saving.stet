@@ -37,16 +37,19 @@ fn apply(edit state: State, tx: Tx, proposed: Edit) -> Response {
   replies.receipt(proposed.name(), is_new: previous is none)
 }
 
-// A survey is too slow for a change, so it's taken outside one, and the change checks that it still
-// holds. The first try has none, so the other refusals and a repeat's stored reply come before it.
+// A survey is too slow for a change, so it's taken outside one, and the change brings it up to
+// date.
 fn save_safely(caller: SignedIn<Text>, request: Request, proposed: Edit) -> Response {
+  // This can't save. It puts the other refusals, and a repeat's stored reply, before the survey.
+  if try_to_save(caller, request, proposed, none) is some(response) { return response }
   var survey = Survey(proposed)
   for _ in 0..max_tries {
-    if try_to_save(caller, request, survey) is some(response) { return response }
     match look_again(request, survey) {
       :refused(response) => return response
       :harmless(newer) => survey = newer
     }
+
+    if try_to_save(caller, request, proposed, survey) is some(response) { return response }
   }
 
   fail error.with_client_message(
@@ -56,14 +59,19 @@ fn save_safely(caller: SignedIn<Text>, request: Request, proposed: Edit) -> Resp
 }
 
 // Returns none, and saves nothing, if the survey doesn't clear the edit.
-fn try_to_save(caller: SignedIn<Text>, request: Request, survey: Survey) -> Response? {
+fn try_to_save(
+  caller: SignedIn<Text>,
+  request: Request,
+  proposed: Edit,
+  survey: read Survey?,
+) -> Response? {
   database.write(request, caller, (state, tx) => {
     before = copy state
-    response = apply(edit state, tx, survey.proposed)
+    response = apply(edit state, tx, proposed)
     if response.status >= 400 { return response }
     quotas.guard(before, state, edit tx)
     if tx.broken_rule is some(over_quota) { fail over_quota }
-    if not survey.clears(before, state) {
+    if not (survey is some(earlier) and clears(earlier, before, state)) {
       tx.rollback()  // so that this request may write again
       fail error.conflict(code: "not_cleared")
     }
@@ -74,11 +82,19 @@ fn try_to_save(caller: SignedIn<Text>, request: Request, survey: Survey) -> Resp
   }
 }
 
+// It judges the versions that came after the survey, so that a steady flow of them can't hold a
+// save up.
+fn clears(earlier: Survey, state: State, edited: State) -> Bool {
+  if not earlier.is_close_to(state, edited) { return false }
+  survey = earlier.taken_in(state) catch _ { panic("the edit has just been applied") }
+  not survey.breaks_any()
+}
+
 type Outcome = refused(Response) | harmless(Survey)
 
 fn look_again(request: Request, earlier: Survey) -> Outcome {
   (state, accounts) = (database.state(), database.members())
-  with_limits_of_a_check(() => saved_state.read(request, state, stored => {
+  with_limits_of_a_preview(() => saved_state.read(request, state, stored => {
     survey = earlier.taken_in(stored) catch broken {
       return Outcome.refused(replies.refusal(broken))
     }
@@ -92,8 +108,8 @@ fn look_again(request: Request, earlier: Survey) -> Outcome {
 }
 
 // The library sends 507 and 504 only for a route that reads. This one would get 500 or 503.
-fn with_limits_of_a_check(look: concurrent fn() -> Outcome fails error.Error) -> Outcome {
-  tasks.isolated(limits: tasks.Limits { memory: quotas.max_check_memory }, look) catch failure {
+fn with_limits_of_a_preview(look: concurrent fn() -> Outcome fails error.Error) -> Outcome {
+  tasks.isolated(limits: tasks.Limits { memory: quotas.max_survey_memory }, look) catch failure {
     fail match failure {
       _ if tasks.cancel_reason() == :timed_out => error.with_client_message(
         error.new(504, "a safe save ran out of time"),

@@ -1,23 +1,14 @@
-import server/scenarios { TestClient }
-import ./currencies { outline, pad, passes, post, two_teams, with_hrk, without_hrk }
-import ./scenes { extending, sign_up, with_server }
+import server/scenarios
+import ./currencies { outline, passes, post, two_teams, with_hrk, without_hrk }
+import ./scenes { with_server }
 
 with scenarios
 
 const safely = "/definitions/currency?safe=true"
 
-// A small edit is judged inside its change, and a large one before it, so a scene runs with each.
-fn with_two_teams(scene: fn(TestClient, TestClient)) {
-  is_large = each(false, true)
+test "a safe save is refused until no dataset would go from passed to failed" {
   with_server(() => {
     (platform, sales) = two_teams()
-    if is_large { pad(platform) }
-    scene(platform, sales)
-  })
-}
-
-test "a safe save is refused until no dataset would go from passed to failed" {
-  with_two_teams((platform, sales) => {
     paths = ["/definitions/currency", "/datasets/orders/verdict", "/?dataset=orders"]
     before = paths.map(path => sales.get(path).body)
     expect sales.put(safely, without_hrk).status() == 403
@@ -45,7 +36,8 @@ test "a safe save is refused until no dataset would go from passed to failed" {
 }
 
 test "a contract can be saved safely too, and an unused name breaks nothing" {
-  with_two_teams((platform, sales) => {
+  with_server(() => {
+    (platform, sales) = two_teams()
     body = `{"extends":["money"],"max_rows":9}`
     refused = sales.put("/datasets/legacy/contract?safe=true", body)
     expect refused.status() == 409 and refused.text_at("error") == "would_break"
@@ -88,7 +80,8 @@ test "a typo can't drop the guard, and safe=false forces the edit" {
 
 test "a cycle, an unknown parent and a quota are refused before what would break" {
   set_time_limit(120s)
-  with_two_teams((platform, _) => {
+  with_server(() => {
+    (platform, _) = two_teams()
     expect platform.put(safely, `{"extends":["money"],"max_rows":9}`).text_at("error") == "cycle"
     expect platform.put(safely, `{"extends":["nope"],"max_rows":9}`).text_at("error")
       == "unknown_definition"
@@ -104,7 +97,8 @@ test "a cycle, an unknown parent and a quota are refused before what would break
 }
 
 test "a repeat gets the first reply, though the edit would break a dataset by now" {
-  with_two_teams((platform, sales) => {
+  with_server(() => {
+    (platform, sales) = two_teams()
     keyed = platform.with_header("idempotency-key", "drop-hrk")
     expect keyed.put(safely, without_hrk).status() == 409
     post(sales, "orders", "v3", ["EUR"])

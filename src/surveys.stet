@@ -7,12 +7,14 @@ import ./changes { Change, Difference, Preview }
 import ./contract { Name }
 import ./edits { Edit }
 import ./heirs
-import ./layers { Layers }
-import ./state { State, Version }
+import ./layers { Inheritance }
+import ./state { Saved, State, Version }
 import ./violations
 
-// Other writers wait while `clears` runs, so it judges only this much of definitions and profiles.
-const max_bytes_in_a_change = 1 << 20
+// Other writers wait for a change, so one judges at most this many datasets, with this many bytes
+// of definitions and profiles between them.
+const max_datasets_in_a_change = 10
+const max_bytes_in_a_change = 4 << 20
 
 // A dataset's latest version, and the `owner` and `revision` of its own contract.
 data Latest { owner: Text, revision: Int, version: Name, posted: Version }
@@ -23,7 +25,7 @@ data Finding { latest: Latest, difference: Difference? }
 // definition that those inherit, with the edit or without it. A finding stays true for as long as
 // these revisions and its own `latest` stay the same.
 pub type Survey {
-  pub readonly proposed: Edit,
+  proposed: Edit,
   reached: Size = 0,
   findings: Map<Name, Finding> = Map(),
   inherited: Map<Name, Int> = Map(),
@@ -32,6 +34,9 @@ pub type Survey {
 // Nothing has been judged yet.
 pub fn Survey.new(take proposed: Edit) -> Survey { Survey { proposed } }
 
+// The parents that a contract has without the edit, and with it.
+type Extends = (List<Name>, List<Name>)
+
 // Returns the survey of `state`, for which it judges only what this one doesn't know. Fails with
 // `lineage.Broken`.
 pub fn Survey.taken_in(self, state: State) -> Survey {
@@ -39,40 +44,53 @@ pub fn Survey.taken_in(self, state: State) -> Survey {
   reached = reached_by(@proposed, state)
   is_reusable = @has_its_definitions_in(state)
   var survey = Survey { proposed: @proposed, reached: reached.size }
+  var unjudged = Map<Extends, List<Name>>()
   if is_reusable { survey.inherited = @inherited }
   for dataset in reached {
     latest = latest_of(dataset, state) else continue
     if is_reusable and @findings.get(dataset) is some(known) and known.latest == latest {
       survey.findings[dataset] = known
-      continue
+    } else {
+      unjudged.get_or_insert(extends_of(dataset, state, edited), []).push(dataset)
     }
-
-    (before, after) = (layers_of(dataset, state), layers_of(dataset, edited))
-    survey.note_revisions(before.ancestors, state)
-    survey.note_revisions(after.ancestors, state)
-    survey.findings[dataset] = Finding { latest, difference: judge(latest, before, after, state) }
   }
 
+  for extends, datasets in unjudged { survey.judge(datasets, extends, state, edited) }
   survey
 }
 
-// Whether it's sure that no dataset breaks if `state` becomes `edited`. It judges the versions that
-// came after the survey, so that a steady flow of them can't hold a save up. It returns false if
-// there's too much of that.
-pub fn Survey.clears(self, state: State, edited: State) -> Bool {
+// These datasets have the same parents, so their ancestors are resolved once for all of them.
+fn Survey.judge(edit self, datasets: [Name], extends: Extends, state: State, edited: State) {
+  (before, after) = (Inheritance(extends.0, state), Inheritance(extends.1, edited))
+  @note_revisions(before.layers.ancestors, state)
+  @note_revisions(after.layers.ancestors, state)
+  for dataset in datasets {
+    latest = latest_of(dataset, state) else panic("it has a version")
+    profile = state.profile(latest.posted.profile_id)
+    found_before = violations.find(before.under(own_of(dataset, state).definition), profile)
+    found_after = violations.find(after.under(own_of(dataset, edited).definition), profile)
+    @findings[dataset] = Finding { latest, difference: changes.between(found_before, found_after) }
+  }
+}
+
+// Whether `taken_in(state)` has so little to judge that it may run inside a change. `edited` is
+// `state` with the edit.
+pub fn Survey.is_close_to(self, state: State, edited: State) -> Bool {
   is_reusable = @has_its_definitions_in(state)
-  var bytes = 0
+  var count = 0, bytes = 0, resolved = Set<Extends>()
   for dataset in reached_by(@proposed, state) {
     latest = latest_of(dataset, state) else continue
-    if is_reusable and @findings.get(dataset) is some(known) and known.latest == latest {
-      if known.breaks() { return false }
-      continue
-    }
+    if is_reusable and @findings.get(dataset)?.latest == latest { continue }
+    (own, edited_own) = (own_of(dataset, state), own_of(dataset, edited))
+    count += 1
+    bytes += latest.posted.size
+      + if resolved.add(extends_of(dataset, state, edited)) {
+        layers.of(own, state).size() + layers.of(edited_own, edited).size()
+      } else {
+        own.size + edited_own.size
+      }
 
-    (before, after) = (layers_of(dataset, state), layers_of(dataset, edited))
-    bytes += before.size() + after.size() + latest.posted.size
-    if bytes > max_bytes_in_a_change { return false }
-    if judge(latest, before, after, state)?.breaks() == true { return false }
+    if count > max_datasets_in_a_change or bytes > max_bytes_in_a_change { return false }
   }
 
   true
@@ -99,22 +117,19 @@ fn reached_by(proposed: Edit, state: State) -> Set<Name> {
   }
 }
 
+fn own_of(dataset: Name, state: State) -> Saved {
+  state.contracts.get(dataset) else panic("a reached dataset has a contract")
+}
+
+fn extends_of(dataset: Name, state: State, edited: State) -> Extends {
+  (own_of(dataset, state).definition.extends, own_of(dataset, edited).definition.extends)
+}
+
 fn latest_of(dataset: Name, state: State) -> Latest? {
   version = try state.latest_version(dataset)
-  own = state.contracts.get(dataset) else panic("a reached dataset has a contract")
+  own = own_of(dataset, state)
   posted = state.versions.get((dataset, version)) else panic("the latest version exists")
   Latest { owner: own.owner, revision: own.revision, version, posted }
-}
-
-fn layers_of(dataset: Name, state: State) -> Layers {
-  layers.of(state.contracts.get(dataset) else panic("a reached dataset has a contract"), state)
-}
-
-fn judge(latest: Latest, before: Layers, after: Layers, state: State) -> Difference? {
-  profile = state.profile(latest.posted.profile_id)
-  found_before = violations.find(before.resolved(), profile)
-  found_after = violations.find(after.resolved(), profile)
-  changes.between(found_before, found_after)
 }
 
 pub fn Survey.preview(self, accounts: Members) -> Preview {
