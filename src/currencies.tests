@@ -51,6 +51,14 @@ pub fn two_teams() -> (TestClient, TestClient) {
   (platform, sales)
 }
 
+// Adds more datasets than a change may judge. They pass, with or without HRK.
+pub fn add_crowd(sales: TestClient) {
+  for i in 0..11 {
+    _ = sales.put("/datasets/crowd{i}/contract", extending(["money"]))
+    post(sales, "crowd{i}", "v1", ["EUR"])
+  }
+}
+
 pub fn passes(client: TestClient, dataset: Str) -> Bool {
   client.get("/datasets/{dataset}/verdict").json_at("passed") == "true"
 }

@@ -16,7 +16,10 @@ import ./surveys { Survey }
 const max_tries = 5
 
 pub fn save(caller: SignedIn<Text>, request: Request, proposed: Edit) -> Response {
-  if wants_safety(request) { return save_safely(caller, request, proposed) }
+  if wants_safety(request) {
+    return save_safely(caller, request, proposed, earlier => look_again(request, earlier))
+  }
+
   database.write(request, caller, (state, tx) => apply(edit state, tx, proposed))
 }
 
@@ -39,12 +42,17 @@ fn apply(edit state: State, tx: Tx, proposed: Edit) -> Response {
 
 // A survey is too slow for a change, so it's taken outside one, and the change brings it up to
 // date.
-fn save_safely(caller: SignedIn<Text>, request: Request, proposed: Edit) -> Response {
+fn save_safely(
+  caller: SignedIn<Text>,
+  request: Request,
+  proposed: Edit,
+  look: fn(Survey) -> Outcome fails error.Error,
+) -> Response {
   // This can't save. It puts the other refusals, and a repeat's stored reply, before the survey.
   if try_to_save(caller, request, proposed, none) is some(response) { return response }
   var survey = Survey(proposed)
   for _ in 0..max_tries {
-    match look_again(request, survey) {
+    match look(survey) {
       :refused(response) => return response
       :harmless(newer) => survey = newer
     }

@@ -1,5 +1,16 @@
+import json
+import server/auth
+import server/members
+import server/saved_state_disk
 import server/scenarios
-import ./currencies { outline, passes, post, two_teams, with_hrk, without_hrk }
+import server/verbs { Verbs }
+import ./accounts
+import ./contract { Definition, Name }
+import ./datasets
+import ./definitions
+import ./verdicts
+import ./versions
+import ./currencies { add_crowd, outline, passes, post, two_teams, with_hrk, without_hrk }
 import ./scenes { with_server }
 
 with scenarios
@@ -107,5 +118,94 @@ test "a repeat gets the first reply, though the edit would break a dataset by no
     _ = platform.put("/definitions/currency", with_hrk)
     post(sales, "orders", "v4", ["HRK"])
     expect keyed.put(safely, without_hrk).status() == 200 and passes(sales, "orders")
+  })
+}
+
+// Safely saves `currency` without HRK. After each of its first `edits` surveys, the caller's
+// definition `name` is saved as `rival`. The reply is the save's status and its count of surveys.
+fn save_during_edits(
+  caller: SignedIn<Text>,
+  request: Request,
+  name: Name,
+  edits: Int,
+  rival: Definition,
+) -> List<Int> {
+  proposed = Edit {
+    target: :definition("currency"),
+    definition: json.decode<Definition>(without_hrk),
+  }
+
+  var surveys = 0
+  status = save_safely(caller, request, proposed, earlier => {
+    outcome = look_again(request, earlier)
+    surveys += 1
+    if surveys <= edits {
+      database.change(caller, (state, tx) => {
+        _ = apply(edit state, tx, Edit { target: :definition(name), definition: rival })
+      })
+    }
+
+    outcome
+  }).status catch error.Error { status: 503, .. } {
+    503  // The library would send it as 500, since this route has saved something.
+  }
+
+  [status, surveys]
+}
+
+fn add_routes(edit router: http.Router<Text>) {
+  accounts.add_routes(edit router)
+  definitions.add_routes(edit router)
+  datasets.add_routes(edit router)
+  versions.add_routes(edit router)
+  verdicts.add_routes(edit router)
+  router.write("POST /edit/:name/:edits", save_during_edits)
+}
+
+fn sign_in(request: http.SignInRequest) -> auth.SignIn<Text> {
+  members.identify_caller(request, database.members())
+}
+
+// No client can time an edit to land just after a survey, so this server has a route that does.
+fn main() {
+  with saved_state.Store = saved_state_disk.open(database) {
+    http.serve(
+      "127.0.0.1",
+      8090,
+      http.Config {},
+      sign_in,
+      http.coded_errors,
+      add_routes,
+      store: database.upkeep(),
+    )
+  }
+}
+
+const money = `{"extends":["currency"],"columns":{"amount":{"nullable":false}}}`
+
+test "a safe save looks again after an edit to what it reaches, and gets 503 after five tries" {
+  (name, edits, answer) = each(
+    ("unrelated", 5, "[200,1]"),
+    ("money", 1, "[200,2]"),
+    ("money", 4, "[200,5]"),
+    ("money", 5, "[503,5]"),
+  )
+
+  scenarios.run(main, () => {
+    (platform, sales) = two_teams()
+    post(sales, "orders", "v3", ["EUR"])
+    add_crowd(sales)
+    expect platform.post("/edit/{name}/{edits}", money).body == answer
+    expect platform.get("/definitions/currency").contains("HRK") == (answer == "[503,5]")
+  })
+}
+
+test "a dataset that comes to inherit the definition after the survey isn't broken" {
+  scenarios.run(main, () => {
+    (platform, sales) = two_teams()
+    post(sales, "orders", "v3", ["EUR"])
+    _ = platform.put("/definitions/plain", `{}`)
+    _ = sales.put("/datasets/other/contract", `{"extends":["plain"]}`)
+    expect platform.post("/edit/plain/1", money).body == "[409,2]" and passes(sales, "other")
   })
 }
