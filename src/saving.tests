@@ -200,6 +200,14 @@ test "a safe save looks again after an edit to what it reaches, and gets 503 aft
   })
 }
 
+test "a few datasets that changed after the survey are judged in the save's own change" {
+  scenarios.run(main, () => {
+    (platform, sales) = two_teams()
+    post(sales, "orders", "v3", ["EUR"])
+    expect platform.post("/edit/money/5", money).body == "[200,1]"
+  })
+}
+
 test "a dataset that comes to inherit the definition after the survey isn't broken" {
   scenarios.run(main, () => {
     (platform, sales) = two_teams()

@@ -31,6 +31,11 @@ def wide_profile():
     for label in ["check it", "ask again"]:
         assert len(call(200, "GET", f"{path}/verdict", label=label)["violations"]) == 3 * len(names)
     assert "See all 540,000" in call(200, "GET", "/?dataset=wide", label="show it on the page")
+    mended = call(200, "POST", "/datasets/wide/contract/preview", {}, "preview lifting every rule")
+    assert mended["changes"][0]["removed_count"] == 3 * len(names)
+    call(200, "PUT", "/datasets/wide/contract?safe=true", {}, "save that safely")
+    refused = call(409, "PUT", "/datasets/wide/contract?safe=true", {"extends": parents}, "refuse to undo it")
+    assert refused["changes"][0]["added_count"] == 3 * len(names)
     call(204, "DELETE", path, label="delete it")
 
 
@@ -60,6 +65,10 @@ def many_columns():
     resolved = call(200, "GET", "/datasets/many/contract/resolved", label="resolve 16 MiB of columns")
     verdict = call(200, "GET", "/datasets/many/verdict", label="check against them")
     assert len(verdict["violations"]) == len(resolved["contract"]["columns"]) == 16 * 104_000
+    edit = {"columns": {next(names): {} for _ in range(104_000)}}
+    change = call(200, "POST", "/definitions/many0/preview", edit, "preview 1 MiB of others")["changes"][0]
+    assert change["added_count"] == change["removed_count"] == 104_000
+    call(200, "PUT", "/definitions/many0?safe=true", edit, "save them safely")
 
 
 def full_page():
@@ -143,6 +152,11 @@ def deep_contract():
     first = call(200, "GET", "/datasets/deep/verdict", label="check them")
     assert first["violations"][0]["message"].startswith("has 915,000 values")
     assert call(200, "GET", "/datasets/deep/verdict", label="ask again") == first
+
+    heirs = call(200, "GET", "/definitions?inherits=d0&limit=1000", label="list the root's heirs")
+    assert heirs["names"] == sorted(f"d{i}" for i in range(1, 10_000))[:1_000]
+    assert call(200, "GET", "/datasets?inherits=d0")["names"] == ["deep"]
+    assert call(200, "POST", "/definitions/d0/preview", {}, "preview its edit")["changes"][0]["passed_after"]
 
     events = send("GET", "/events?dataset=deep")
     next_event = lambda: next(line for line in events if line.startswith(b"event:"))
