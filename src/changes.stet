@@ -18,8 +18,32 @@ pub data Difference is Json {
   removed_count: Size,
 }
 
+// The violations in `found` whose column and rule aren't those of any in `other`.
+spec fn not_in(found: [Violation], other: [Violation]) -> [Violation] {
+  found.filter(
+    ours => not other.any(theirs => theirs.column == ours.column and theirs.rule == ours.rule)
+  )
+}
+
+pub spec fn is_between(difference: Difference?, before: [Violation], after: [Violation]) -> Bool {
+  (added, removed) = (not_in(after, before), not_in(before, after))
+  found = difference else return added.is_empty() and removed.is_empty()
+  added.size + removed.size > 0
+    and found.passed_before == before.is_empty()
+    and found.passed_after == after.is_empty()
+    and found.added == added[..min(added.size, 20)]
+    and found.added_count == added.size
+    and found.removed == removed[..min(removed.size, 20)]
+    and found.removed_count == removed.size
+}
+
 // Returns none if the two verdicts have the same violations, whatever their words.
 pub fn between(before: [Violation], after: [Violation]) -> Difference? {
+  claim is_between(result, before, after)
+
+  // The harm: a version that goes from passed to failed is never missed, and no other is blamed.
+  claim (result is some(found) and found.breaks()) == (before.is_empty() and not after.is_empty())
+
   (added, added_count) = only_in(after, other: before)
   (removed, removed_count) = only_in(before, other: after)
   if added_count == 0 and removed_count == 0 { return none }
@@ -35,8 +59,18 @@ pub fn between(before: [Violation], after: [Violation]) -> Difference? {
 
 // Returns the first of the violations that `other` lacks, and how many it lacks in all.
 fn only_in(found: [Violation], other: [Violation]) -> (List<Violation>, Size) {
+  claim result.1 == not_in(found, other).size
+    and result.0 == not_in(found, other)[..min(result.1, 20)]
+
   var known = Set<(ColumnName?, Rule)>()
-  for violation in other { known.add((violation.column, violation.rule)) }
+  for at, violation in other {
+    invariant every key: (ColumnName?, Rule) {
+      known.has(key) == other[..at].any(it => it.column == key.0 and it.rule == key.1)
+    }
+
+    known.add((violation.column, violation.rule))
+  }
+
   lacking = found.filter(violation => not known.has((violation.column, violation.rule)))
   (copy lacking.first_items(max_listed_violations), lacking.size)
 }
@@ -55,6 +89,11 @@ pub data Preview is Json { reached: Size, changed: Size, broken: Size, changes: 
 
 // `changes` has one for each changed dataset, in any order.
 pub fn preview(reached: Size, take changes: List<Change>) -> Preview {
+  claim result.reached == reached and result.changed == (old changes).size
+  claim result.broken == (old changes).count(change => change.difference.value.breaks())
+  claim result.changes.size == min(result.changed, 1_000)
+  claim every change in result.changes { (old changes).has(change) }
+
   (changed, broken) = (changes.size, changes.count(change => change.difference.value.breaks()))
   changes.sort_by(change => (not change.difference.value.breaks(), change.dataset[..]))
   changes.truncate(max_listed_changes)

@@ -194,6 +194,26 @@ pub fn resolve(layers: [Frozen<Definition>], parents: Parents) -> Contract {
   resolved
 }
 
+pub spec fn Definition.is_bare(self) -> Bool {
+  @columns.is_empty() and @min_rows is none and @max_rows is none
+}
+
+// Returns what `resolve` would if `own` took the place of the last layer, which is bare.
+pub fn put_on_top(
+  own: Frozen<Definition>,
+  inherited: Contract,
+  layers: ProofOnly<List<Frozen<Definition>>>,
+  parents: ProofOnly<Parents>,
+) -> Contract {
+  proved require layers.last() is some(last) and last.is_bare()
+  proved require inherited.is_resolved_from(layers, parents)
+  claim result.is_resolved_from(layers[..layers.size - 1] + [own], parents)
+
+  var resolved = copy inherited
+  resolved.override_with(own)
+  resolved
+}
+
 // Gives the columns their order, and each setting its last writer's value. That's the whole answer
 // unless a layer overtakes another.
 fn overlay(layers: [Frozen<Definition>]) -> Contract {
@@ -215,7 +235,7 @@ fn overlay(layers: [Frozen<Definition>]) -> Contract {
   resolved
 }
 
-pub fn Contract.override_with(edit self, layer: Definition) {
+fn Contract.override_with(edit self, layer: Definition) {
   claim every name: ColumnName {
     @columns.has(name) == ((old @columns).has(name) or layer.columns.has(name))
   }

@@ -20,9 +20,41 @@ pub fn Edit.previous_in(self, state: State) -> Saved? {
   }
 }
 
+pub spec fn Edit.definition_after(self, state: State, name: Name) -> Frozen<Definition>? {
+  if @target == :definition(name) {
+    Frozen.of(@definition)
+  } else {
+    state.definitions.row(name)?.definition
+  }
+}
+
+pub spec fn Edit.contract_after(self, state: State, dataset: Name) -> Frozen<Definition>? {
+  if @target == :contract(dataset) {
+    Frozen.of(@definition)
+  } else {
+    state.contracts.row(dataset)?.definition
+  }
+}
+
+// Whether `edited` is `state` with this edit, and with no other row changed but its counters.
+pub spec fn Edit.turns(self, state: State, edited: State) -> Bool {
+  identical(edited.versions, state.versions)
+    and identical(edited.profiles, state.profiles)
+    and every name: Name {
+      identical(edited.definitions.row(name)?.definition, @definition_after(state, name))
+        and identical(edited.contracts.row(name)?.definition, @contract_after(state, name))
+        and (@target == :definition(name)
+          or identical(edited.definitions.row(name), state.definitions.row(name)))
+        and (@target == :contract(name)
+          or identical(edited.contracts.row(name), state.contracts.row(name)))
+    }
+}
+
 // Returns a copy of `state` that has the edit, or fails with `lineage.Broken`. Since it's a copy,
 // it's proved that no broken lineage is ever in the stored State.
 pub fn Edit.applied_to(self, state: State, owner: Str) -> State {
+  claim if succeeds { @turns(state, result) }
+
   var edited = copy state
   saved = edited.revise(owner, @definition)
   match @target {

@@ -100,19 +100,42 @@ pub fn Layers.resolved(self) -> Contract {
 
 // What a contract inherits, which depends only on its `extends`. The last of the `layers` stands in
 // for the contract, and has no settings.
-pub type Inheritance { pub readonly layers: Layers, resolved: Contract }
+pub type Inheritance {
+  pub readonly layers: Layers,
+  definitions: List<Frozen<Definition>>,
+  parents: Parents,
+  resolved: Contract,
+}
+  claim @definitions.size == @layers.rows.size and @definitions[@layers.ancestors.size].is_bare()
+  claim every at, row in @layers.rows { identical(@definitions[at], row.definition) }
+  claim @layers.are_linked_by(@parents) and @resolved.is_resolved_from(@definitions, @parents)
 
 pub fn Inheritance.new(extends: [Name], state: State) -> Inheritance {
+  claim result.extends() == extends
+  claim every at, name in result.layers.ancestors {
+    state.definitions.row(name) is some(row) and identical(row, result.layers.rows[at])
+  }
+
   bare = Saved { owner: "", revision: 0, size: 0, definition: Frozen.of(Definition { extends }) }
   layers = of(bare, state)
-  Inheritance { resolved: layers.resolved(), layers }
+  (definitions, parents) = (layers.definitions(), layers.parents())
+  Inheritance { resolved: contract.resolve(definitions, parents), layers, definitions, parents }
+}
+
+pub spec fn Inheritance.extends(self) -> [Name] { @definitions[@layers.ancestors.size].extends }
+
+// Whether `resolved` is what the rule gives the contract `own`, if these are its ancestors.
+pub spec fn Inheritance.gives(self, own: Frozen<Definition>, resolved: Contract) -> Bool {
+  own.extends == @extends()
+    and resolved.is_resolved_from(@definitions[..@layers.ancestors.size] + [own], @parents)
 }
 
 // The resolved form of a contract that has these parents.
-pub fn Inheritance.under(self, own: Definition) -> Contract {
-  var resolved = copy @resolved
-  resolved.override_with(own)
-  resolved
+pub fn Inheritance.under(self, own: Frozen<Definition>) -> Contract {
+  proved require own.extends == @extends()
+  claim @gives(own, result)
+
+  contract.put_on_top(own, @resolved, proof_only(@definitions), proof_only(@parents))
 }
 
 // What a team counts on when it writes a contract: nothing that it inherits overrides it, it gets

@@ -7,7 +7,6 @@ import server/http { Request, Response, SignedIn }
 import server/saved_state { Tx }
 import ./access
 import ./edits { Edit }
-import ./lineage
 import ./quotas
 import ./replies
 import ./state { database, State }
@@ -48,16 +47,16 @@ fn save_safely(
   proposed: Edit,
   look: fn(Survey) -> Outcome fails error.Error,
 ) -> Response {
-  // This can't save. It puts the other refusals, and a repeat's stored reply, before the survey.
-  if try_to_save(caller, request, proposed, none) is some(response) { return response }
+  // The other refusals, and a repeat's stored reply, come before the survey.
   var survey = Survey(proposed)
+  if try_to_save(caller, request, survey, may_save: false) is some(response) { return response }
   for _ in 0..max_tries {
     match look(survey) {
       :refused(response) => return response
       :harmless(newer) => survey = newer
     }
 
-    if try_to_save(caller, request, proposed, survey) is some(response) { return response }
+    if try_to_save(caller, request, survey, may_save: true) is some(response) { return response }
   }
 
   fail error.with_client_message(
@@ -66,33 +65,50 @@ fn save_safely(
   )
 }
 
-// Returns none, and saves nothing, if the survey doesn't clear the edit.
+// Returns none, and saves nothing, if the edit isn't refused and isn't cleared either.
 fn try_to_save(
   caller: SignedIn<Text>,
   request: Request,
-  proposed: Edit,
-  survey: read Survey?,
+  survey: Survey,
+  may_save: Bool,
 ) -> Response? {
-  database.write(request, caller, (state, tx) => {
-    before = copy state
-    response = apply(edit state, tx, proposed)
-    if response.status >= 400 { return response }
-    quotas.guard(before, state, edit tx)
-    if tx.broken_rule is some(over_quota) { fail over_quota }
-    if not (survey is some(earlier) and clears(earlier, before, state)) {
-      tx.rollback()  // so that this request may write again
-      fail error.conflict(code: "not_cleared")
-    }
-
-    response
-  }) catch error.Error { code: "not_cleared", .. } {
+  database.write(
+    request,
+    caller,
+    (state, tx) => apply_if_cleared(edit state, edit tx, survey, may_save),
+  ) catch error.Error { code: "not_cleared", .. } {
     none
   }
+}
+
+fn apply_if_cleared(edit state: State, edit tx: Tx, survey: Survey, may_save: Bool) -> Response {
+  // Nothing is saved but this edit, and that only if it's harmless to the very State that it's in.
+  claim if succeeds and result.status >= 400 { identical(state, old state) }
+  claim if succeeds and result.status < 400 {
+    survey.proposed.turns(old state, state)
+      and if survey.may_be_reused_in(old state) { surveys.is_harmless(survey.proposed, old state) }
+  }
+
+  before = copy state
+  response = apply(edit state, tx, survey.proposed)
+  if response.status >= 400 { return response }
+  quotas.guard(before, state, edit tx)
+  if tx.broken_rule is some(over_quota) { fail over_quota }
+  if not (may_save and clears(survey, before, state)) {
+    tx.rollback()  // so that this request may write again
+    fail error.conflict(code: "not_cleared")
+  }
+
+  response
 }
 
 // It judges the versions that came after the survey, so that a steady flow of them can't hold a
 // save up.
 fn clears(earlier: Survey, state: State, edited: State) -> Bool {
+  claim if result and earlier.may_be_reused_in(state) {
+    surveys.is_harmless(earlier.proposed, state)
+  }
+
   if not earlier.is_close_to(state, edited) { return false }
   survey = earlier.taken_in(state) catch _ { panic("the edit has just been applied") }
   not survey.breaks_any()

@@ -1,15 +1,18 @@
 // Judges the latest version of each dataset that an edit reaches, with the edit and without it.
 // Nothing here uses the cache, where an unsaved edit's verdicts would be filed under a revision
 // that the next save goes on to take.
+part proofs/surveys
+
 import format
 import server/members { Members }
 import ./changes { Change, Difference, Preview }
-import ./contract { Name }
+import ./contract { Contract, Definition, Name }
 import ./edits { Edit }
 import ./heirs
-import ./layers { Inheritance }
+import ./layers { Inheritance, Layers }
+import ./profile { Profile }
 import ./state { Saved, State, Version }
-import ./violations
+import ./violations { Violation }
 
 // Other writers wait for a change, so one judges at most this many datasets, with this many bytes
 // of definitions and profiles between them.
@@ -25,14 +28,18 @@ data Finding { latest: Latest, difference: Difference? }
 // definition that those inherit, with the edit or without it. A finding stays true for as long as
 // these revisions and its own `latest` stay the same.
 pub type Survey {
-  proposed: Edit,
+  pub readonly proposed: Edit,
   reached: Size = 0,
   findings: Map<Name, Finding> = Map(),
   inherited: Map<Name, Int> = Map(),
 }
 
 // Nothing has been judged yet.
-pub fn Survey.new(take proposed: Edit) -> Survey { Survey { proposed } }
+pub fn Survey.new(take proposed: Edit) -> Survey {
+  claim every state: State { result.may_be_reused_in(state) }
+
+  Survey { proposed }
+}
 
 // The parents that a contract has without the edit, and with it.
 type Extends = (List<Name>, List<Name>)
@@ -40,6 +47,9 @@ type Extends = (List<Name>, List<Name>)
 // Returns the survey of `state`, for which it judges only what this one doesn't know. Fails with
 // `lineage.Broken`.
 pub fn Survey.taken_in(self, state: State) -> Survey {
+  claim if succeeds { identical(result.proposed, @proposed) }
+  claim if succeeds and @may_be_reused_in(state) { result.describes(state) }
+
   edited = @proposed.applied_to(state, owner: "")  // No verdict depends on who owns a row.
   reached = reached_by(@proposed, state)
   is_reusable = @has_its_definitions_in(state)
@@ -47,6 +57,16 @@ pub fn Survey.taken_in(self, state: State) -> Survey {
   var unjudged = Map<Extends, List<Name>>()
   if is_reusable { survey.inherited = @inherited }
   for dataset in reached {
+    invariant identical(survey.proposed, @proposed) and are_revisions_in(survey.inherited, state)
+    invariant if is_reusable { identical(survey.inherited, @inherited) }
+    invariant if @may_be_reused_in(state) { survey.is_sound_in(state) }
+    invariant every extends, datasets in unjudged { all_extend(datasets, extends, state, edited) }
+    invariant every done in reached {
+      if not _rest.has(done) and state.latest_version(done) is not none {
+        survey.findings.has(done) or any _, datasets in unjudged { datasets.has(done) }
+      }
+    }
+
     latest = latest_of(dataset, state) else continue
     if is_reusable and @findings.get(dataset) is some(known) and known.latest == latest {
       survey.findings[dataset] = known
@@ -55,22 +75,67 @@ pub fn Survey.taken_in(self, state: State) -> Survey {
     }
   }
 
-  for extends, datasets in unjudged { survey.judge(datasets, extends, state, edited) }
+  for extends, datasets in unjudged {
+    invariant identical(survey.proposed, @proposed)
+    invariant if @may_be_reused_in(state) { survey.is_sound_in(state) }
+    invariant every dataset in reached {
+      if state.latest_version(dataset) is not none {
+        survey.findings.has(dataset)
+          or any later, waiting in unjudged { _rest.has(later) and waiting.has(dataset) }
+      }
+    }
+
+    survey.judge(datasets, extends, state, edited)
+  }
+
   survey
+}
+
+spec fn all_extend(datasets: [Name], extends: Extends, state: State, edited: State) -> Bool {
+  every dataset in datasets {
+    state.contracts.row(dataset)?.definition.extends == extends.0
+      and edited.contracts.row(dataset)?.definition.extends == extends.1
+  }
 }
 
 // These datasets have the same parents, so their ancestors are resolved once for all of them.
 fn Survey.judge(edit self, datasets: [Name], extends: Extends, state: State, edited: State) {
+  proved require @proposed.turns(state, edited) and all_extend(datasets, extends, state, edited)
+  claim identical(@proposed, old @proposed)
+  claim if (old self).is_sound_in(state) { @is_sound_in(state) }
+  claim every dataset: Name {
+    @findings.has(dataset) == ((old @findings).has(dataset) or datasets.has(dataset))
+  }
+
   (before, after) = (Inheritance(extends.0, state), Inheritance(extends.1, edited))
   @note_revisions(before.layers.ancestors, state)
   @note_revisions(after.layers.ancestors, state)
   for dataset in datasets {
-    latest = latest_of(dataset, state) else panic("it has a version")
-    profile = state.profile(latest.posted.profile_id)
-    found_before = violations.find(before.under(own_of(dataset, state).definition), profile)
-    found_after = violations.find(after.under(own_of(dataset, edited).definition), profile)
-    @findings[dataset] = Finding { latest, difference: changes.between(found_before, found_after) }
+    @findings[dataset] = @finding(dataset, before, after, state, edited)
   }
+}
+
+fn Survey.finding(
+  self,
+  dataset: Name,
+  before: Inheritance,
+  after: Inheritance,
+  state: State,
+  edited: State,
+) -> Finding {
+  proved require @proposed.turns(state, edited)
+  proved require state.contracts.row(dataset)?.definition.extends == before.extends()
+  proved require edited.contracts.row(dataset)?.definition.extends == after.extends()
+  proved require is_from(before, state, none) and is_from(after, state, @proposed)
+  proved require every name in before.layers.ancestors { @inherited.has(name) }
+  proved require every name in after.layers.ancestors { @inherited.has(name) }
+  claim result.is_true_of(dataset, state, @proposed, @inherited)
+
+  latest = latest_of(dataset, state) else panic("it has a version")
+  profile = state.profile(latest.posted.profile_id)
+  found_before = violations.find(before.under(own_of(dataset, state).definition), profile)
+  found_after = violations.find(after.under(own_of(dataset, edited).definition), profile)
+  Finding { latest, difference: changes.between(found_before, found_after) }
 }
 
 // Whether `taken_in(state)` has so little to judge that it may run inside a change. `edited` is
@@ -98,19 +163,49 @@ pub fn Survey.is_close_to(self, state: State, edited: State) -> Bool {
 
 fn Finding.breaks(self) -> Bool { @difference?.breaks() == true }
 
-pub fn Survey.breaks_any(self) -> Bool { @findings.any((_, finding) => finding.breaks()) }
+pub fn Survey.breaks_any(self) -> Bool {
+  claim every state: State {
+    if @describes(state) and not result { is_harmless(@proposed, state) }
+  }
+
+  @findings.any((_, finding) => finding.breaks())
+}
 
 fn Survey.has_its_definitions_in(self, state: State) -> Bool {
+  claim result == are_revisions_in(@inherited, state)
+
   @inherited.all((name, revision) => state.revision_of(name) == revision)
 }
 
 fn Survey.note_revisions(edit self, ancestors: [Name], state: State) {
+  claim identical(@proposed, old @proposed) and identical(@findings, old @findings)
+  claim every name: Name {
+    @inherited.has(name) == ((old @inherited).has(name) or ancestors.has(name))
+  }
+
+  claim if (old self).is_sound_in(state) { @is_sound_in(state) }
+
+  spec fewer = @inherited
   for name in ancestors {
+    invariant if are_revisions_in(fewer, state) { are_revisions_in(@inherited, state) }
+
     @inherited[name] = state.revision_of(name) else panic("an ancestor exists")
+  }
+
+  prove every dataset, finding in @findings {
+    if finding.is_true_of(dataset, state, @proposed, fewer) {
+      finding.is_true_of(dataset, state, @proposed, @inherited)
+    }
+  } by {
+    more_revisions_keep_it_true(finding, dataset, state, @proposed, fewer, @inherited)
   }
 }
 
 fn reached_by(proposed: Edit, state: State) -> Set<Name> {
+  claim every dataset: Name {
+    if reaches(proposed, dataset, state) { result.has(dataset) }
+  }
+
   match proposed.target {
     :definition(name) => heirs.datasets(state, name)
     :contract(dataset) => if state.contracts.has(dataset) { Set.of([dataset]) } else { Set() }
@@ -126,6 +221,12 @@ fn extends_of(dataset: Name, state: State, edited: State) -> Extends {
 }
 
 fn latest_of(dataset: Name, state: State) -> Latest? {
+  claim if result is some(latest) {
+    latest.is_of(dataset, state)
+  } else {
+    state.latest_version(dataset) is none
+  }
+
   version = try state.latest_version(dataset)
   own = own_of(dataset, state)
   posted = state.versions.get((dataset, version)) else panic("the latest version exists")

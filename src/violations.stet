@@ -79,16 +79,19 @@ spec fn times_listed(found: [Violation], column: ColumnName?, rule: Rule) -> Int
   found.count(violation => violation.column == column and violation.rule == rule)
 }
 
-// Those about the count of rows come first, and then each column's, in the contract's order.
-pub fn find(contract: Contract, profile: Profile) -> List<Violation> {
-  // Each violated rule is listed once, with its column, and nothing else is.
-  claim every column: ColumnName? {
+// Whether `found` lists each violated rule once, with its column, and nothing else.
+pub spec fn are_all_of(found: [Violation], contract: Contract, profile: Profile) -> Bool {
+  every column: ColumnName? {
     every rule: Rule {
-      times_listed(result, column, rule)
+      times_listed(found, column, rule)
         == if is_violated(contract, profile, column, rule) { 1 } else { 0 }
     }
   }
+}
 
+// Those about the count of rows come first, and then each column's, in the contract's order.
+pub fn find(contract: Contract, profile: Profile) -> List<Violation> {
+  claim are_all_of(result, contract, profile)
   claim result.is_empty() == is_safe_to_use(contract, profile)
 
   var found = List<Violation>()
