@@ -34,10 +34,10 @@
 - If a contract is edited during a check, the check begins again. After five tries, the caller gets 503.
 - An `inherits` that's empty, or that couldn't be a name, gets 404 like any other unknown definition.
 - A preview doesn't look at quotas. A safe save that's over one gets that refusal, and not `would_break`.
-- A contract's preview for a name that has no contract reaches nothing. A reached dataset that has no versions isn't resolved, so it can't be too large to check.
+- A reached dataset that has no versions isn't resolved, so it can't be too large to check.
 - A save gets 400 if `safe` is empty or is given twice.
 - A safe save guards only the versions that are latest when it's saved. One that's posted later, or that becomes the latest by a deletion, can still fail.
-- If its datasets change while a safe save checks them, it checks those again, or all of them if a definition that they inherit was edited. After five tries, the caller gets 503.
+- If its datasets change while a safe save checks them, it checks those again, or all of them if a definition that any of them inherits was edited. After five tries, the caller gets 503.
 - The latest version is the one that was first posted most recently, whatever its name. A deleted version's name can be posted again, with any profile.
 - Deleting a dataset revokes its keys. A key gets 401 on a route that isn't for keys.
 - The page watches up to 100 datasets, and shows the first 100 violations of each, or as many as fit in 64 KiB, with a link to the rest. Only that part is cached for it, so the page and the API each check a version once.
@@ -45,5 +45,5 @@
 - The name of a definition, a dataset or a version has 1 to 200 letters, digits or `_-.:+=`, and can't begin with a dot. A column's name may have 1,000 bytes, and a type 10,000.
 - A definition or a contract may take 1 MiB, and a profile 8 MiB.
 - An account may have 10,000 definitions and 10,000 contracts, with 16 MiB of each, and 100,000 versions with 8 GiB of profiles. A save past that gets 409.
-- A check may use 1 GiB of memory, which covers a whole account's definitions. A contract that inherits millions of columns from several accounts can get 507. So can one with over 100,000 ancestors, unless they form a plain chain. One that's too tangled to work out in 30 s gets 504, and never a guessed verdict. Either error fails the whole of a page that watches it, and of a preview or a safe save that reaches it. Those two have 2 GiB, and the 30 s, for all of their datasets together.
+- A check may use 1 GiB of memory, which covers a whole account's definitions. A contract that inherits millions of columns from several accounts can get 507. So can one with over 100,000 ancestors, unless they form a plain chain. One that's too tangled to work out in 30 s gets 504, and never a guessed verdict. Either error fails the whole of a page that watches it, and of a preview or a safe save that reaches it. Those two have 2 GiB, and the 30 s, for all of their datasets together, so thousands that each change in 20 very long messages can get 507 too.
 - The cache takes a 32nd of the server's memory, and drops what has been unused longest.

@@ -37,6 +37,41 @@ As the pipeline, post a profile and ask for the verdict:
 
 `resolution` rises with each edit to the contract or its ancestors. To watch the latest verdicts, open <http://127.0.0.1:8080/?dataset=orders>.
 
+## Before you edit
+
+Any member can ask who inherits a definition, and preview an edit with the body that would save it. Say that the pipeline has since posted a version that passes:
+
+    curl $URL/datasets/orders/versions/2027-01-08 -H "Authorization: Bearer $KEY" -X PUT --json '{
+      "rows": 120, "columns": {
+        "customer_id": {"type": "string", "nulls": 0},
+        "status": {"type": "string", "nulls": 0, "values": ["new"]}}}'
+    curl "$URL/datasets?inherits=customer-id" -b cookies
+    EDIT='{"columns": {"customer_id": {"type": "uuid", "nullable": false}}}'
+    curl $URL/definitions/customer-id/preview -b cookies --json "$EDIT"
+
+```json
+{"reached": 1, "changed": 1, "broken": 1, "changes": [
+  {"dataset": "orders", "owner": "sales", "version": "2027-01-08",
+   "passed_before": true, "passed_after": false,
+   "added": [{"column": "customer_id", "rule": "type", "message": "has type string, but has to be uuid"}],
+   "added_count": 1, "removed": [], "removed_count": 0}]}
+```
+
+A definition's edit *reaches* each dataset that inherits it, and a contract's reaches its own. The latest version of each is judged with the edit and without it. A dataset is *changed* if a violation is added or removed, going by its column and rule, and *broken* if it goes from passed to failed. `changes` has the broken datasets by name, and then the other changed ones. It stops at 1,000, and `added` and `removed` at 20, but every count is of the whole.
+
+To save the edit only if it breaks nothing, add `?safe=true`:
+
+    curl "$URL/definitions/customer-id?safe=true" -b cookies -X PUT --json "$EDIT"
+
+```json
+{"error": "would_break", "message": "this edit would break 1 dataset, so it wasn't saved",
+ "reached": 1, "changed": 1, "broken": 1, "changes": […]}
+```
+
+That's a 409. A dataset that already fails never blocks a safe save, and with `safe=false` or no `safe`, the owner can force the edit. Any other query gets 400. If a reached dataset is too large or tangled to check, the request gets 507 or 504, and if other changes keep a safe save from being settled, it gets 503. None of those saves anything.
+
+For 1,000 datasets of 50 columns, either takes about a tenth of a second. It takes longer as their profiles and lists of allowed values grow, and passes two seconds at about 40,000 allowed values in each contract. Ancestors are resolved once for each different `extends`, so it's also slower if every dataset has thousands of them and parents of its own.
+
 ## Contracts and profiles
 
 A contract and a shared definition have the same fields, which are all optional. A setting that's left out is inherited, and `null` lifts an inherited one. For `nullable`, `true` does that.
@@ -69,7 +104,8 @@ A profile has `rows`, and for each column its `type`, its count of `nulls` and, 
 | `POST /join`, `/login`, `/logout` | Anyone | Start or end a session, which is a cookie |
 | `GET /definitions`, `/datasets` | Members | List names. Page with `limit`, and `from` set to the last reply's `next`. `inherits=NAME` lists just those that inherit that definition, at any depth |
 | `GET /definitions/NAME`, `/datasets/D/contract` | Members | Show it as it was written, with its owner |
-| `PUT /definitions/NAME`, `/datasets/D/contract` | Its owner, who is whoever saved it first | Save it. A cycle gets 409, with `"cycle": ["a", "b", "a"]` |
+| `PUT /definitions/NAME`, `/datasets/D/contract` | Its owner, who is whoever saved it first | Save it. A cycle gets 409, with `"cycle": ["a", "b", "a"]`. With `?safe=true`, so does an edit that would break a dataset |
+| `POST /definitions/NAME/preview`, `/datasets/D/contract/preview` | Members | Say what saving this body would change, and save nothing |
 | `DELETE /definitions/NAME`, `/datasets/D` | Its owner | Delete a definition that nothing extends, or a dataset that has no versions |
 | `GET /datasets/D/contract/resolved` | Members | Show the resolved rules, and what they inherit from |
 | `GET`, `POST /datasets/D/keys`, `DELETE /datasets/D/keys/ID` | Its owner | Manage pipelines' keys. Ten minutes after logging in, `POST` also needs `password` |
@@ -101,6 +137,13 @@ An error is `{"error": CODE, "message": TEXT}`.
 - These rest on another proof, for every route: an edited row gets a higher number than all before it, and so does a version that's posted again.
 - The proof stops at the library. It doesn't show that the cache returns what was put under a key, or that the store gives its latest data. Nor does it show that a route asks about the dataset and version in its path, finds the latest version, or sends the verdict as it got it. Those are tested. An edit can still be saved while a reply is on its way.
 
+**Previews and safe saves**
+- The change that makes a safe save stores just that edit, and only if each reached dataset's latest version that passes in the data it's saved into also passes with the edit. A dataset that isn't reached keeps the same contract and ancestors.
+- A definition's edit reaches just the datasets that have it among their ancestors.
+- A preview judges every reached dataset that has a version, all in the same data, by the rules for verdicts and inheritance above. What it found for a dataset is just the violations that one verdict has and the other lacks, with the first 20 listed and all counted.
+- A safe save reuses what it found in earlier data. That's still true where it's reused, whatever was posted, deleted or edited in between.
+- The proofs stop at the routes. It's only tested that `safe=true` leads to that change, that it's given the findings from the earlier data, and that a harmless edit gets saved. So are finding the latest version, the reply's counts and order, the lists for `inherits`, and that a preview leaves no trace.
+
 **Stored data**
 - No route lets anyone but its owner change a definition or a contract, or deletes a dataset that has versions.
 - Each version has its profile, and no route edits a version, or changes or removes its profile while it exists.
@@ -112,5 +155,6 @@ These rely on the server library's store and sign-in. What's proved of stored da
 - A profile is taken at its word. Refusing one that contradicts its count of rows is only tested.
 - Every change is checked for the quotas, and that only a dataset's owner or keys post its versions.
 - Generated edits, postings, deletions and crashes are run against a model that has no cache. It has every kind of rule, the `null` that lifts one, and parents that share ancestors in different orders. Other tests have races, disk faults and an edit in the middle of a check.
+- Each generated edit is also previewed and saved safely, and compared with the verdicts before and after it. Races and crashes are tested on a simulated server. test/many_heirs.py times the built one on 1,000 datasets amid new versions, test/too_large.py gets its 507, and slow/too_tangled.py, which is run by hand, its 504.
 - Keys, the page's markup, its use of the cache and its events are tested on a simulated server. test/largest.py sends the built one an 8 MiB profile, two chains of 10,000 definitions, 1,000 tangled ones, a contract of 1.6 million columns and a page of 100 datasets.
 - test/page.sh tests that the page's script doesn't say "Live" over an old verdict, and recovers, in each order of four edits, replies, failures and silences, and against the built server. It uses Node.js with a stand-in for the page, and is skipped if there's no `nodejs` command. The script hasn't been run in a browser.
