@@ -133,7 +133,7 @@ An error is `{"error": CODE, "message": TEXT}`.
 
 **No stale verdict**
 - If two requests have the same cache key, they have the same resolved contract and the same profile, whatever was changed between them. A verdict is looked up under its own key, and worked out from that contract and that profile.
-- Verdicts are only returned if a last look at each of their contracts passes, in data that's read after they were worked out. It passes exactly when neither the contract nor anything that it inherits has been saved or deleted since it was read for the check. No route can reach the cache without it.
+- Verdicts are only returned if a last look at each of their contracts passes, in data that's read after they were worked out. It passes exactly when neither the contract nor anything that it inherits has been saved or deleted since it was read for the check. No route can reach the cache without it. A preview uses no cache and has no last look, since it describes one moment of its request.
 - These rest on another proof, for every route: an edited row gets a higher number than all before it, and so does a version that's posted again.
 - The proof stops at the library. It doesn't show that the cache returns what was put under a key, or that the store gives its latest data. Nor does it show that a route asks about the dataset and version in its path, finds the latest version, or sends the verdict as it got it. Those are tested. An edit can still be saved while a reply is on its way.
 
@@ -142,7 +142,7 @@ An error is `{"error": CODE, "message": TEXT}`.
 - A definition's edit reaches just the datasets that have it among their ancestors.
 - A preview judges every reached dataset that has a version, all in the same data, by the rules for verdicts and inheritance above. What it found for a dataset is just the violations that one verdict has and the other lacks, with the first 20 listed and all counted.
 - A safe save reuses what it found in earlier data. That's still true where it's reused, whatever was posted, deleted or edited in between.
-- The proofs stop at the routes. It's only tested that `safe=true` leads to that change, that it's given the findings from the earlier data, and that a harmless edit gets saved. So are finding the latest version, the reply's counts and order, the lists for `inherits`, and that a preview leaves no trace.
+- The proofs stop at the routes. It's only tested that `safe=true` leads to that change, that it's given the findings from the earlier data, and that a harmless edit gets saved. So are finding the latest version, making the reply from the findings, the lists for `inherits`, and that a preview leaves no trace.
 
 **Stored data**
 - No route lets anyone but its owner change a definition or a contract, or deletes a dataset that has versions.
