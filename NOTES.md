@@ -1,20 +1,23 @@
 # Notes
 
 ## Open questions
-- Does rule 5 cover a preview? It's taken not to, since rule 10 lets a preview describe any one moment of its request. So a preview, or a `would_break` reply, doesn't begin again if a definition is edited while it's being worked out, and its `passed_before` may then be from before that edit.
+- Is a save that only reorders the columns a change? It's taken to be, since `GET` shows their order, and violations follow it. So a deploy that writes the same columns in another order each time does cost the undo.
 
 ## What must always hold
 1. A version passes only if every rule of its resolved contract holds. A rule that the profile can't show to hold counts as violated.
 2. A failed verdict lists each violated rule once, with its column, and lists nothing else.
 3. A contract's or a definition's own setting overrides all that it inherits, field by field, and what it leaves out is inherited. An inherited setting is always one that at least one direct parent has, when that parent is resolved by itself.
 4. No definition includes itself. An edit that would close a cycle is refused, with the whole cycle named. Whatever is extended exists.
-5. Once any definition in a contract has changed, nobody is given a verdict from before the change, or from an edit that wasn't saved.
+5. Once any definition in a contract has changed, nobody is given a verdict from before the change, or from an edit that wasn't saved. A preview and a `would_break` reply follow rule 10 instead.
 6. Only its owner changes a definition or a contract, and only a dataset's owner or its own pipelines post its versions.
 7. A version's profile never changes while that version exists.
 8. The page says "Live" only while its stream is open, and it has fetched every change that it was told of.
-9. A safe save never turns a dataset's latest version from passed to failed, whatever else is posted, deleted or edited at the same time.
-10. A preview describes one moment during its request: the verdicts then, and just what they would have been if the edit had been saved then.
+9. A safe save or a safe undo never turns a dataset's latest version from passed to failed, whatever else is posted, deleted or edited at the same time.
+10. A preview or a `would_break` reply describes any one moment during its request: the verdicts then, and just what they would have been if the edit had been saved then. It needn't begin again.
 11. A preview or a refused save leaves no trace in any verdict, `resolution`, `revision` or page.
+12. An undo puts back exactly the text from before the latest change, whatever else is saved at the same time. A change is a save that alters the `definition` that `GET` shows.
+13. A refused undo changes nothing, and doesn't use up the step back.
+14. Earlier texts don't let an account fill the server's memory, and none outlasts its definition or its dataset.
 
 ## Other rules
 - Anyone who can reach the server may sign up, so it belongs on a private network. Every member may read every definition, contract, verdict and profile, with all of its values. Any account can take an unused name, or keep a definition from being deleted by extending it, and four full accounts fill a server that has 1 GB.
@@ -30,7 +33,7 @@
 - An unknown or repeated field gets 400, so a misspelled rule isn't ignored.
 - A parent has to exist before it's extended, or the save gets 409.
 - A `min_rows` above `max_rows` is accepted, since an ancestor's edit can cause that too. Every version then fails.
-- Every save counts as an edit, even if it changes nothing. Old versions are judged by today's contract, and earlier verdicts aren't kept.
+- Every undo and every save gets a new `revision`, even a save that changes nothing. Old versions are judged by today's contract, and earlier verdicts aren't kept.
 - If a contract is edited during a check, the check begins again. After five tries, the caller gets 503.
 - An `inherits` that's empty, or that couldn't be a name, gets 404 like any other unknown definition.
 - A preview doesn't look at quotas. A safe save that's over one gets that refusal, and not `would_break`.
@@ -38,6 +41,11 @@
 - A save gets 400 if `safe` is empty or is given twice.
 - A safe save guards only the versions that are latest when it's saved. One that's posted later, or that becomes the latest by a deletion, can still fail.
 - If its datasets change while a safe save checks them, it checks those again, or all of them if a definition that any of them inherits was edited. After five tries, the caller gets 503.
+- Spacing, the order of a definition's or a column's own fields, and spelling out an empty `extends` or `columns` make no change, since `GET` doesn't show them.
+- An earlier text doesn't keep its parents from being deleted. They're found by name when it's put back, whoever owns them by then.
+- An undo ignores any body. A bad query gets its 400 before a 403 or a 404, as in a save.
+- If the text is changed while a safe undo checks it, the undo is of that newer change, and is checked afresh.
+- Earlier texts are on disk, where an account's can take up to 20 GiB, at 1 MiB for each definition and contract.
 - The latest version is the one that was first posted most recently, whatever its name. A deleted version's name can be posted again, with any profile.
 - Deleting a dataset revokes its keys. A key gets 401 on a route that isn't for keys.
 - The page watches up to 100 datasets, and shows the first 100 violations of each, or as many as fit in 64 KiB, with a link to the rest. Only that part is cached for it, so the page and the API each check a version once.
