@@ -41,6 +41,11 @@ pub ColumnSettings is Json {
 
 pub Definition is Json
 
+// Whether `GET` shows the two alike. `==` would miss a change in the order of their columns.
+pub fn Definition.has_the_text_of(self, other: Definition) -> Bool {
+  json.encode(self) == json.encode(other)
+}
+
 // A column's rules, with nothing left to inherit. None means that there's no such rule.
 pub data Column { type_name: TypeName? = none, nullable: Bool = true, allowed: List<Text>? = none }
 

@@ -68,6 +68,7 @@ fn delete(caller: SignedIn<Text>, request: Request, dataset: Name) -> Response {
     }
 
     state.contracts.remove(dataset)
+    state.earlier_contracts.remove(dataset)
     state.note_deletion()
     api_keys.revoke_team_keys(edit tx, dataset)  // Someone else may take this name next.
     http.empty(204)

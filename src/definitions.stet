@@ -41,6 +41,7 @@ fn delete(caller: SignedIn<Text>, request: Request, name: Name) -> Response {
     access.require_owner(tx.user_id, error.found(state.definitions.get(name)))
     if state.is_extended(name) { fail error.conflict("something extends it", code: "in_use") }
     state.definitions.remove(name)
+    state.earlier_definitions.remove(name)
     state.note_deletion()
     http.empty(204)
   })

@@ -1,7 +1,7 @@
 // An edit to a shared definition or a contract, apart from whether it's ever saved.
 import ./contract { Definition, Name }
 import ./lineage
-import ./state { Saved, State }
+import ./state { Earlier, Saved, State }
 
 pub type Target = definition(Name) | contract(Name)
 pub data Edit { target: Target, definition: Definition }
@@ -36,7 +36,8 @@ pub spec fn Edit.contract_after(self, state: State, dataset: Name) -> Frozen<Def
   }
 }
 
-// Whether `edited` is `state` with this edit, and with no other row changed but its counters.
+// Whether `edited` is `state` with this edit, and with no other row changed but its counters and
+// its earlier texts.
 pub spec fn Edit.turns(self, state: State, edited: State) -> Bool {
   identical(edited.versions, state.versions)
     and identical(edited.profiles, state.profiles)
@@ -48,6 +49,17 @@ pub spec fn Edit.turns(self, state: State, edited: State) -> Bool {
         and (@target == :contract(name)
           or identical(edited.contracts.row(name), state.contracts.row(name)))
     }
+}
+
+// Call this once the edit has replaced `previous`. It's apart from `applied_to`, since a preview
+// has no use for it.
+pub fn Edit.keep_earlier_text(self, edit state: State, previous: Saved) {
+  if @definition.has_the_text_of(previous.definition) { return }
+  earlier = Earlier { definition: previous.definition }
+  match @target {
+    :definition(name) => state.earlier_definitions.put(name, earlier)
+    :contract(dataset) => state.earlier_contracts.put(dataset, earlier)
+  }
 }
 
 // Returns a copy of `state` that has the edit, or fails with `lineage.Broken`. Since it's a copy,

@@ -8,6 +8,7 @@ import ./accounts
 import ./contract { Definition }
 import ./datasets
 import ./definitions
+import ./edits { Edit }
 import ./scenes { extending, profile_of, sign_up }
 import ./versions
 import ./state { Saved }
@@ -72,7 +73,9 @@ fn ask_during_edits(
       tries += 1
       if tries <= edits {
         database.change(caller, (state, tx) => {
-          row = state.revise(tx.user_id, Definition { min_rows: some(6) })
+          rival = Edit { target: :definition(name), definition: Definition { min_rows: some(6) } }
+          if rival.previous_in(state) is some(was) { rival.keep_earlier_text(edit state, was) }
+          row = state.revise(tx.user_id, rival.definition)
           state.definitions.put(name, row)
         })
       }

@@ -36,6 +36,7 @@ fn apply(edit state: State, tx: Tx, proposed: Edit) -> Response {
   previous = proposed.previous_in(state)
   access.require_owner_or_free(tx.user_id, previous)
   state = proposed.applied_to(state, tx.user_id) catch broken { return replies.refusal(broken) }
+  if previous is some(replaced) { proposed.keep_earlier_text(edit state, replaced) }
   replies.receipt(proposed.name(), is_new: previous is none)
 }
 

@@ -30,6 +30,12 @@ pub SavedIndexes is store.Indexes<Name, Saved> {
 
 pub type SavedTable = store.Table<Name, Saved, store.InMemory, SavedIndexes>
 
+// What a row of a SavedTable said before its last change, until that's undone.
+pub data Earlier { definition: Frozen<Definition> }
+
+// These count toward no quota, so they aren't held in memory.
+pub type EarlierTable = store.Table<Name, Earlier, store.OnDisk>
+
 // Later versions have higher `profile_id`s. The profile's `size` counts toward the quota of the
 // dataset's `owner`. `posting` tells a version from a deleted one of the same name, and is 0 if it
 // was posted before they were counted.
@@ -52,6 +58,8 @@ pub VersionIndexes is store.Indexes<(Name, Name), Version> {
 pub type State {
   pub definitions: SavedTable = store.Table(),
   pub contracts: SavedTable = store.Table(),  // by dataset
+  pub earlier_definitions: EarlierTable = store.Table(),
+  pub earlier_contracts: EarlierTable = store.Table(),
 
   // These are keyed by dataset and version.
   pub versions: store.Table<(Name, Name), Version, store.InMemory, VersionIndexes> = store.Table(),
@@ -192,7 +200,15 @@ pub State is saved_state.Stored {
   // This runs after every change, whichever route made it. If a rule is broken, nothing is saved.
   fn rules(before: State, after: State, edit tx: Tx) {
     // A new table won't compile until it's listed here. Give it a rule, or write `name: _`.
-    State { definitions, contracts, versions, profiles, counters: _ } = after
+    State {
+      definitions,
+      contracts,
+      earlier_definitions,
+      earlier_contracts,
+      versions,
+      profiles,
+      counters: _,
+    } = after
 
     by_owner = definitions.all_changes(before.definitions, (_, was, now) => {
       is_own(was, tx.user_id) and is_own(now, tx.user_id)
@@ -238,6 +254,12 @@ pub State is saved_state.Stored {
 
     kept_has_parents = tx.keeps_rule("a contract's parents exist", has_parents)
     proved require kept_has_parents
+
+    in_step = are_in_step(
+      before.definitions, definitions, before.earlier_definitions, earlier_definitions,
+    ) and are_in_step(before.contracts, contracts, before.earlier_contracts, earlier_contracts)
+    kept_in_step = tx.keeps_rule("an earlier text is the one from before the last change", in_step)
+    proved require kept_in_step
 
     by_publisher = versions.all_changes(before.versions, ((dataset, _), _, now) => {
       contracts.get(dataset)?.owner == tx.user_id or (now is not none and is_by_key_of(dataset, tx))
@@ -298,6 +320,29 @@ fn is_own(row: Saved?, user_id: Str) -> Bool { row is none or row?.owner == user
 
 fn is_revised(row: Saved?, last: Int, new_last: Int) -> Bool {
   if row is some(saved) { last < saved.revision <= new_last } else { last < new_last }
+}
+
+// Whether each row's earlier text is replaced by a change, used up by an undo, forgotten with a
+// deletion, and otherwise left alone.
+fn are_in_step(
+  old_rows: SavedTable,
+  rows: SavedTable,
+  old_earlier: EarlierTable,
+  earlier: EarlierTable,
+) -> Bool {
+  rows.all_changes(old_rows, (name, was, now) => {
+    replaced = was?.definition else return true
+    text = now?.definition else return not earlier.has(name)
+    text.has_the_text_of(replaced) or match earlier.get(name) {
+      some(kept) => kept.definition.has_the_text_of(replaced)
+      none => old_earlier.get(name) is some(undone) and text.has_the_text_of(undone.definition)
+    }
+  })
+    and earlier.all_changes(old_earlier, (name, _, _) => {
+      replaced = old_rows.get(name)?.definition else return false
+      text = rows.get(name)?.definition else return true
+      not text.has_the_text_of(replaced)
+    })
 }
 
 fn is_by_key_of(dataset: Str, tx: Tx) -> Bool {

@@ -44,10 +44,15 @@ fn delete_contract(edit state: State, dataset: Name) {
 // Returns the rule that stops `user_id` from making this edit, in a State where Ann owns
 // everything. Each case expects its own rule, so that another can't hide the loss of it.
 fn refusal(user_id: Str, make_edit: fn(edit State)) -> Text? {
+  refusal_after(_ => {}, user_id, make_edit)
+}
+
+fn refusal_after(set_up: fn(edit State), user_id: Str, make_edit: fn(edit State)) -> Text? {
   var before = State {}
   put_definition(edit before, "id", "ann")
   for dataset in [Name("orders"), Name("users")] { put_contract(edit before, dataset, "ann") }
   post(edit before, "users", "v1", "p1")
+  set_up(edit before)
   var after = copy before, tx = saved_state.fake_tx(user_id, Moment.epoch())
   make_edit(edit after)
   saved_state.run_rules(before, after, edit tx)
@@ -88,7 +93,10 @@ test "a definition's parents exist, and don't include it" {
 
 test "a contract's parents exist" {
   rule = "a contract's parents exist"
-  expect refusal("ann", state => put_contract(edit state, "orders", "ann", ["id"])) is none
+  expect refusal("ann", state => {
+    put_contract(edit state, "orders", "ann", ["id"])
+    state.earlier_contracts.put("orders", Earlier { definition: Frozen.of(Definition {}) })
+  }) is none
 
   // Another dataset's contract isn't a definition.
   expect refusal("ann", state => put_contract(edit state, "orders", "ann", ["id", "users"])) == rule
@@ -114,6 +122,66 @@ test "each edit has a higher revision than all before it" {
   expect rule == refusal("ann", state => state.counters.remove("revision"))
   expect rule == refusal("ann", state => state.definitions.remove("id"))
   expect rule == refusal("ann", state => state.contracts.remove("orders"))
+}
+
+// Each letter is a column. None is no row, or no earlier text.
+data Texts { now: Text? = none, earlier: Text? = none }
+
+fn with_columns(letters: Str) -> Definition {
+  columns =
+    Map.of(letters.char_list(), name => (contract.ColumnName("{name}"), contract.ColumnSettings {}))
+  Definition { columns }
+}
+
+fn set_texts(edit state: State, is_contract: Bool, texts: Texts) {
+  row = texts.now.map(letters => state.revise("ann", with_columns(letters)))
+  state.note_deletion()
+  edit rows = if is_contract { state.contracts } else { state.definitions }
+  if row is some(saved) { rows.put("it", saved) } else { rows.remove("it") }
+
+  edit earlier = if is_contract { state.earlier_contracts } else { state.earlier_definitions }
+  match texts.earlier {
+    some(letters) => earlier.put("it", Earlier { definition: Frozen.of(with_columns(letters)) })
+    none => earlier.remove("it")
+  }
+}
+
+test "an earlier text is the one from before the last change" {
+  is_contract = each(false, true)
+  changed = Texts { now: "ab", earlier: "cd" }
+  cases: List<(Texts, Texts, Bool)> = [
+    (Texts {}, Texts { now: "ab" }, true),
+    (Texts {}, changed, false),
+    (Texts {}, Texts { earlier: "cd" }, false),
+    (Texts { now: "cd" }, changed, true),
+    (Texts { now: "cd" }, Texts { now: "ab" }, false),
+    (changed, changed, true),
+    (changed, Texts { now: "ab" }, false),
+    (changed, Texts { now: "ab", earlier: "ab" }, false),
+    (changed, Texts { now: "ba", earlier: "ab" }, true),
+    (changed, Texts { now: "ba", earlier: "cd" }, false),
+    (changed, Texts { now: "e", earlier: "ba" }, false),
+    (changed, Texts { now: "cd" }, true),
+    (changed, Texts { now: "dc" }, false),
+    (changed, Texts { now: "cd", earlier: "cd" }, false),
+    (changed, Texts {}, true),
+    (changed, Texts { earlier: "cd" }, false),
+  ]
+
+  for (was, now, is_allowed) in cases {
+    broken = refusal_after(
+      state => set_texts(edit state, is_contract, was),
+      "ann",
+      state => set_texts(edit state, is_contract, now),
+    )
+
+    expect broken
+      == if is_allowed {
+        none
+      } else {
+        some("an earlier text is the one from before the last change")
+      }
+  }
 }
 
 test "each posting has a higher number than all before it" {
