@@ -21,10 +21,10 @@ pub fn add_routes(edit router: http.Router<Text>) {
     group.write("DELETE /datasets/:dataset", delete)
   })
 
-  router.with(
-    quotas.saving_routes,
-    group => group.write("PUT /datasets/:dataset/contract", put_contract),
-  )
+  router.with(quotas.saving_routes, group => {
+    group.write("PUT /datasets/:dataset/contract", put_contract)
+    group.write("POST /datasets/:dataset/contract/undo", undo_contract)
+  })
 
   router.with(quotas.resolving_routes, group => {
     group.read("GET /datasets/:dataset/contract/resolved", show_resolved)
@@ -58,6 +58,10 @@ fn put_contract(
   definition: Definition,
 ) -> Response {
   saving.save(caller, request, Edit { target: :contract(dataset), definition })
+}
+
+fn undo_contract(caller: SignedIn<Text>, request: Request, dataset: Name) -> Response {
+  saving.undo(caller, request, :contract(dataset))
 }
 
 fn delete(caller: SignedIn<Text>, request: Request, dataset: Name) -> Response {

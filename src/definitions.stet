@@ -18,7 +18,10 @@ pub fn add_routes(edit router: http.Router<Text>) {
     group.write("DELETE /definitions/:name", delete)
   })
 
-  router.with(quotas.saving_routes, group => group.write("PUT /definitions/:name", put))
+  router.with(quotas.saving_routes, group => {
+    group.write("PUT /definitions/:name", put)
+    group.write("POST /definitions/:name/undo", undo)
+  })
 }
 
 fn list(_: SignedIn<Text>, request: Request, paging: Paging, filter: Filter) -> Listing {
@@ -34,6 +37,10 @@ fn show(_: SignedIn<Text>, name: Name) -> SavedView {
 
 fn put(caller: SignedIn<Text>, request: Request, name: Name, definition: Definition) -> Response {
   saving.save(caller, request, Edit { target: :definition(name), definition })
+}
+
+fn undo(caller: SignedIn<Text>, request: Request, name: Name) -> Response {
+  saving.undo(caller, request, :definition(name))
 }
 
 fn delete(caller: SignedIn<Text>, request: Request, name: Name) -> Response {

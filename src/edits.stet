@@ -4,7 +4,17 @@ import ./lineage
 import ./state { Earlier, Saved, State }
 
 pub type Target = definition(Name) | contract(Name)
-pub data Edit { target: Target, definition: Definition }
+pub data Edit { target: Target, definition: Definition, is_undo: Bool = false }
+
+// The edit that would take back the target's last change, if there's one to take back.
+pub fn Target.undo_in(self, state: State) -> Edit? {
+  earlier = try match self {
+    :definition(name) => state.earlier_definitions.get(name)
+    :contract(dataset) => state.earlier_contracts.get(dataset)
+  }
+
+  Edit { target: self, definition: earlier.definition, is_undo: true }
+}
 
 pub fn Edit.name(self) -> Name {
   match @target {
@@ -51,14 +61,19 @@ pub spec fn Edit.turns(self, state: State, edited: State) -> Bool {
     }
 }
 
-// Call this once the edit has replaced `previous`. It's apart from `applied_to`, since a preview
-// has no use for it.
-pub fn Edit.keep_earlier_text(self, edit state: State, previous: Saved) {
-  if @definition.has_the_text_of(previous.definition) { return }
-  earlier = Earlier { definition: previous.definition }
-  match @target {
-    :definition(name) => state.earlier_definitions.put(name, earlier)
-    :contract(dataset) => state.earlier_contracts.put(dataset, earlier)
+// A change keeps the text that it replaces, and an undo uses that up. This is apart from
+// `applied_to`, since a preview has no use for it.
+pub fn Edit.update_earlier_text(self, edit state: State, previous: Saved) {
+  edit earlier = if @target is :definition(_) {
+    state.earlier_definitions
+  } else {
+    state.earlier_contracts
+  }
+
+  if @is_undo {
+    earlier.remove(@name())
+  } else if not @definition.has_the_text_of(previous.definition) {
+    earlier.put(@name(), Earlier { definition: previous.definition })
   }
 }
 

@@ -74,7 +74,7 @@ fn ask_during_edits(
       if tries <= edits {
         database.change(caller, (state, tx) => {
           rival = Edit { target: :definition(name), definition: Definition { min_rows: some(6) } }
-          if rival.previous_in(state) is some(was) { rival.keep_earlier_text(edit state, was) }
+          if rival.previous_in(state) is some(was) { rival.update_earlier_text(edit state, was) }
           row = state.revise(tx.user_id, rival.definition)
           state.definitions.put(name, row)
         })

@@ -8,6 +8,8 @@ with scenarios
 
 fn set_up_team(name: Str) -> Customer {
   owner = sign_up(name)
+  _ = owner.put("/definitions/{name}-id", `{}`)  // These two leave something to undo.
+  _ = owner.put("/datasets/{name}/contract", `{}`)
   _ = owner.put("/definitions/{name}-id", `{"columns":{"id":{"type":"string"}}}`)
   _ = owner.put("/datasets/{name}/contract", extending(["{name}-id"]))
   pipeline = new_pipeline(owner, name)

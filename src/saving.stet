@@ -1,12 +1,12 @@
-// Saves an edit to a shared definition or a contract, and with `safe=true`, only if it breaks no
-// dataset.
+// Saves or undoes an edit to a shared definition or a contract, and with `safe=true`, only if that
+// breaks no dataset.
 import error
 import tasks
 import url
 import server/http { Request, Response, SignedIn }
 import server/saved_state { Tx }
 import ./access
-import ./edits { Edit }
+import ./edits { Edit, Target }
 import ./quotas
 import ./replies
 import ./state { database, State }
@@ -20,6 +20,24 @@ pub fn save(caller: SignedIn<Text>, request: Request, proposed: Edit) -> Respons
   }
 
   database.write(request, caller, (state, tx) => apply(edit state, tx, proposed))
+}
+
+pub fn undo(caller: SignedIn<Text>, request: Request, target: Target) -> Response {
+  database.write(
+    request,
+    caller,
+    (state, tx) => apply(edit state, tx, undo_of(target, state, tx.user_id)),
+  )
+}
+
+fn undo_of(target: Target, state: State, user_id: Str) -> Edit {
+  access.require_owner(user_id, match target {
+    :definition(name) => error.found(state.definitions.get(name))
+    :contract(dataset) => state.contract(dataset)
+  })
+
+  target.undo_in(state)
+    else fail error.conflict("it has no change to undo", code: "nothing_to_undo")
 }
 
 // An `http.Query` would ignore a misspelled parameter, and the guard would be dropped.
@@ -36,7 +54,7 @@ fn apply(edit state: State, tx: Tx, proposed: Edit) -> Response {
   previous = proposed.previous_in(state)
   access.require_owner_or_free(tx.user_id, previous)
   state = proposed.applied_to(state, tx.user_id) catch broken { return replies.refusal(broken) }
-  if previous is some(replaced) { proposed.keep_earlier_text(edit state, replaced) }
+  if previous is some(replaced) { proposed.update_earlier_text(edit state, replaced) }
   replies.receipt(proposed.name(), is_new: previous is none)
 }
 

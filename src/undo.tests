@@ -1,0 +1,205 @@
+// Undoing the last change to a definition or a contract.
+import server/scenarios { TestClient, anonymous, kill, start }
+import ./currencies { passes, post, with_hrk, without_hrk }
+import ./scenes { extending, new_pipeline, sign_up, with_server }
+
+with scenarios
+
+const currency = "/definitions/currency"
+const orders = "/datasets/orders/contract"
+
+const only_eur = `{"columns":{"currency":{"allowed":["EUR"]}}}`
+
+// Returns `platform`, who has saved `currency` once, and `sales`, whose orders use HRK.
+fn two_teams() -> (TestClient, TestClient) {
+  (platform, sales) = (sign_up("platform"), sign_up("sales"))
+  expect platform.put(currency, with_hrk).status() == 201
+  expect sales.put(orders, extending(["currency"])).status() == 201
+  post(sales, "orders", "v1", ["EUR", "HRK"])
+  (platform, sales)
+}
+
+fn save(owner: TestClient, path: Str, body: Str) { expect owner.put(path, body).status() == 200 }
+
+// Returns the status, and the error's code if it's a 409.
+fn undo(client: TestClient, path: Str, query: Str = "") -> Text {
+  reply = client.post("{path}/undo{query}", "")
+  if reply.status() == 409 { "409 {reply.text_at("error")}" } else { "{reply.status()}" }
+}
+
+fn allowed(client: TestClient) -> Text {
+  client.get(currency).json_at("definition.columns.currency.allowed")
+}
+
+test "an undo takes one change back, and verdicts and pages follow" {
+  with_server(() => {
+    (platform, sales) = two_teams()
+    expect undo(platform, currency) == "409 nothing_to_undo"
+    save(platform, currency, without_hrk)
+    expect not passes(sales, "orders")
+    live = sales.stream("/events?dataset=orders")
+    expect not live.read_for(2s).is_empty() and live.read_for(2s).is_empty()
+
+    undone = platform.post("{currency}/undo", "")
+    expect undone.status() == 200 and undone.body == `{"name":"currency"}`
+    expect allowed(sales) == `["EUR","USD","HRK"]` and passes(sales, "orders")
+    expect not live.read_for(2s).is_empty() and sales.get("/?dataset=orders").contains(">Passed<")
+    expect undo(platform, currency) == "409 nothing_to_undo" and passes(sales, "orders")
+  })
+}
+
+test "saving the same text doesn't cost the undo, and nor does a restart" {
+  with_server(() => {
+    (platform, sales) = two_teams()
+    for _ in 0..3 { save(platform, currency, without_hrk) }
+    save(
+      platform,
+      currency,
+      `{ "extends": [], "columns": {"currency": {"allowed": ["EUR", "USD"]}} }`,
+    )
+    kill()
+    start([])
+    expect undo(platform, currency) == "200" and allowed(sales) == `["EUR","USD","HRK"]`
+
+    // Nor does it make something to undo.
+    save(platform, currency, with_hrk)
+    kill()
+    start([])
+    expect undo(platform, currency) == "409 nothing_to_undo"
+  })
+}
+
+test "there's only one step back" {
+  with_server(() => {
+    (platform, sales) = two_teams()
+    for body in [without_hrk, only_eur] { save(platform, currency, body) }
+    expect undo(platform, currency) == "200"
+    expect allowed(sales) == `["EUR","USD"]` and not passes(sales, "orders")
+    expect undo(platform, currency) == "409 nothing_to_undo"
+  })
+}
+
+test "any difference that GET shows is a change, and is taken back exactly" {
+  path = each("/definitions/it", "/datasets/it/contract")
+  with_server(() => {
+    ann = sign_up("ann")
+    first = `{"extends":[],"columns":{"b":{"allowed":["x","y"]},"a":{"type":null}},"max_rows":null}`
+    _ = ann.put(path, first)
+    for changed in [
+      `{"columns":{"a":{"type":null},"b":{"allowed":["x","y"]}},"max_rows":null}`,
+      first.replace(`"x","y"`, `"y","x"`),
+      first.replace(`"type":null`, ""),
+      first.replace(`,"max_rows":null`, ""),
+    ] {
+      save(ann, path, changed)
+      kill()
+      start([])
+      expect undo(ann, path) == "200" and ann.get(path).json_at("definition") == first
+    }
+  })
+}
+
+test "undoing a contract leaves its versions, its keys and a definition of the same name alone" {
+  with_server(() => {
+    (_, sales) = two_teams()
+    pipeline = new_pipeline(sales, "orders")
+    save(sales, orders, `{"extends":["currency"],"min_rows":11}`)
+    for body in [`{"max_rows":1}`, `{"max_rows":2}`] { _ = sales.put("/definitions/orders", body) }
+    expect sales.get("/datasets/orders/verdict").text_at("violations.0.rule") == "min_rows"
+    paths = ["/datasets/orders/versions", "/datasets/orders/keys", "/definitions/orders"]
+    before = paths.map(path => sales.get(path).body)
+
+    expect sales.post("{orders}/undo", "").body == `{"name":"orders"}`
+    expect sales.get(orders).json_at("definition") == `{"extends":["currency"],"columns":{}}`
+    expect paths.map(path => sales.get(path).body) == before
+    expect pipeline.get("/datasets/orders/versions/v1/verdict").json_at("passed") == "true"
+    expect undo(sales, "/definitions/orders") == "200"
+    expect sales.get("/definitions/orders").int_at("definition.max_rows") == 1
+  })
+}
+
+test "only its owner may undo, whether or not there's anything to" {
+  is_changed = each(false, true)
+  with_server(() => {
+    (platform, sales) = two_teams()
+    pipeline = new_pipeline(sales, "orders")
+    if is_changed {
+      save(platform, currency, without_hrk)
+      save(sales, orders, `{}`)
+    }
+
+    expect undo(sales, currency) == "403" and undo(platform, orders) == "403"
+    expect undo(platform, "/definitions/nope") == "404"
+    expect undo(sales, "/datasets/nope/contract") == "404"
+    for path in [currency, orders] {
+      expect undo(pipeline, path) == "401" and undo(anonymous(), path) == "401"
+    }
+
+    answer = if is_changed { "200" } else { "409 nothing_to_undo" }
+    expect undo(platform, currency) == answer and undo(sales, orders) == answer
+  })
+}
+
+test "a preview or a refused save isn't a change" {
+  with_server(() => {
+    (platform, sales) = two_teams()
+    save(platform, currency, with_hrk.replace(`"HRK"`, `"HRK","GBP"`))
+    expect platform.post("{currency}/preview", only_eur).status() == 200
+    expect platform.put("{currency}?safe=true", only_eur).text_at("error") == "would_break"
+    expect platform.put(currency, extending(["currency"])).text_at("error") == "cycle"
+    expect undo(platform, currency) == "200" and allowed(sales) == `["EUR","USD","HRK"]`
+  })
+}
+
+test "the earlier text is forgotten with its definition or its dataset" {
+  (path, whole) = each(
+    ("/definitions/spare", "/definitions/spare"),
+    ("/datasets/spare/contract", "/datasets/spare"),
+  )
+
+  with_server(() => {
+    (platform, sales) = two_teams()
+    for body in [`{"min_rows":1}`, `{"min_rows":2}`] { _ = platform.put(path, body) }
+    expect platform.delete(whole).status() == 204 and undo(platform, path) == "404"
+    expect sales.put(path, `{}`).status() == 201 and undo(sales, path) == "409 nothing_to_undo"
+  })
+}
+
+test "an undo that would close a cycle or extend nothing is refused, and can be tried again" {
+  with_server(() => {
+    (platform, sales) = two_teams()
+    _ = sales.put("/definitions/base", `{}`)
+    for body in [extending(["base"]), with_hrk] { save(platform, currency, body) }
+    for body in [extending(["base"]), `{}`] { save(sales, orders, body) }
+    before = [currency, orders].map(path => sales.get(path).body)
+
+    save(sales, "/definitions/base", extending(["currency"]))
+    expect platform.post("{currency}/undo", "").json_at("cycle") == `["currency","base","currency"]`
+    expect sales.delete("/definitions/base").status() == 204
+    expect undo(platform, currency) == "409 unknown_definition"
+    expect undo(sales, orders) == "409 unknown_definition"
+    expect [currency, orders].map(path => sales.get(path).body) == before
+
+    _ = sales.put("/definitions/base", `{}`)
+    for (owner, path) in [(platform, currency), (sales, orders)] {
+      expect undo(owner, path) == "200"
+      expect owner.get(path).json_at("definition.extends") == `["base"]`
+    }
+  })
+}
+
+test "an earlier text counts toward the quota only when it's put back" {
+  set_time_limit(120s)
+  with_server(() => {
+    ann = sign_up("ann")
+    large = `{"columns":{"c":{"allowed":["` + "x".repeat(1_040_000) + `"]}}}`
+    for body in [large, `{}`] { _ = ann.put("/definitions/shrunk", body) }
+    for i in 0..16 { expect ann.put("/definitions/d{i}", large).status() == 201 }
+    refused = ann.post("/definitions/shrunk/undo", "")
+    expect refused.status() == 409 and refused.contains("16 MiB")
+
+    save(ann, "/definitions/d0", `{}`)
+    expect undo(ann, "/definitions/shrunk") == "200"
+    expect ann.get("/definitions/shrunk").body.size > 1_040_000
+  })
+}
