@@ -22,6 +22,12 @@ pub fn Edit.name(self) -> Name {
   }
 }
 
+pub fn Edit.is_same_as(self, other: Edit) -> Bool {
+  @target == other.target
+    and @is_undo == other.is_undo
+    and @definition.has_the_text_of(other.definition)
+}
+
 // The row that it would replace.
 pub fn Edit.previous_in(self, state: State) -> Saved? {
   match @target {

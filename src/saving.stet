@@ -14,20 +14,39 @@ import ./surveys { Survey }
 
 const max_tries = 5
 
-pub fn save(caller: SignedIn<Text>, request: Request, proposed: Edit) -> Response {
-  if wants_safety(request) {
-    return save_safely(caller, request, proposed, earlier => look_again(request, earlier))
-  }
+// What a request asks for. Which edit an undo makes depends on the State that it's made in.
+type Action = save(Edit) | undo(Target)
 
-  database.write(request, caller, (state, tx) => apply(edit state, tx, proposed))
+pub fn save(caller: SignedIn<Text>, request: Request, proposed: Edit) -> Response {
+  carry_out(caller, request, :save(proposed))
 }
 
 pub fn undo(caller: SignedIn<Text>, request: Request, target: Target) -> Response {
+  carry_out(caller, request, :undo(target))
+}
+
+fn carry_out(caller: SignedIn<Text>, request: Request, action: Action) -> Response {
+  if wants_safety(request) {
+    return save_safely(
+      caller,
+      request,
+      action,
+      earlier => look_again(caller, request, action, earlier),
+    )
+  }
+
   database.write(
     request,
     caller,
-    (state, tx) => apply(edit state, tx, undo_of(target, state, tx.user_id)),
+    (state, tx) => apply(edit state, tx, action.edit_in(state, tx.user_id)),
   )
+}
+
+fn Action.edit_in(self, state: State, user_id: Str) -> Edit {
+  match self {
+    :save(proposed) => proposed
+    :undo(target) => undo_of(target, state, user_id)
+  }
 }
 
 fn undo_of(target: Target, state: State, user_id: Str) -> Edit {
@@ -63,19 +82,19 @@ fn apply(edit state: State, tx: Tx, proposed: Edit) -> Response {
 fn save_safely(
   caller: SignedIn<Text>,
   request: Request,
-  proposed: Edit,
-  look: fn(Survey) -> Outcome fails error.Error,
+  action: Action,
+  look: fn(Survey?) -> Outcome fails error.Error,
 ) -> Response {
   // The other refusals, and a repeat's stored reply, come before the survey.
-  var survey = Survey(proposed)
-  if try_to_save(caller, request, survey, may_save: false) is some(response) { return response }
+  var survey: Survey? = none
+  if try_to_save(caller, request, action, survey) is some(response) { return response }
   for _ in 0..max_tries {
     match look(survey) {
       :refused(response) => return response
       :harmless(newer) => survey = newer
     }
 
-    if try_to_save(caller, request, survey, may_save: true) is some(response) { return response }
+    if try_to_save(caller, request, action, survey) is some(response) { return response }
   }
 
   fail error.with_client_message(
@@ -84,18 +103,23 @@ fn save_safely(
   )
 }
 
-// Returns none, and saves nothing, if the edit isn't refused and isn't cleared either.
+// Returns none, and saves nothing, if the edit isn't refused and isn't cleared either. Without an
+// `earlier` survey, it's never cleared.
 fn try_to_save(
   caller: SignedIn<Text>,
   request: Request,
-  survey: Survey,
-  may_save: Bool,
+  action: Action,
+  earlier: Survey?,
 ) -> Response? {
-  database.write(
-    request,
-    caller,
-    (state, tx) => apply_if_cleared(edit state, edit tx, survey, may_save),
-  ) catch error.Error { code: "not_cleared", .. } {
+  database.write(request, caller, (state, tx) => {
+    fresh = Survey(action.edit_in(state, tx.user_id))
+    apply_if_cleared(
+      edit state,
+      edit tx,
+      fresh.resumed_from(earlier),
+      may_save: earlier is not none,
+    )
+  }) catch error.Error { code: "not_cleared", .. } {
     none
   }
 }
@@ -135,10 +159,16 @@ fn clears(earlier: Survey, state: State, edited: State) -> Bool {
 
 type Outcome = refused(Response) | harmless(Survey)
 
-fn look_again(request: Request, earlier: Survey) -> Outcome {
+fn look_again(
+  caller: SignedIn<Text>,
+  request: Request,
+  action: Action,
+  earlier: Survey?,
+) -> Outcome {
   (state, accounts) = (database.state(), database.members())
   with_limits_of_a_preview(() => saved_state.read(request, state, stored => {
-    survey = earlier.taken_in(stored) catch broken {
+    fresh = Survey(action.edit_in(stored, caller.id))
+    survey = fresh.resumed_from(earlier).taken_in(stored) catch broken {
       return Outcome.refused(replies.refusal(broken))
     }
 

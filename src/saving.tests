@@ -122,7 +122,7 @@ test "a repeat gets the first reply, though the edit would break a dataset by no
 }
 
 // Safely saves `currency` without HRK. After each of its first `edits` surveys, the caller's
-// definition `name` is saved as `rival`. The reply is the save's status and its count of surveys.
+// definition `name` is saved as `rival`.
 fn save_during_edits(
   caller: SignedIn<Text>,
   request: Request,
@@ -135,16 +135,32 @@ fn save_during_edits(
     definition: json.decode<Definition>(without_hrk),
   }
 
+  rivals = List.filled(edits, Edit { target: :definition(name), definition: rival })
+  act_during(caller, request, :save(proposed), rivals)
+}
+
+// Safely undoes `currency`, which is saved as `rival` after the first survey.
+fn undo_during_an_edit(caller: SignedIn<Text>, request: Request, rival: Definition) -> List<Int> {
+  target = Target.definition("currency")
+  act_during(caller, request, :undo(target), [Edit { target, definition: rival }])
+}
+
+// Saves the next of the `rivals` after each survey. Returns the action's status and its count of
+// surveys.
+fn act_during(
+  caller: SignedIn<Text>,
+  request: Request,
+  action: Action,
+  rivals: [Edit],
+) -> List<Int> {
   var surveys = 0
-  status = save_safely(caller, request, proposed, earlier => {
-    outcome = look_again(request, earlier)
-    surveys += 1
-    if surveys <= edits {
-      database.change(caller, (state, tx) => {
-        _ = apply(edit state, tx, Edit { target: :definition(name), definition: rival })
-      })
+  status = save_safely(caller, request, action, earlier => {
+    outcome = look_again(caller, request, action, earlier)
+    if rivals.get(surveys) is some(rival) {
+      database.change(caller, (state, tx) => _ = apply(edit state, tx, rival))
     }
 
+    surveys += 1
     outcome
   }).status catch error.Error { status: 503, .. } {
     503  // The library would send it as 500, since this route has saved something.
@@ -160,6 +176,7 @@ fn add_routes(edit router: http.Router<Text>) {
   versions.add_routes(edit router)
   verdicts.add_routes(edit router)
   router.write("POST /edit/:name/:edits", save_during_edits)
+  router.write("POST /undo", undo_during_an_edit)
 }
 
 fn sign_in(request: http.SignInRequest) -> auth.SignIn<Text> {
@@ -215,5 +232,33 @@ test "a dataset that comes to inherit the definition after the survey isn't brok
     _ = platform.put("/definitions/plain", `{}`)
     _ = sales.put("/datasets/other/contract", `{"extends":["plain"]}`)
     expect platform.post("/edit/plain/1", money).body == "[409,2]" and passes(sales, "other")
+  })
+}
+
+test "a safe undo takes back a change that's saved after its survey, and judges that afresh" {
+  is_crowded = each(false, true)
+  with_gbp = with_hrk.replace(`"HRK"`, `"HRK","GBP"`)
+  (rival, answer, crowded_answer, left) = each(
+    (`{}`, "[200,1]", "[200,2]", `["EUR","USD","HRK","GBP"]`),
+    (with_gbp, "[200,1]", "[200,2]", `["EUR","USD","HRK"]`),
+  )
+
+  scenarios.run(main, () => {
+    (platform, sales) = two_teams()
+    if is_crowded { add_crowd(sales) }
+    _ = platform.put("/definitions/currency", with_gbp)
+    expect platform.post("/undo", rival).body == if is_crowded { crowded_answer } else { answer }
+    expect sales.get("/definitions/currency").json_at("definition.columns.currency.allowed") == left
+    expect platform.post("/definitions/currency/undo", "").text_at("error") == "nothing_to_undo"
+  })
+}
+
+test "a safe undo isn't cleared by its survey of an older text" {
+  scenarios.run(main, () => {
+    (platform, sales) = two_teams()
+    _ = platform.put("/definitions/currency", without_hrk)
+    expect platform.post("/undo", `{}`).body == "[409,2]" and passes(sales, "orders")
+    expect platform.post("/definitions/currency/undo", "").status() == 200
+    expect not passes(sales, "orders")
   })
 }

@@ -41,6 +41,12 @@ pub fn Survey.new(take proposed: Edit) -> Survey {
   Survey { proposed }
 }
 
+// The survey to go on with. An `earlier` one is no use if it's of another edit, as an undo's is
+// once there's a newer change to take back.
+pub fn Survey.resumed_from(self, earlier: Survey?) -> read Survey {
+  if earlier is some(begun) and begun.proposed.is_same_as(@proposed) { begun } else { self }
+}
+
 // The parents that a contract has without the edit, and with it.
 type Extends = (List<Name>, List<Name>)
 

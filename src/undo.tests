@@ -1,6 +1,6 @@
 // Undoing the last change to a definition or a contract.
 import server/scenarios { TestClient, anonymous, kill, start }
-import ./currencies { passes, post, with_hrk, without_hrk }
+import ./currencies { outline, passes, post, with_hrk, without_hrk }
 import ./scenes { extending, new_pipeline, sign_up, with_server }
 
 with scenarios
@@ -8,6 +8,7 @@ with scenarios
 const currency = "/definitions/currency"
 const orders = "/datasets/orders/contract"
 
+const with_gbp = `{"columns":{"currency":{"allowed":["EUR","USD","HRK","GBP"]}}}`
 const only_eur = `{"columns":{"currency":{"allowed":["EUR"]}}}`
 
 // Returns `platform`, who has saved `currency` once, and `sales`, whose orders use HRK.
@@ -120,6 +121,7 @@ test "undoing a contract leaves its versions, its keys and a definition of the s
 
 test "only its owner may undo, whether or not there's anything to" {
   is_changed = each(false, true)
+  query = each("", "?safe=false", "?safe=true")
   with_server(() => {
     (platform, sales) = two_teams()
     pipeline = new_pipeline(sales, "orders")
@@ -128,22 +130,61 @@ test "only its owner may undo, whether or not there's anything to" {
       save(sales, orders, `{}`)
     }
 
-    expect undo(sales, currency) == "403" and undo(platform, orders) == "403"
-    expect undo(platform, "/definitions/nope") == "404"
-    expect undo(sales, "/datasets/nope/contract") == "404"
-    for path in [currency, orders] {
-      expect undo(pipeline, path) == "401" and undo(anonymous(), path) == "401"
+    expect undo(sales, currency, query) == "403" and undo(platform, orders, query) == "403"
+    expect undo(platform, "/definitions/nope", query) == "404"
+    expect undo(sales, "/datasets/nope/contract", query) == "404"
+    for (owner, path) in [(platform, currency), (sales, orders)] {
+      expect undo(pipeline, path, query) == "401" and undo(anonymous(), path, query) == "401"
+      for typo in ["?saef=true", "?safe=yes", "?safe=", "?safe=true&safe=false"] {
+        expect undo(owner, path, typo) == "400"
+      }
     }
 
     answer = if is_changed { "200" } else { "409 nothing_to_undo" }
-    expect undo(platform, currency) == answer and undo(sales, orders) == answer
+    expect undo(platform, currency, query) == answer and undo(sales, orders, query) == answer
+    expect passes(sales, "orders")
+  })
+}
+
+test "a safe undo that would break a dataset is refused, and can then be forced" {
+  path = each(currency, orders)
+  with_server(() => {
+    (platform, sales) = two_teams()
+    owner = if path == currency { platform } else { sales }
+    earlier = owner.get(path).json_at("definition")
+    save(owner, path, with_gbp)
+    post(sales, "orders", "v2", ["GBP"])
+    paths = [path, "/datasets/orders/verdict"]
+    before = paths.map(it => sales.get(it).body)
+
+    refused = owner.post("{path}/undo?safe=true", "")
+    expect refused.status() == 409 and refused.text_at("error") == "would_break"
+    expect outline(refused.body)
+      == ["reached 1, changed 1, broken 1", "orders v2 pass to fail: +currency.allowed"]
+    expect refused.body == owner.put("{path}?safe=true", earlier).body
+    expect paths.map(it => sales.get(it).body) == before and passes(sales, "orders")
+
+    expect undo(owner, path) == "200"
+    expect sales.get("/datasets/orders/verdict").text_at("violations.0.rule") == "allowed"
+  })
+}
+
+test "a repeat of an undo gets the first reply, and takes nothing else back" {
+  query = each("", "?safe=true")
+  with_server(() => {
+    (platform, sales) = two_teams()
+    keyed = platform.with_header("idempotency-key", "take-it-back")
+    save(platform, currency, without_hrk)
+    for _ in 0..2 { expect undo(keyed, currency, query) == "200" }
+    save(platform, currency, only_eur)
+    expect undo(keyed, currency, query) == "200" and allowed(sales) == `["EUR"]`
   })
 }
 
 test "a preview or a refused save isn't a change" {
   with_server(() => {
     (platform, sales) = two_teams()
-    save(platform, currency, with_hrk.replace(`"HRK"`, `"HRK","GBP"`))
+    save(platform, currency, with_gbp)
     expect platform.post("{currency}/preview", only_eur).status() == 200
     expect platform.put("{currency}?safe=true", only_eur).text_at("error") == "would_break"
     expect platform.put(currency, extending(["currency"])).text_at("error") == "cycle"
@@ -166,6 +207,7 @@ test "the earlier text is forgotten with its definition or its dataset" {
 }
 
 test "an undo that would close a cycle or extend nothing is refused, and can be tried again" {
+  query = each("", "?safe=true")
   with_server(() => {
     (platform, sales) = two_teams()
     _ = sales.put("/definitions/base", `{}`)
@@ -174,15 +216,16 @@ test "an undo that would close a cycle or extend nothing is refused, and can be 
     before = [currency, orders].map(path => sales.get(path).body)
 
     save(sales, "/definitions/base", extending(["currency"]))
-    expect platform.post("{currency}/undo", "").json_at("cycle") == `["currency","base","currency"]`
+    expect platform.post("{currency}/undo{query}", "").json_at("cycle")
+      == `["currency","base","currency"]`
     expect sales.delete("/definitions/base").status() == 204
-    expect undo(platform, currency) == "409 unknown_definition"
-    expect undo(sales, orders) == "409 unknown_definition"
+    expect undo(platform, currency, query) == "409 unknown_definition"
+    expect undo(sales, orders, query) == "409 unknown_definition"
     expect [currency, orders].map(path => sales.get(path).body) == before
 
     _ = sales.put("/definitions/base", `{}`)
     for (owner, path) in [(platform, currency), (sales, orders)] {
-      expect undo(owner, path) == "200"
+      expect undo(owner, path, query) == "200"
       expect owner.get(path).json_at("definition.extends") == `["base"]`
     }
   })
@@ -195,8 +238,10 @@ test "an earlier text counts toward the quota only when it's put back" {
     large = `{"columns":{"c":{"allowed":["` + "x".repeat(1_040_000) + `"]}}}`
     for body in [large, `{}`] { _ = ann.put("/definitions/shrunk", body) }
     for i in 0..16 { expect ann.put("/definitions/d{i}", large).status() == 201 }
-    refused = ann.post("/definitions/shrunk/undo", "")
-    expect refused.status() == 409 and refused.contains("16 MiB")
+    for query in ["", "?safe=true"] {
+      refused = ann.post("/definitions/shrunk/undo{query}", "")
+      expect refused.status() == 409 and refused.contains("16 MiB")
+    }
 
     save(ann, "/definitions/d0", `{}`)
     expect undo(ann, "/definitions/shrunk") == "200"
