@@ -69,18 +69,22 @@ fn Profile.meaning(self) -> (Rows, List<(Kind, Rows, List<Value>?)?>) {
 
 type Step =
   | define(Parent, Body)
+  | undo_definition(Parent)
   | undefine(Parent)
   | set_contract(Dataset, Body)
+  | undo_contract(Dataset)
   | delete_dataset(Dataset)
   | post(Dataset, Version, Profile)
   | withdraw(Dataset, Version)
   | crash
 
-// `versions` is in the order that they were posted.
+// `versions` is in the order that they were posted. `earlier` has the step that would undo each
+// last change, by its path.
 type Model {
   definitions: Map<Parent, Body> = Map(),
   contracts: Map<Dataset, Body> = Map(),
   versions: Map<(Dataset, Version), Profile> = Map(),
+  earlier: Map<Text, Step> = Map(),
 }
 
 fn Model.inherits(self, body: Body, ancestor: Parent) -> Bool {
@@ -176,23 +180,42 @@ fn Model.apply(edit self, step: Step) -> Int {
   match step {
     :define(name, body) => {
       if not @has_parents(body) or @inherits(body, name) { return 409 }
-      if @definitions.put(name, body) is none { 201 } else { 200 }
+      was = @definitions.put(name, body) else return 201
+      if was != body { @earlier[definition_path(name)] = :define(name, was) }
+      200
+    }
+    :undo_definition(name) => if @definitions.has(name) {
+      @undo(definition_path(name))
+    } else {
+      404
     }
     :undefine(name) => {
       if not @definitions.has(name) { return 404 }
       bodies = @definitions.values() + @contracts.values()
       if bodies.any(body => body.extends.has(name)) { return 409 }
       _ = @definitions.swap_remove(name)
+      _ = @earlier.swap_remove(definition_path(name))
       204
     }
     :set_contract(dataset, body) => {
       if not @has_parents(body) { return 409 }
-      if @contracts.put(dataset, body) is none { 201 } else { 200 }
+      was = @contracts.put(dataset, body) else return 201
+      if was != body {
+        @earlier[contract_path(dataset)] = :set_contract(dataset, was)
+      }
+
+      200
+    }
+    :undo_contract(dataset) => if @contracts.has(dataset) {
+      @undo(contract_path(dataset))
+    } else {
+      404
     }
     :delete_dataset(dataset) => {
       if not @contracts.has(dataset) { return 404 }
       if @versions.keys().any(key => key.0 == dataset) { return 409 }
       _ = @contracts.swap_remove(dataset)
+      _ = @earlier.swap_remove(contract_path(dataset))
       204
     }
     :post(dataset, version, profile) => {
@@ -213,15 +236,27 @@ fn Model.apply(edit self, step: Step) -> Int {
   }
 }
 
+fn Model.undo(edit self, path: Text) -> Int {
+  status = @apply(@earlier.get(path) else return 409)
+  if status == 200 { _ = @earlier.swap_remove(path) }
+  status
+}
+
+fn definition_path(name: Parent) -> Text { "/definitions/{name.name}" }
+
+fn contract_path(dataset: Dataset) -> Text { "/datasets/{dataset.name}/contract" }
+
 fn version_path(dataset: Dataset, version: Version) -> Text {
   "/datasets/{dataset.name}/versions/{version.name}"
 }
 
 fn send(ann: TestClient, step: Step) -> Int {
   reply = match step {
-    :define(name, body) => ann.put("/definitions/{name.name}", json.encode(body))
-    :undefine(name) => ann.delete("/definitions/{name.name}")
-    :set_contract(dataset, body) => ann.put("/datasets/{dataset.name}/contract", json.encode(body))
+    :define(name, body) => ann.put(definition_path(name), json.encode(body))
+    :undo_definition(name) => ann.post("{definition_path(name)}/undo", "")
+    :undefine(name) => ann.delete(definition_path(name))
+    :set_contract(dataset, body) => ann.put(contract_path(dataset), json.encode(body))
+    :undo_contract(dataset) => ann.post("{contract_path(dataset)}/undo", "")
     :delete_dataset(dataset) => ann.delete("/datasets/{dataset.name}")
     :post(dataset, version, profile) => {
       ann.put(version_path(dataset, version), json.encode(profile.made_possible()))
@@ -262,11 +297,13 @@ fn Model.expect_verdict(self, ann: TestClient, path: Str, dataset: Dataset, vers
   expect verdict.passed == expected.is_empty()
 }
 
-// An edit of either kind, with the path that saves it.
-fn edit_of(step: Step) -> (Text, Body)? {
+// An edit of either kind, with the path that saves it. An undo's is the one that it would make.
+fn Model.edit_of(self, step: Step) -> (Text, Body)? {
   match step {
-    :define(name, body) => ("/definitions/{name.name}", body)
-    :set_contract(dataset, body) => ("/datasets/{dataset.name}/contract", body)
+    :define(name, body) => (definition_path(name), body)
+    :undo_definition(name) => @edit_of(try @earlier.get(definition_path(name)))
+    :set_contract(dataset, body) => (contract_path(dataset), body)
+    :undo_contract(dataset) => @edit_of(try @earlier.get(contract_path(dataset)))
     else => none
   }
 }
@@ -277,8 +314,8 @@ fn Model.latest(self, dataset: Dataset) -> Version? {
 
 fn Model.is_reached(self, dataset: Dataset, step: Step) -> Bool {
   contract = @contracts.get(dataset) else return false
-  (step is :define(name, _) and @inherits(contract, name))
-    or (step is :set_contract(edited, _) and edited == dataset)
+  (step is :define(name, _) | :undo_definition(name) and @inherits(contract, name))
+    or (step is :set_contract(edited, _) | :undo_contract(edited) and edited == dataset)
 }
 
 data Change {
@@ -307,7 +344,7 @@ fn Verdict.violations_not_in(self, other: Verdict) -> List<Violation> {
 // Previews an edit, saves it safely, and forces it if that's refused. The preview is compared with
 // the verdicts that the server gives before and after, which are in turn compared with the model's.
 fn Model.expect_a_true_preview(edit self, ann: TestClient, step: Step) {
-  (path, body) = edit_of(step) else {
+  (path, body) = @edit_of(step) else {
     expect send(ann, step) == @apply(step)
     return
   }
@@ -318,7 +355,12 @@ fn Model.expect_a_true_preview(edit self, ann: TestClient, step: Step) {
   @expect_agreement(ann)
   before = judged.map(dataset => verdict_of(ann, dataset))
 
-  saved = ann.put("{path}?safe=true", json.encode(body))
+  saved = if step is :undo_definition(_) | :undo_contract(_) {
+    ann.post("{path}/undo?safe=true", "")
+  } else {
+    ann.put("{path}?safe=true", json.encode(body))
+  }
+
   if saved.status() == 409 { @expect_agreement(ann) }
   status = @apply(step)
   if status == 409 {
@@ -367,8 +409,14 @@ fn Model.expect_heirs(self, ann: TestClient, ancestor: Parent) {
   expect datasets.json_at("names") == json.encode(reached.map(it => it.name))
 }
 
+fn text_at(ann: TestClient, path: Str) -> Body {
+  json.decode<Body>(ann.get(path).json_at("definition"))
+}
+
 // Asking for every verdict also fills the cache, so the next step has entries to make stale.
 fn Model.expect_agreement(self, ann: TestClient) {
+  for name, body in @definitions { expect text_at(ann, definition_path(name)) == body }
+  for dataset, body in @contracts { expect text_at(ann, contract_path(dataset)) == body }
   for dataset in Dataset.all {
     if @contracts.get(dataset) is some(contract) {
       shown = json.decode<Shown>(ann.get("/datasets/{dataset.name}/contract/resolved").body)
@@ -571,5 +619,31 @@ test "previews and safe saves are right through tangled parents" (seed: u64) wit
   for dataset in Dataset.all { steps.push(:post(dataset, :v2, profile)) }
   for _ in 0..2 { steps.append(draw_definitions(edit rng)) }
   steps.push(:set_contract(:users, draw_body(edit rng, Parent.all)))
+  run_with_previews(steps)
+}
+
+// Generated steps seldom save the same text twice, or undo what they've just changed.
+test "among a few texts that keep being saved, each undo is the model's" (seed: u64)
+    with scenarios {
+  set_time_limit(120s)
+  var rng = random.new(seed), steps = List<Step>()
+  bodies: List<Body> = [
+    Body {},
+    Body { max_rows: some(1) },
+    Body { extends: [:b] },
+    Body { extends: [:d] },
+  ]
+  for _ in 0..30 {
+    (name, body) = ([Parent.b, Parent.d][rng.below(2)], bodies[rng.below(bodies.size)])
+    steps.push(match rng.below(10) {
+      0..=2 => :define(name, body)
+      3 | 4 => :undo_definition(name)
+      5 | 6 => :set_contract(:users, body)
+      7 => :undo_contract(:users)
+      8 => :undefine(:d)
+      else => :crash
+    })
+  }
+
   run_with_previews(steps)
 }

@@ -1,7 +1,7 @@
-// Previews and safe saves, while other clients change what they depend on.
+// Previews, safe saves and undos, while other clients change what they depend on.
 import tasks
 import server/scenarios { TestClient }
-import ./currencies { add_crowd, outline, passes, post, two_teams, without_hrk }
+import ./currencies { add_crowd, outline, passes, post, two_teams, with_hrk, without_hrk }
 import ./scenes { extending, with_server }
 
 with scenarios
@@ -30,16 +30,29 @@ fn Rival.act(self, platform: TestClient, sales: TestClient) {
 
 test "a dataset that was seen to pass during a safe save still passes after it" {
   set_time_limit(120s)
-  rival = each(Rival.all)
+  race_to_drop_hrk(each(Rival.all), platform => platform.put(safely, without_hrk).status())
+}
+
+test "a dataset that was seen to pass during a safe undo still passes after it" {
+  set_time_limit(120s)
+  race_to_drop_hrk(each(Rival.all), platform => undo(platform, "?safe=true"))
+}
+
+fn undo(platform: TestClient, query: Str) -> Int {
+  platform.post("/definitions/currency/undo{query}", "").status()
+}
+
+fn race_to_drop_hrk(rival: Rival, drop_safely: concurrent fn(TestClient) -> Int) {
   with_server(() => {
     (platform, sales) = two_teams()
+    for body in [without_hrk, with_hrk] { _ = platform.put("/definitions/currency", body) }
     post(sales, "orders", "v3", ["EUR"])
     _ = platform.put("/definitions/plain", `{}`)
     _ = sales.put("/datasets/other/contract", extending(["plain"]))
     (saved, was_passing) = simulate(
       only: [],
       () => tasks.all(
-        () => platform.put(safely, without_hrk).status(),
+        () => drop_safely(platform),
         () => {
           rival.act(platform, sales)
           passes(sales, rival.dataset)
@@ -130,5 +143,82 @@ test "whatever fails during a safe save, one that would break a dataset isn't sa
     is_saved = not platform.get("/definitions/currency").contains("HRK")
     if reply.end is :status(200) { expect is_saved }
     expect passes(sales, "orders") and (is_harmless or not is_saved)
+  })
+}
+
+fn cap_rows(platform: TestClient, rows: Int) -> Int {
+  platform.put("/definitions/currency", "\{\"max_rows\":{rows}}").status()
+}
+
+// Returns `platform`, who has changed `currency` from 100 rows at most to 200.
+fn after_a_change() -> TestClient {
+  (platform, _) = two_teams()
+  for rows in [100, 200] { expect cap_rows(platform, rows) == 200 }
+  platform
+}
+
+// The `max_rows` of `currency`, and then the one that an undo puts back, if it can.
+fn caps(platform: TestClient) -> List<Int> {
+  var found = List<Int>()
+  loop {
+    found.push(platform.get("/definitions/currency").int_at("definition.max_rows"))
+    if undo(platform, "") == 409 { return found }
+    expect found.size == 1
+  }
+}
+
+test "an undo and a save at the same time end as if one had come first" {
+  set_time_limit(120s)
+  query = each("", "?safe=true")
+  (rows, undo_first, save_first) = each((300, "[300, 100]", "[200]"), (200, "[200, 100]", "[100]"))
+  with_server(() => {
+    platform = after_a_change()
+    statuses = simulate(
+      only: [],
+      () => tasks.all(() => undo(platform, query), () => cap_rows(platform, rows)),
+    )
+    left = "{caps(platform)}"
+    expect statuses == (200, 200) and (left == undo_first or left == save_first)
+  })
+}
+
+test "of several undos at the same time, just one is made" {
+  set_time_limit(120s)
+  with_server(() => {
+    platform = after_a_change()
+    queries = ["?safe=true", "?safe=true", ""]
+    statuses = simulate(only: [], () => tasks.map_index(3, i => undo(platform, queries[i])))
+    expect statuses.sorted() == [200, 409, 409] and caps(platform) == [100]
+  })
+}
+
+test "a safe undo and its repeat at the same time both get its reply" {
+  set_time_limit(120s)
+  with_server(() => {
+    platform = after_a_change()
+    keyed = platform.with_header("idempotency-key", "take-it-back")
+    statuses = simulate(only: [], () => tasks.map_index(2, _ => undo(keyed, "?safe=true")))
+    expect statuses == [200, 200] and caps(platform) == [100]
+  })
+}
+
+test "whatever fails during an undo, it's either made whole or still there to make" {
+  set_time_limit(120s)
+  query = each("", "?safe=true")
+  with_server(() => {
+    platform = after_a_change()
+    reply = simulate(() => platform.post("/definitions/currency/undo{query}", ""))
+    left = caps(platform)
+    expect left == [100] or (left == [200, 100] and reply.end is not :status(200))
+  })
+}
+
+test "whatever fails during a change, its text and the earlier one are saved together" {
+  set_time_limit(120s)
+  with_server(() => {
+    platform = after_a_change()
+    reply = simulate(() => platform.put("/definitions/currency", `{"max_rows":300}`))
+    left = caps(platform)
+    expect left == [300, 200] or (left == [200, 100] and reply.end is not :status(200))
   })
 }
