@@ -34,8 +34,9 @@ def wide_profile():
     mended = call(200, "POST", "/datasets/wide/contract/preview", {}, "preview lifting every rule")
     assert mended["changes"][0]["removed_count"] == 3 * len(names)
     call(200, "PUT", "/datasets/wide/contract?safe=true", {}, "save that safely")
-    refused = call(409, "PUT", "/datasets/wide/contract?safe=true", {"extends": parents}, "refuse to undo it")
+    refused = call(409, "PUT", "/datasets/wide/contract?safe=true", {"extends": parents}, "refuse the old text")
     assert refused["changes"][0]["added_count"] == 3 * len(names)
+    assert call(409, "POST", "/datasets/wide/contract/undo?safe=true", label="refuse a safe undo") == refused
     call(204, "DELETE", path, label="delete it")
 
 
@@ -69,6 +70,7 @@ def many_columns():
     change = call(200, "POST", "/definitions/many0/preview", edit, "preview 1 MiB of others")["changes"][0]
     assert change["added_count"] == change["removed_count"] == 104_000
     call(200, "PUT", "/definitions/many0?safe=true", edit, "save them safely")
+    call(200, "POST", "/definitions/many0/undo?safe=true", label="undo that safely")
 
 
 def full_page():
@@ -181,6 +183,9 @@ try:
     server.wait()
     server = start()
     assert call(200, "GET", "/datasets/deep/verdict", label="check them after a kill")["passed"]
+    assert call(409, "POST", "/definitions/d0/undo?safe=true", label="refuse to undo the root")["broken"] == 1
+    call(200, "POST", "/definitions/d0/undo", label="force that")
+    assert not call(200, "GET", "/datasets/deep/verdict")["passed"]
 
     server.terminate()
     assert server.wait(30) == 0, "the server didn't stop cleanly"

@@ -83,6 +83,7 @@ def busy_heirs():
                 refused = timed(409, "PUT", "/definitions/t0?safe=true", root(values[1:]), "refuse")
                 assert preview["broken"] == refused["broken"] == 1_000
                 timed(200, "PUT", "/definitions/t0?safe=true", root(values[:10]), "save safely")
+                timed(200, "POST", "/definitions/t0/undo?safe=true", None, "undo safely")
         finally:
             is_done.set()
         posting.result()

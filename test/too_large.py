@@ -23,6 +23,8 @@ def too_wide():
     call(201, "PUT", "/datasets/wide/versions/v1", {"rows": 0, "columns": {}})
     assert call(507, "GET", "/datasets/wide/verdict")["error"] == "over_memory"
     expect_too_much(507, "over_memory", "wide")
+    assert call(507, "POST", "/definitions/wide/undo?safe=true")["error"] == "over_memory"
+    call(200, "POST", "/definitions/wide/undo")
 
 
 server = start()
