@@ -43,7 +43,11 @@ pub Definition is Json
 
 // Whether `GET` shows the two alike. `==` would miss a change in the order of their columns.
 pub fn Definition.has_the_text_of(self, other: Definition) -> Bool {
-  json.encode(self) == json.encode(other)
+  Definition { extends, columns, min_rows, max_rows } = other
+  @extends == extends
+    and @min_rows == min_rows
+    and @max_rows == max_rows
+    and @columns.entry_list() == columns.entry_list()
 }
 
 // A column's rules, with nothing left to inherit. None means that there's no such rule.

@@ -27,3 +27,18 @@ test "a layer that sets nothing changes nothing" {
 
 expect is_name("2027-01-07T09:00:00+01:00") and is_name("sales.orders_v2")
 expect not is_name("") and not is_name("..") and not is_name("a b") and not is_name("a".repeat(201))
+
+test "two definitions have the same text just if their JSON is the same" (
+  one: Definition,
+  other: Definition,
+) {
+  reordered = Map.of_pairs(one.columns.map((name, column) => (name, column)).reversed())
+  for near in [
+    json.decode<Definition>(json.encode(one)),
+    Definition { ..one, columns: reordered },
+    Definition { ..one, columns: other.columns },
+    Definition { ..other, columns: one.columns },
+  ] {
+    expect one.has_the_text_of(near) == (json.encode(one) == json.encode(near))
+  }
+}

@@ -4,16 +4,39 @@ import ./lineage
 import ./state { Earlier, Saved, State }
 
 pub type Target = definition(Name) | contract(Name)
-pub data Edit { target: Target, definition: Definition, is_undo: Bool = false }
+pub data Edit { target: Target, definition: Definition }
 
-// The edit that would take back the target's last change, if there's one to take back.
+// What it said before its last change, unless that has been undone.
+pub spec fn Target.earlier_in(self, state: State) -> Earlier? {
+  match self {
+    :definition(name) => state.earlier_definitions.row(name)
+    :contract(dataset) => state.earlier_contracts.row(dataset)
+  }
+}
+
+// The edit that would take back its last change.
 pub fn Target.undo_in(self, state: State) -> Edit? {
   earlier = try match self {
     :definition(name) => state.earlier_definitions.get(name)
     :contract(dataset) => state.earlier_contracts.get(dataset)
   }
 
-  Edit { target: self, definition: earlier.definition, is_undo: true }
+  Edit { target: self, definition: earlier.definition }
+}
+
+pub fn Target.keep_earlier_text(self, edit state: State, replaced: Saved) {
+  earlier = Earlier { definition: replaced.definition }
+  match self {
+    :definition(name) => state.earlier_definitions.put(name, earlier)
+    :contract(dataset) => state.earlier_contracts.put(dataset, earlier)
+  }
+}
+
+pub fn Target.forget_earlier_text(self, edit state: State) {
+  match self {
+    :definition(name) => state.earlier_definitions.remove(name)
+    :contract(dataset) => state.earlier_contracts.remove(dataset)
+  }
 }
 
 pub fn Edit.name(self) -> Name {
@@ -23,9 +46,7 @@ pub fn Edit.name(self) -> Name {
 }
 
 pub fn Edit.is_same_as(self, other: Edit) -> Bool {
-  @target == other.target
-    and @is_undo == other.is_undo
-    and @definition.has_the_text_of(other.definition)
+  @target == other.target and @definition.has_the_text_of(other.definition)
 }
 
 // The row that it would replace.
@@ -67,19 +88,42 @@ pub spec fn Edit.turns(self, state: State, edited: State) -> Bool {
     }
 }
 
-// A change keeps the text that it replaces, and an undo uses that up. This is apart from
-// `applied_to`, since a preview has no use for it.
-pub fn Edit.update_earlier_text(self, edit state: State, previous: Saved) {
-  edit earlier = if @target is :definition(_) {
-    state.earlier_definitions
+// Whether `edited` has this edit in a row of `owner`'s, with the next revision and sound parents.
+pub spec fn Edit.is_made_by(self, owner: Str, state: State, edited: State) -> Bool {
+  @turns(state, edited)
+    and (@previous_in(state)?.owner else owner) == owner
+    and @previous_in(edited) is some(row)
+    and row.owner == owner
+    and row.revision == state.last_revision() + 1
+    and edited.last_revision() == row.revision
+    and edited.last_posting() == state.last_posting()
+    and (if state.has_no_cycle() { edited.has_no_cycle() })
+    and match @target {
+      :definition(name) => edited.fault_of(name) is none
+      :contract(_) => edited.unknown_parent(row.definition) is none
+    }
+}
+
+// A change can be undone and an undo can't. A save of the same text, or of another row, doesn't
+// cost the undo.
+pub spec fn Edit.leaves_one_step_back(self, is_undo: Bool, state: State, edited: State) -> Bool {
+  own = if is_undo {
+    none
+  } else if @previous_in(state) is some(was) and not @definition.has_the_text_of(was.definition) {
+    some(Earlier { definition: was.definition })
   } else {
-    state.earlier_contracts
+    @target.earlier_in(state)
   }
 
-  if @is_undo {
-    earlier.remove(@name())
-  } else if not @definition.has_the_text_of(previous.definition) {
-    earlier.put(@name(), Earlier { definition: previous.definition })
+  every name: Name {
+    identical(
+      edited.earlier_definitions.row(name),
+      if @target == :definition(name) { own } else { state.earlier_definitions.row(name) },
+    )
+      and identical(
+        edited.earlier_contracts.row(name),
+        if @target == :contract(name) { own } else { state.earlier_contracts.row(name) },
+      )
   }
 }
 

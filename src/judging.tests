@@ -8,7 +8,7 @@ import ./accounts
 import ./contract { Definition }
 import ./datasets
 import ./definitions
-import ./edits { Edit }
+import ./edits { Target }
 import ./scenes { extending, profile_of, sign_up }
 import ./versions
 import ./state { Saved }
@@ -73,9 +73,13 @@ fn ask_during_edits(
       tries += 1
       if tries <= edits {
         database.change(caller, (state, tx) => {
-          rival = Edit { target: :definition(name), definition: Definition { min_rows: some(6) } }
-          if rival.previous_in(state) is some(was) { rival.update_earlier_text(edit state, was) }
-          row = state.revise(tx.user_id, rival.definition)
+          definition = Definition { min_rows: some(6) }
+          if state.definitions.get(name) is some(was)
+              and not definition.has_the_text_of(was.definition) {
+            Target.definition(name).keep_earlier_text(edit state, was)
+          }
+
+          row = state.revise(tx.user_id, definition)
           state.definitions.put(name, row)
         })
       }

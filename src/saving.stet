@@ -35,14 +35,24 @@ fn carry_out(caller: SignedIn<Text>, request: Request, action: Action) -> Respon
     )
   }
 
-  database.write(
-    request,
-    caller,
-    (state, tx) => apply(edit state, tx, action.edit_in(state, tx.user_id)),
-  )
+  database.write(request, caller, (state, tx) => {
+    apply(edit state, tx, action.edit_in(state, tx.user_id), is_undo: action is :undo(_))
+  })
+}
+
+// Whether `made` is the edit that was asked for, if it's made in `state`.
+spec fn Action.asks_for(self, made: Edit, state: State) -> Bool {
+  match self {
+    :save(proposed) => made.is_same_as(proposed)
+    :undo(target) => made.target == target
+      and target.earlier_in(state) is some(earlier)
+      and made.definition.has_the_text_of(earlier.definition)
+  }
 }
 
 fn Action.edit_in(self, state: State, user_id: Str) -> Edit {
+  claim if succeeds { @asks_for(result, state) }
+
   match self {
     :save(proposed) => proposed
     :undo(target) => undo_of(target, state, user_id)
@@ -69,11 +79,23 @@ fn wants_safety(request: Request) -> Bool {
   }
 }
 
-fn apply(edit state: State, tx: Tx, proposed: Edit) -> Response {
+fn apply(edit state: State, tx: Tx, proposed: Edit, is_undo: Bool = false) -> Response {
+  claim if fails or result.status >= 400 { identical(state, old state) }
+  claim if succeeds and result.status < 400 {
+    proposed.is_made_by(tx.user_id, old state, state)
+      and proposed.leaves_one_step_back(is_undo, old state, state)
+  }
+
   previous = proposed.previous_in(state)
   access.require_owner_or_free(tx.user_id, previous)
   state = proposed.applied_to(state, tx.user_id) catch broken { return replies.refusal(broken) }
-  if previous is some(replaced) { proposed.update_earlier_text(edit state, replaced) }
+  if is_undo {
+    proposed.target.forget_earlier_text(edit state)
+  } else if previous is some(replaced)
+      and not proposed.definition.has_the_text_of(replaced.definition) {
+    proposed.target.keep_earlier_text(edit state, replaced)
+  }
+
   replies.receipt(proposed.name(), is_new: previous is none)
 }
 
@@ -111,33 +133,35 @@ fn try_to_save(
   action: Action,
   earlier: Survey?,
 ) -> Response? {
-  database.write(request, caller, (state, tx) => {
-    fresh = Survey(action.edit_in(state, tx.user_id))
-    apply_if_cleared(
-      edit state,
-      edit tx,
-      fresh.resumed_from(earlier),
-      may_save: earlier is not none,
-    )
-  }) catch error.Error { code: "not_cleared", .. } {
+  database.write(
+    request,
+    caller,
+    (state, tx) => apply_if_cleared(edit state, edit tx, action, earlier),
+  ) catch error.Error { code: "not_cleared", .. } {
     none
   }
 }
 
-fn apply_if_cleared(edit state: State, edit tx: Tx, survey: Survey, may_save: Bool) -> Response {
+fn apply_if_cleared(edit state: State, edit tx: Tx, action: Action, earlier: Survey?) -> Response {
   // Nothing is saved but this edit, and that only if it's harmless to the very State that it's in.
   claim if succeeds and result.status >= 400 { identical(state, old state) }
   claim if succeeds and result.status < 400 {
-    survey.proposed.turns(old state, state)
-      and if survey.may_be_reused_in(old state) { surveys.is_harmless(survey.proposed, old state) }
+    earlier is some(survey) and any made: Edit {
+      action.asks_for(made, old state)
+        and made.is_made_by(tx.user_id, old state, state)
+        and made.leaves_one_step_back(action is :undo(_), old state, state)
+        and if survey.may_be_reused_in(old state) { surveys.is_harmless(made, old state) }
+    }
   }
 
   before = copy state
-  response = apply(edit state, tx, survey.proposed)
+  fresh = Survey(action.edit_in(before, tx.user_id))
+  begun = fresh.resumed_from(earlier)
+  response = apply(edit state, tx, begun.proposed, is_undo: action is :undo(_))
   if response.status >= 400 { return response }
   quotas.guard(before, state, edit tx)
   if tx.broken_rule is some(over_quota) { fail over_quota }
-  if not (may_save and clears(survey, before, state)) {
+  if earlier is none or not clears(begun, before, state) {
     tx.rollback()  // so that this request may write again
     fail error.conflict(code: "not_cleared")
   }

@@ -258,8 +258,7 @@ pub State is saved_state.Stored {
     in_step = are_in_step(
       before.definitions, definitions, before.earlier_definitions, earlier_definitions,
     ) and are_in_step(before.contracts, contracts, before.earlier_contracts, earlier_contracts)
-    kept_in_step = tx.keeps_rule("an earlier text is the one from before the last change", in_step)
-    proved require kept_in_step
+    tx.guard_rule("an earlier text is the one from before the last change", in_step)
 
     by_publisher = versions.all_changes(before.versions, ((dataset, _), _, now) => {
       contracts.get(dataset)?.owner == tx.user_id or (now is not none and is_by_key_of(dataset, tx))
@@ -311,6 +310,7 @@ pub State is saved_state.Stored {
     if not tx.skips_proof {
       proved require if before.is_valid() { after.is_valid() }
       proved require if before.is_valid() { profile_stays }
+      proved require if before.is_valid() { in_step }
       proved require if before.is_valid() { after.follows(before) }
     }
   }

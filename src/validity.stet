@@ -3,7 +3,11 @@
 part of state
 
 pub spec fn State.is_valid(self) -> Bool {
-  @has_every_parent() and @has_no_cycle() and @has_every_profile() and @is_numbered()
+  @has_every_parent()
+    and @has_no_cycle()
+    and @has_every_profile()
+    and @is_numbered()
+    and @has_sound_earlier_texts()
 }
 
 pub proof fn a_new_state_is_valid() { claim State {}.is_valid() }
@@ -22,7 +26,7 @@ spec fn State.has_every_parent(self) -> Bool {
   }
 }
 
-spec fn State.has_no_cycle(self) -> Bool {
+pub spec fn State.has_no_cycle(self) -> Bool {
   every names: List<Name> { not @is_cycle(names) }
 }
 
@@ -46,6 +50,21 @@ spec fn State.has_every_profile(self) -> Bool {
         other == key or @versions.row(other)?.profile_id != version.profile_id
       }
     }
+  }
+}
+
+// An earlier text is only kept beside a row, and is never that row's own, so an undo always alters
+// what's shown.
+spec fn State.has_sound_earlier_texts(self) -> Bool {
+  every name: Name {
+    may_precede(@earlier_definitions.row(name), @definitions.row(name))
+      and may_precede(@earlier_contracts.row(name), @contracts.row(name))
+  }
+}
+
+spec fn may_precede(earlier: Earlier?, row: Saved?) -> Bool {
+  if earlier is some(kept) {
+    row is some(saved) and not kept.definition.has_the_text_of(saved.definition)
   }
 }
 
