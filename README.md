@@ -72,6 +72,23 @@ That's a 409. A dataset that already fails never blocks a safe save, and with `s
 
 For 1,000 datasets of 50 columns, either takes about a tenth of a second. It takes longer as their profiles and lists of allowed values grow, and passes two seconds at about 40,000 allowed values in each contract. Ancestors are resolved once for each different `extends`, so it's also slower if every dataset has thousands of them and parents of its own.
 
+## Undoing an edit
+
+If a forced edit turns out wrong, its owner can take it back:
+
+    curl $URL/definitions/customer-id -b cookies -X PUT --json "$EDIT"
+    curl $URL/definitions/customer-id/undo -b cookies -X POST
+
+```json
+{"name": "customer-id"}
+```
+
+`customer_id` is a string again, `orders` passes, and open pages follow. For a contract, it's `POST /datasets/orders/contract/undo`, which leaves the dataset's versions and keys alone.
+
+An undo puts back the text from before the last *change*, which is a save that alters the `definition` that `GET` shows. So saving the same text again doesn't cost the undo. There's one step back and no redo: if nothing has been changed, or the last change has been undone, the reply is 409 `nothing_to_undo`. What was saved by a build that had no undo has nothing to undo until its next change.
+
+An undo takes `?safe=true` as a save does. Like a save, it gets 409 if the text would close a cycle, extend a definition that has since been deleted, or go over a quota. A refused undo changes nothing, and can be tried again. The earlier text is kept on disk, counts toward no quota until it's put back, and is forgotten when the definition or the dataset is deleted.
+
 ## Contracts and profiles
 
 A contract and a shared definition have the same fields, which are all optional. A setting that's left out is inherited, and `null` lifts an inherited one. For `nullable`, `true` does that.
@@ -106,6 +123,7 @@ A profile has `rows`, and for each column its `type`, its count of `nulls` and, 
 | `GET /definitions/NAME`, `/datasets/D/contract` | Members | Show it as it was written, with its owner |
 | `PUT /definitions/NAME`, `/datasets/D/contract` | Its owner, who is whoever saved it first | Save it. A cycle gets 409, with `"cycle": ["a", "b", "a"]`. With `?safe=true`, so does an edit that would break a dataset |
 | `POST /definitions/NAME/preview`, `/datasets/D/contract/preview` | Members | Say what saving this body would change, and save nothing |
+| `POST /definitions/NAME/undo`, `/datasets/D/contract/undo` | Its owner | Put back the text from before its last change. It takes `?safe=true` too |
 | `DELETE /definitions/NAME`, `/datasets/D` | Its owner | Delete a definition that nothing extends, or a dataset that has no versions |
 | `GET /datasets/D/contract/resolved` | Members | Show the resolved rules, and what they inherit from |
 | `GET`, `POST /datasets/D/keys`, `DELETE /datasets/D/keys/ID` | Its owner | Manage pipelines' keys. Ten minutes after logging in, `POST` also needs `password` |
@@ -144,6 +162,12 @@ An error is `{"error": CODE, "message": TEXT}`.
 - A safe save reuses what it found in earlier data. That's still true where it's reused, whatever was posted, deleted or edited in between.
 - The proofs stop at the routes. It's only tested that `safe=true` leads to that change, that it's given the findings from the earlier data, and that a harmless edit gets saved. So are finding the latest version, making the reply from the findings, the lists for `inherits`, and that a preview leaves no trace.
 
+**Undo**
+- No route changes a text without keeping the one that it replaced, unless it puts the kept one back and forgets it. A save of the same text leaves the kept one alone, and none is left once its definition or its dataset is deleted.
+- An undo's edit is the text that's kept in the very data that it's saved into. Making it leaves nothing to undo, and changes no other text and no version. If it's refused for its owner or its parents, the data is as it was.
+- What's proved of a safe save holds of a safe undo too.
+- Two texts are taken to be the same if their fields are, with their columns in the same order. It's only tested that this matches what `GET` shows, that each route asks for an undo of the name in its path, that an undo which should be made is made, and that the store discards one that's over a quota or would break a dataset.
+
 **Stored data**
 - No route lets anyone but its owner change a definition or a contract, or deletes a dataset that has versions.
 - Each version has its profile, and no route edits a version, or changes or removes its profile while it exists.
@@ -156,5 +180,6 @@ These rely on the server library's store and sign-in. What's proved of stored da
 - Every change is checked for the quotas, and that only a dataset's owner or keys post its versions.
 - Generated edits, postings, deletions and crashes are run against a model that has no cache. It has every kind of rule, the `null` that lifts one, and parents that share ancestors in different orders. Other tests have races, disk faults and an edit in the middle of a check.
 - Each generated edit is also previewed and saved safely, and compared with the verdicts before and after it. Races and crashes are tested on a simulated server. test/many_heirs.py times the built one on 1,000 datasets amid new versions, test/too_large.py gets its 507, and slow/too_tangled.py, which is run by hand, its 504.
+- Generated undos, plain and safe, are compared with the model too, and others race with saves, faults and each other. test/earlier_texts.py leaves the built server 660 MiB of earlier texts in 512 MB of memory, kills it, and puts some back.
 - Keys, the page's markup, its use of the cache and its events are tested on a simulated server. test/largest.py sends the built one an 8 MiB profile, two chains of 10,000 definitions, 1,000 tangled ones, a contract of 1.6 million columns and a page of 100 datasets.
 - test/page.sh tests that the page's script doesn't say "Live" over an old verdict, and recovers, in each order of four edits, replies, failures and silences, and against the built server. It uses Node.js with a stand-in for the page, and is skipped if there's no `nodejs` command. The script hasn't been run in a browser.
