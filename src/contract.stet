@@ -47,7 +47,23 @@ pub fn Definition.has_the_text_of(self, other: Definition) -> Bool {
   @extends == extends
     and @min_rows == min_rows
     and @max_rows == max_rows
-    and @columns.entry_list() == columns.entry_list()
+    and are_same_in_order(@columns, columns)
+}
+
+fn are_same_in_order(
+  ours: Map<ColumnName, ColumnSettings>,
+  theirs: Map<ColumnName, ColumnSettings>,
+) -> Bool {
+  claim result == (ours.entry_list() == theirs.entry_list())
+
+  if ours.size != theirs.size { return false }
+  for at in 0..ours.size {
+    if ours.key_at(at) != theirs.key_at(at) or ours.value_at(at) != theirs.value_at(at) {
+      return false
+    }
+  }
+
+  true
 }
 
 // A column's rules, with nothing left to inherit. None means that there's no such rule.
