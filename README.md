@@ -138,41 +138,49 @@ An error is `{"error": CODE, "message": TEXT}`.
 
 ## What's proved
 
+The proofs are of the code between a request and its reply. These are only tested, for all that follows:
+- Reading a request's JSON, such as telling `null` from a setting that's left out, and making the reply.
+- That a route acts on the names in its path, and finds the latest version.
+- That a save or an undo which should be made is made.
+
+The proofs also trust the server library: its sign-in, that its cache returns what was put under a key, and that its store gives the latest data and discards a refused change. What's proved of stored data holds from an empty store on, and data that an earlier build saved isn't checked at startup.
+
 **Verdicts**
-- Given a resolved contract and a profile, a verdict passes exactly when every rule holds, and lists each violated rule once, with its column, and nothing else. The wording of its messages is only tested.
+- Given a resolved contract and a profile, a verdict passes exactly when every rule holds, and lists each violated rule once, with its column, and nothing else. Their order and wording are only tested.
 - Cutting a verdict short for the page keeps its result, its count of violations and its first ones. How many are kept is only tested.
 - If a repeated profile is taken to be the same as the stored one, the two break the same rules of any contract.
 
 **Inheritance**
-- A contract is resolved from the stored rows of all of its ancestors and no others, each once and after its own parents, and then from its own. It needs just the columns that those name. The order of its columns, and of unrelated ancestors in `inherits`, is only tested.
-- Each resolved setting is the one that the three steps above give, however the parents are tangled. So a contract's own settings always win, and any other is one that those steps give a direct parent. That resolving finishes without a panic, and how fast, is only tested.
-- No route can leave a cycle among the definitions, or a definition or a contract whose parent is missing. So gathering a stored contract's ancestors never panics. That it finishes is only tested.
-- The check on a definition's parents passes every edit that leaves the definitions sound, and a cycle that it names is a real one, from a name back to itself. The routes' replies are only tested.
+- A contract is resolved from itself and all of its ancestors, and from nothing else. It needs just the columns that those name.
+- `inherits` has each ancestor once, after its own parents. The rest of its order, and the order of the columns, are only tested.
+- Each resolved setting is the one that the three steps above give, however the parents are tangled. So a contract's own settings always win, and any other is one that a direct parent has.
+- No route can leave a cycle among the definitions, or a definition or a contract whose parent is missing.
+- The check on a definition's parents refuses an edit only for a cycle or a missing parent, and a cycle that it names is a real one.
+- Gathering a stored contract's ancestors never panics. That the rest of resolving doesn't, that it finishes, and how fast, are only tested.
 
 **No stale verdict**
-- If two requests have the same cache key, they have the same resolved contract and the same profile, whatever was changed between them. A verdict is looked up under its own key, and worked out from that contract and that profile.
-- Verdicts are only returned if a last look at each of their contracts passes, in data that's read after they were worked out. It passes exactly when neither the contract nor anything that it inherits has been saved or deleted since it was read for the check. No route can reach the cache without it. A preview uses no cache and has no last look, since it describes one moment of its request.
-- These rest on another proof, for every route: an edited row gets a higher number than all before it, and so does a version that's posted again.
-- The proof stops at the library. It doesn't show that the cache returns what was put under a key, or that the store gives its latest data. Nor does it show that a route asks about the dataset and version in its path, finds the latest version, or sends the verdict as it got it. Those are tested. An edit can still be saved while a reply is on its way.
+- Two requests share a cached verdict only if they have the same resolved contract and the same profile, whatever was changed between them.
+- A verdict is looked up under its own key, and worked out from that contract and that profile. That it's then cached and sent on unaltered is only tested.
+- No route returns a verdict, cached or new, without a last look at its contract. That look passes exactly when neither the contract nor anything that it inherits has been saved or deleted since the check began. An edit can still be saved while the reply is on its way.
+- A preview uses no cache and has no last look, since it describes one moment of its request.
 
 **Previews and safe saves**
-- The change that makes a safe save stores just that edit, and only if each reached dataset's latest version that passes in the data it's saved into also passes with the edit. A dataset that isn't reached keeps the same contract and ancestors.
-- A definition's edit reaches just the datasets that have it among their ancestors.
-- A preview judges every reached dataset that has a version, all in the same data, by the rules for verdicts and inheritance above. What it found for a dataset is just the violations that one verdict has and the other lacks, with the first 20 listed and all counted.
-- A safe save reuses what it found in earlier data. That's still true where it's reused, whatever was posted, deleted or edited in between.
-- The proofs stop at the routes. It's only tested that `safe=true` leads to that change, that it's given the findings from the earlier data, and that a harmless edit gets saved. So are finding the latest version, making the reply from the findings, the lists for `inherits`, and that a preview leaves no trace.
+- No dataset that inherits an edited definition is missed, and every other keeps the same contract and ancestors.
+- A preview judges each reached dataset that has a version, all at the same moment, by the rules above. For each, it finds just the violations that the edit adds or removes, lists up to 20 of either, and counts them all.
+- A safe save stores just its edit, and only if no latest version goes from passed to failed at the moment that it's saved.
+- A safe save does most of its checking beforehand. What it reuses of that is still true, whatever was posted, deleted or edited in between.
+- It's only tested that `safe=true` leads to a safe save, and that the checks which it reuses are the ones that it made. So are the count `reached`, the lists for `?inherits=`, and that a preview leaves no trace.
 
 **Undo**
-- No route changes a text without keeping the one that it replaced, unless it puts the kept one back and forgets it. A save of the same text leaves the kept one alone, and none is left once its definition or its dataset is deleted.
-- An undo's edit is the text that's kept in the very data that it's saved into. Making it leaves nothing to undo, and changes no other text and no version. If it's refused for its owner or its parents, the data is as it was.
-- What's proved of a safe save holds of a safe undo too.
-- Two texts are taken to be the same if their fields are, with their columns in the same order. It's only tested that this matches what `GET` shows, that each route asks for an undo of the name in its path, that an undo which should be made is made, and that the store discards one that's over a quota or would break a dataset.
+- No route changes a text without keeping the one that it replaced, unless it puts the kept one back and forgets it. A save of the same text leaves the kept one alone, and none outlasts its definition or its dataset.
+- A safe undo puts back the text that's kept at the moment that it's saved, leaves nothing to undo, and changes no other text and no version. What's proved of a safe save holds of it too.
+- A plain undo uses the same proved steps to find that text and to save it, but joining them is only tested. So it isn't proved that a plain undo can't be redone.
+- A save or an undo that's refused for its owner or its parents changes nothing.
+- Telling whether two texts are the same, as `GET` shows them, is only tested. The rules for undo all rest on that.
 
 **Stored data**
 - No route lets anyone but its owner change a definition or a contract, or deletes a dataset that has versions.
 - Each version has its profile, and no route edits a version, or changes or removes its profile while it exists.
-
-These rely on the server library's store and sign-in. What's proved of stored data holds from an empty store on, and data that an earlier build saved isn't checked at startup.
 
 ## What's checked at run time, or only tested
 
