@@ -15,7 +15,7 @@ As a second account, go on saving it until a save gets 507, which is after 6,668
 **What it did.** It exited with 101 while opening its data, on each try: `there isn't enough memory left to copy its data (the process's limit is 1024 MB, with 1208 MB in use`. It failed at `1200M` too, and started at `1500M`. No data is lost, but nobody gets a verdict, and nothing can be deleted to make room, until it's given more memory.
 
 Two more ways to it:
-- **Ordinary contracts.** It's the same with 35 or 70 columns like `"column_7": {"type": "string"}`, saved by several accounts until the first 507. Both started at `1200M`. With 50 columns, it started at `1G`.
+- **Ordinary contracts.** It's the same with 35 or 70 columns like `"column_7": {"type": "string"}`, saved by several accounts until the first 507. Both started at `1200M`. With 50 columns that also had `"nullable": false`, it started at `1G`.
 - **One account, and no 507 as a warning.** Name the 260 columns with one or two characters each, and save 8,334 definitions and 8,334 contracts. The server holds 637 MB and still takes other teams' versions. After SIGTERM or SIGKILL it doesn't start. Anyone may sign up and do this. NOTES.md says that it takes four full accounts to fill 1 GB.
 
 With just the first account of the input above (514 MB), it does restart. But then another team's smallest profile gets 507, and so does a sign-up, though there was room for 250 MB more before the restart.
