@@ -45,3 +45,54 @@ All of it was against the built server.
 - 2,000 changes to one 1 MB definition, which left 56 MB in memory and 99 MB on disk.
 - 30,000 definitions with 220 parents each, safe saves amid deploys and new versions, and 12 oversized requests at once.
 - The page's events after an edit, an undo, a posting and a deletion. I had no browser, so I only read its script.
+
+## 2027-01-07, a second review, of commit afdf414
+
+The code is the same as above, so that bug is still open. This review looked elsewhere. Both of its bugs take unusual input, which any member can send.
+
+### Bug: one tangled dataset makes a safe save stall every writer for 10 s, and then get 422
+
+**Input.** `platform` saves `base` as `{}`, and then as `{"max_rows": 4}`. Another member saves:
+- `e` as `{}`.
+- `w0` to `w199`. For each pair i < j, both `wi` and `wj` have the column `"i_j": {"type": "t"}`.
+- `up`, which extends `w0` to `w199`, and `down`, which extends them in reverse.
+- The contract of `d`, which extends `base`, then `e` 65,000 times, then `up` and `down`.
+
+That's about 1.2 MB, and the verdict on `d` takes 4 s. The member posts a new version of `d` each second, as `{"rows": 0, "columns": {}}`, and a third team does the same to a dataset with an empty contract. `platform` then sends `POST /definitions/base/undo?safe=true`, or `PUT /definitions/base?safe=true` with `{"max_rows": 5}`.
+
+**Right answer.** 200, since `d` already fails and nothing breaks. Failing that, README.md allows 503, 504 or 507. The third team shares nothing with `d`, so its postings shouldn't wait for that check.
+
+**What it did.** The undo and two saves each got 422 `over_cpu` after 19 to 25 s, with "nothing was saved, so ask for less at once". Meanwhile the third team's postings waited up to 9.3 s, in place of a few milliseconds. Verdicts were still answered, and nothing was lost.
+- The member needs nobody's help. Their own safe saves of `e` held up the third team's postings for 10 s, and logins for 8 s.
+- With no new versions of `d`, a safe save gets 200, even with 80,000 of `e`.
+- The stall doesn't need repeated parents. With 9,300 definitions of 1.3 MB, which reach 300 of them in different orders, the save got 200 and the third team waited 2.9 s.
+
+### Bug: one account's keys can fill the server's memory
+
+**Input.** With `STET_MEMORY=1G`, one account saves empty contracts, and makes 100 keys for each. Every label is 200 of `😀`.
+
+**Right answer.** The account is refused at a quota, and others carry on. NOTES.md says that it takes four full accounts to fill 1 GB, and names no limit on keys.
+
+**What it did.** It made 582,000 keys in 200 s, and stopped only at the whole server's 507. The account then took up the room that was left, and another team's smallest profile got 507 in all 18 tries. Once it stopped, 7 of the next 150 did. The server did restart, holding 775 MB. With labels of 200 ASCII letters, it made a million keys, which took 560 MB.
+
+### For the owner to decide
+
+These follow from README.md or NOTES.md, and aren't in the list above. I saw each happen.
+
+1. **One pipeline can use up its whole team's versions.** One dataset's key posted until the account had 100,000, which took 41 s. A failing version of the team's other dataset then got 409, and that dataset's latest verdict stayed a pass. Only the owner can make room, with one call for each version. A hundred hourly datasets would get there in six weeks.
+2. **Deploys that change nothing can fail each other.** 1,000 datasets extend the same eight definitions. When all eight were saved at once with `safe=true` and the text that they already had, one or two got 503 in each of four rounds. Four at once always got 200.
+3. **A stranger can take a deleted dataset's name, and the page doesn't say so.** `orders` is deleted, and another account saves it as `{}` and posts a version. A page that watches `orders` shows "Passed", with no owner.
+4. **A misspelled preview is an all-clear.** A preview of `curency` gets 200 with `broken` 0, as its ticket asked. Only `reached` 0 hints at the slip.
+
+### What else I tried, with no bug found
+
+All of it was against the built server, and I had no browser either.
+- Data from the builds of 7c8ffaf and 58d2ac8, left by a kill. Verdicts, keys, `null` settings, the latest version and undo were all right. Going back was refused wherever it would have dropped data.
+- Each data file cut in half, removed, or with one bit flipped. The server refused to start, gave 500 for just the damaged profile, or was unharmed. Also a second server on the same folder, and a folder reached through a link.
+- A save and an undo while writes to the disk failed. Both got 507, and neither showed in a verdict or cost the undo.
+- Keys of datasets with similar or 200-letter names, revoking through another dataset, a deleted dataset's key under its next owner, and a repeated request for a key.
+- Empty and form bodies, other content types, `10.0` and `1e2`, broken UTF-8, long values cut inside a character, and names with `+`, `:` or a route's word.
+- 3,200 postings by eight callers at once, which kept one order in every listing, and paging through them.
+- 8 MB profiles of 2.8 million values or 289,000 columns, and 150 of that size in 512 MB of memory, with a kill. On a 1 GB server, eight at once were saved. Of 16 at once, three ran out of memory and got 500, which is the library's reply, and one got 507.
+- A cycle of 10,000 long names, which was named in full, and 40 callers waiting on a check whose first caller hung up.
+- 100 streams of one account, which all heard of a posting. The 101st got 429, and a logout ended the one that I watched within 30 s.
