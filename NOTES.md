@@ -18,6 +18,7 @@
 12. An undo puts back exactly the text from before the latest change, whatever else is saved at the same time. A change is a save that alters the `definition` that `GET` shows.
 13. A refused undo changes nothing, and doesn't use up the step back.
 14. Earlier texts don't let an account fill the server's memory, and none outlasts its definition or its dataset.
+15. Whatever the server has acknowledged, it serves after a restart with the same settings.
 
 ## Other rules
 - Anyone who can reach the server may sign up, so it belongs on a private network. Every member may read every definition, contract, verdict and profile, with all of its values. Any account can take an unused name, or keep a definition from being deleted by extending it, and four full accounts fill a server that has 1 GB.

@@ -15,6 +15,23 @@ import ./quotas
 // has a `revision` that no other has had. `size` counts toward the owner's quota.
 pub data Saved { owner: Text, revision: Int, size: Size, definition: Frozen<Definition> }
 
+// A Saved as it's on the disk.
+data SavedRecord { owner: Text, revision: Int, size: Size, definition: Frozen<Definition> }
+
+pub Saved is StandIn {
+  fn stand_in(self) -> SavedRecord {
+    Saved { owner, revision, size, definition } = self
+    SavedRecord { owner, revision, size, definition }
+  }
+
+  // A list or a map that has just been read has up to twice the room that it needs, and a copy has
+  // none to spare. Without this copy, the rows could take more memory after a restart than before.
+  fn from_stand_in(take record: SavedRecord) -> Saved? {
+    SavedRecord { owner, revision, size, definition } = record
+    Saved { owner, revision, size, definition: Frozen.of(copy definition.value) }
+  }
+}
+
 pub data SavedIndexes { owner: store.Index<Text>, parent: store.Index<Text> }
 
 pub SavedIndexes is store.Indexes<Name, Saved> {
