@@ -21,7 +21,7 @@
 15. Whatever the server has acknowledged, it serves after a restart with the same settings.
 
 ## Other rules
-- Anyone who can reach the server may sign up, so it belongs on a private network. Every member may read every definition, contract, verdict and profile, with all of its values. Any account can take an unused name, or keep a definition from being deleted by extending it, and four full accounts fill a server that has 1 GB.
+- Anyone who can reach the server may sign up, so it belongs on a private network. Every member may read every definition, contract, verdict and profile, with all of its values. Any account can take an unused name, or keep a definition from being deleted by extending it, and two to four full accounts leave a server that has 1 GB no room for more texts.
 - A team is one account, which owns what it creates. Ownership can't be handed over, a password can't be changed or reset, and an account can't be deleted, since others may inherit from it. It has up to 20 sessions, so a 21st login ends the one that has been idle longest.
 - No edit is refused because of how it orders its parents.
 - `inherits` lists each ancestor once, after its own parents, where it's first reached from left to right. Columns, and so violations, are in the order that this list and then the contract first name them, whichever setting wins.

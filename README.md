@@ -9,6 +9,16 @@ An HTTP service that says whether a version of a dataset meets its contract. Tea
 
 It listens on `HOST` and `PORT` (127.0.0.1 and 8080), and keeps its data in the folder `DATA` (./data). Anyone who can reach it can sign up and read every verdict and profile, with the values in it, so keep it on a private network.
 
+Set `STET_MEMORY` to the memory that it may use, as in `STET_MEMORY=1G`. It starts again in the memory that it ran in. Allow 100 MB, and then:
+
+| For each | Allow |
+|-|-|
+| Account that fills its quotas of definitions and contracts with ordinary typed columns | 300 MB, so 1 GB holds three |
+| Account that fills them with the shortest columns, which take the most | 1 GB |
+| 100,000 versions | 100 MB, or 300 MB with the longest names |
+
+Once two thirds of the memory is in use, a save or an undo that adds a text or makes one longer gets 507. The rest is for profiles, verdicts and logins. At three quarters, postings and keys get 507 too, and a read that needs more than a hundredth of the memory can get 503 or 507. Deleting makes room. A folder that an earlier build filled still opens in the memory that it had, but takes no more text until it has more, or some is deleted.
+
 Sign up, save a shared definition and a contract, and make a key for the pipeline:
 
     URL=http://127.0.0.1:8080
@@ -189,5 +199,6 @@ The proofs also trust the server library: its sign-in, that its cache returns wh
 - Generated edits, postings, deletions and crashes are run against a model that has no cache. It has every kind of rule, the `null` that lifts one, and parents that share ancestors in different orders. Other tests have races, disk faults and an edit in the middle of a check.
 - Each generated edit is also previewed and saved safely, and compared with the verdicts before and after it. Races and crashes are tested on a simulated server. test/many_heirs.py times the built one on 1,000 datasets amid new versions, test/too_large.py gets its 507, and slow/too_tangled.py, which is run by hand, its 504.
 - Generated undos, plain and safe, are compared with the model too, and others race with saves, faults and each other. test/earlier_texts.py leaves the built server 660 MiB of earlier texts in 512 MB of memory, kills it, and puts some back.
+- Starting again in the same memory is only tested. test/full_server.py and test/full_account.py restart a full server of 1 GB, and test/restarts.py smaller ones that it fills with texts of drawn shapes, or with versions.
 - Keys, the page's markup, its use of the cache and its events are tested on a simulated server. test/largest.py sends the built one an 8 MiB profile, 1,000 tangled definitions, a contract of 1.6 million columns and a page of 100 datasets, and test/deepest.py two chains of 10,000 definitions.
 - test/page.sh tests that the page's script doesn't say "Live" over an old verdict, and recovers, in each order of four edits, replies, failures and silences, and against the built server. It uses Node.js with a stand-in for the page, and is skipped if there's no `nodejs` command. The script hasn't been run in a browser.

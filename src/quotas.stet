@@ -1,4 +1,5 @@
 // How much one member may store. Sizes are in bytes of compact JSON.
+import runtime
 import server/http
 import server/saved_state { Tx }
 import ./state { SavedTable, State }
@@ -18,6 +19,14 @@ pub const resolving_routes = http.Options { cpu: 10s, memory: 1 << 30 }
 pub const max_survey_memory = 2 << 30
 pub const preview_routes = http.Options { ..definition_routes, cpu: 10s, memory: max_survey_memory }
 pub const saving_routes = http.Options { ..preview_routes, memory: 2 * max_survey_memory }
+
+// The store refuses everyone's writes, and all but small reads, at three quarters of the memory.
+// Texts stop growing sooner, so that they can't take it there, before a restart or after one.
+pub fn has_memory_for_texts() -> Bool {
+  limit = runtime.read(:memory_limit) else return true
+  used = runtime.read(:memory_long_lived) else return true
+  used < limit / 3 * 2
+}
 
 // Each message is sent with a 409.
 pub fn guard(before: State, after: State, edit tx: Tx) {

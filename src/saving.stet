@@ -35,8 +35,9 @@ fn carry_out(caller: SignedIn<Text>, request: Request, action: Action) -> Respon
     )
   }
 
+  may_grow = quotas.has_memory_for_texts()
   database.write(request, caller, (state, tx) => {
-    apply(edit state, tx, action.edit_in(state, tx.user_id), is_undo: action is :undo(_))
+    apply(edit state, tx, action.edit_in(state, tx.user_id), may_grow, is_undo: action is :undo(_))
   })
 }
 
@@ -79,7 +80,13 @@ fn wants_safety(request: Request) -> Bool {
   }
 }
 
-fn apply(edit state: State, tx: Tx, proposed: Edit, is_undo: Bool = false) -> Response {
+fn apply(
+  edit state: State,
+  tx: Tx,
+  proposed: Edit,
+  may_grow: Bool,
+  is_undo: Bool = false,
+) -> Response {
   claim if fails or result.status >= 400 { identical(state, old state) }
   claim if succeeds and result.status < 400 {
     proposed.is_made_by(tx.user_id, old state, state)
@@ -88,7 +95,15 @@ fn apply(edit state: State, tx: Tx, proposed: Edit, is_undo: Bool = false) -> Re
 
   previous = proposed.previous_in(state)
   access.require_owner_or_free(tx.user_id, previous)
-  state = proposed.applied_to(state, tx.user_id) catch broken { return replies.refusal(broken) }
+  edited = proposed.applied_to(state, tx.user_id) catch broken { return replies.refusal(broken) }
+  if not may_grow and (proposed.previous_in(edited)?.size else 0) > (previous?.size else 0) {
+    fail error.with_client_message(
+      error.new(507, "texts have used their share of the memory", code: "memory"),
+      "there's no room to save it",
+    )
+  }
+
+  state = edited
   if is_undo {
     proposed.target.forget_earlier_text(edit state)
   } else if previous is some(replaced)
@@ -133,16 +148,23 @@ fn try_to_save(
   action: Action,
   earlier: Survey?,
 ) -> Response? {
+  may_grow = quotas.has_memory_for_texts()
   database.write(
     request,
     caller,
-    (state, tx) => apply_if_cleared(edit state, edit tx, action, earlier),
+    (state, tx) => apply_if_cleared(edit state, edit tx, action, earlier, may_grow),
   ) catch error.Error { code: "not_cleared", .. } {
     none
   }
 }
 
-fn apply_if_cleared(edit state: State, edit tx: Tx, action: Action, earlier: Survey?) -> Response {
+fn apply_if_cleared(
+  edit state: State,
+  edit tx: Tx,
+  action: Action,
+  earlier: Survey?,
+  may_grow: Bool,
+) -> Response {
   // Nothing is saved but this edit, and that only if it's harmless to the very State that it's in.
   claim if succeeds and result.status >= 400 { identical(state, old state) }
   claim if succeeds and result.status < 400 {
@@ -157,7 +179,7 @@ fn apply_if_cleared(edit state: State, edit tx: Tx, action: Action, earlier: Sur
   before = copy state
   fresh = Survey(action.edit_in(before, tx.user_id))
   begun = fresh.resumed_from(earlier)
-  response = apply(edit state, tx, begun.proposed, is_undo: action is :undo(_))
+  response = apply(edit state, tx, begun.proposed, may_grow, is_undo: action is :undo(_))
   if response.status >= 400 { return response }
   quotas.guard(before, state, edit tx)
   if tx.broken_rule is some(over_quota) { fail over_quota }

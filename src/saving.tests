@@ -157,7 +157,7 @@ fn act_during(
   status = save_safely(caller, request, action, earlier => {
     outcome = look_again(caller, request, action, earlier)
     if rivals.get(surveys) is some(rival) {
-      database.change(caller, (state, tx) => _ = apply(edit state, tx, rival))
+      database.change(caller, (state, tx) => _ = apply(edit state, tx, rival, may_grow: true))
     }
 
     surveys += 1
