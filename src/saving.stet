@@ -176,6 +176,9 @@ fn apply_if_cleared(
     }
   }
 
+  // Every other writer waits for this, so it starts no work that has no limit.
+  claim never uses Survey.taken_in
+
   before = copy state
   fresh = Survey(action.edit_in(before, tx.user_id))
   begun = fresh.resumed_from(earlier)

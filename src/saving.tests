@@ -1,13 +1,16 @@
 import json
+import runtime
 import server/auth
 import server/members
 import server/saved_state_disk
 import server/scenarios
 import server/verbs { Verbs }
 import ./accounts
-import ./contract { Definition, Name }
+import ./contract { ColumnName, ColumnSettings, Definition, Name }
 import ./datasets
 import ./definitions
+import ./profile { Profile }
+import ./state { Version }
 import ./verdicts
 import ./versions
 import ./currencies { add_crowd, outline, passes, post, two_teams, with_hrk, without_hrk }
@@ -261,4 +264,106 @@ test "a safe undo isn't cleared by its survey of an older text" {
     expect platform.post("/definitions/currency/undo", "").status() == 200
     expect not passes(sales, "orders")
   })
+}
+
+// The ways for a contract of a few megabytes to take long to judge, and one that's far larger.
+type Shape = disputed_pairs | shared_chain | many_ancestors | many_columns | many_links
+
+fn names(prefix: Str, count: Int) -> List<Name> { List.filled_by(count, i => Name("{prefix}{i}")) }
+
+// Each has an owner of its own, so that no quota applies.
+fn define(edit state: State, name: Name, extends: [Name] = [], columns: [Name] = []) {
+  typed = Map.of(columns, column => (ColumnName(column), ColumnSettings { type_name: some("t") }))
+  row = state.revise(name, Definition { extends, columns: typed })
+  state.definitions.put(name, row)
+}
+
+// Defines `count` definitions, of which each pair writes a column, and two that rank them in
+// opposite orders.
+fn define_pairs(edit state: State, count: Int) {
+  writers = names("w", count)
+  for i, name in writers {
+    define(edit state, name, columns: List.filled_by(count, j => Name("{min(i, j)}_{max(i, j)}")))
+  }
+
+  define(edit state, "up", writers)
+  define(edit state, "down", writers.reversed())
+}
+
+// Returns the parents of a contract that has this shape. `scale` is from 1 to 10.
+fn Shape.define_in(self, edit state: State, scale: Int) -> List<Name> {
+  define(edit state, "e")
+  repeats = List.filled(10_000 * scale, Name("e"))
+  match self {
+    :disputed_pairs => {
+      define_pairs(edit state, 10 * scale)
+      repeats + ["up", "down"]
+    }
+    :shared_chain => {
+      define_pairs(edit state, 5 * scale)
+      links = names("link", 100 * scale)
+      for i, name in links {
+        define(
+          edit state,
+          name,
+          if i == 0 { ["up", "down"] } else { repeats[..99] + [links[i - 1]] },
+        )
+      }
+
+      links.last_items(1)
+    }
+    :many_ancestors => {
+      ancestors = names("a", 1_500 * scale)
+      for i, name in ancestors { define(edit state, name, ancestors[max(i - 2, 0)..i]) }
+      ancestors.reversed()
+    }
+    :many_columns => {
+      define(edit state, "wide", columns: names("", 9_000 * scale))
+      ["wide"]
+    }
+    :many_links => {
+      parents = names("p", 4 * scale)
+      for name in parents { define(edit state, name, repeats) }
+      parents
+    }
+  }
+}
+
+fn steps_so_far() -> Int {
+  runtime.read(:test_steps) else panic("a test counts its steps")
+}
+
+// The steps of a safe save's change, if each dataset has had a new version since its survey.
+fn Shape.steps_in_a_change(self, scale: Int) -> Int {
+  var state = State {}, tx = saved_state.fake_tx("base", Moment.epoch())
+  define(edit state, "base")
+  extends = @define_in(edit state, scale) + ["base"]
+  for dataset in names("d", if self is :many_columns { 10 } else { 1 }) {
+    row = state.revise("ann", Definition { extends })
+    state.contracts.put(dataset, row)
+    version = Version { owner: "ann", size: 1, profile_id: dataset, posted_at: Moment.epoch() }
+    state.versions.put((dataset, "v1"), version)
+    state.profiles.put(dataset, Profile { rows: 0, columns: Map() })
+  }
+
+  proposed = Edit { target: :definition("base"), definition: Definition { max_rows: some(5) } }
+  began = steps_so_far()
+  _ = apply_if_cleared(
+    edit state,
+    edit tx,
+    :save(proposed),
+    Survey(proposed),
+    may_grow: true,
+  ) catch error.Error { code: "not_cleared", .. } {
+    http.empty(503)
+  }
+
+  steps_so_far() - began
+}
+
+test "however its datasets are built, a safe save's own change is brief" {
+  set_time_limit(120s)
+
+  // The built server takes about a tenth of a second over this many.
+  expect each(Shape.all).steps_in_a_change(each(1, 3, 7, 10)) < 2_500_000_000
 }
