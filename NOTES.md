@@ -19,6 +19,7 @@
 13. A refused undo changes nothing, and doesn't use up the step back.
 14. Earlier texts don't let an account fill the server's memory, and none outlasts its definition or its dataset.
 15. Whatever the server has acknowledged, it serves after a restart with the same settings.
+16. Nobody's posting or login waits for a safe save's check. Its own change judges only a few datasets, and stops after about a tenth of a second.
 
 ## Other rules
 - Anyone who can reach the server may sign up, so it belongs on a private network. Every member may read every definition, contract, verdict and profile, with all of its values. Any account can take an unused name, or keep a definition from being deleted by extending it, and two to four full accounts leave a server that has 1 GB no room for more texts.
@@ -41,7 +42,7 @@
 - A reached dataset that has no versions isn't resolved, so it can't be too large to check.
 - A save gets 400 if `safe` is empty or is given twice.
 - A safe save guards only the versions that are latest when it's saved. One that's posted later, or that becomes the latest by a deletion, can still fail.
-- If its datasets change while a safe save checks them, it checks those again, or all of them if a definition that any of them inherits was edited. After five tries, the caller gets 503.
+- If its datasets change while a safe save checks them, it checks those again, or all of them if a definition that any of them inherits was edited. After five tries, the caller gets 503. So a dataset that's slow to check, and gets new versions faster than that, makes a safe save that reaches it get 503 or 504.
 - Spacing, the order of a definition's or a column's own fields, and spelling out an empty `extends` or `columns` make no change, since `GET` doesn't show them.
 - An earlier text doesn't keep its parents from being deleted. They're found by name when it's put back, whoever owns them by then.
 - An undo ignores any body. A bad query gets its 400 before a 403 or a 404, as in a save.

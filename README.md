@@ -198,6 +198,7 @@ The proofs also trust the server library: its sign-in, that its cache returns wh
 - Every change is checked for the quotas, and that only a dataset's owner or keys post its versions.
 - Generated edits, postings, deletions and crashes are run against a model that has no cache. It has every kind of rule, the `null` that lifts one, and parents that share ancestors in different orders. Other tests have races, disk faults and an edit in the middle of a check.
 - Each generated edit is also previewed and saved safely, and compared with the verdicts before and after it. Races and crashes are tested on a simulated server. test/many_heirs.py times the built one on 1,000 datasets amid new versions, test/too_large.py gets its 507, and slow/too_tangled.py, which is run by hand, its 504.
+- That other writers don't wait for a safe save's check is only tested. One test counts the steps that they'd wait for with several shapes of contract, and slow/tangled_save.py, which is run by hand, times their waits.
 - Generated undos, plain and safe, are compared with the model too, and others race with saves, faults and each other. test/earlier_texts.py leaves the built server 660 MiB of earlier texts in 512 MB of memory, kills it, and puts some back.
 - Starting again in the same memory is only tested. test/full_server.py and test/full_account.py restart a full server of 1 GB, and test/restarts.py smaller ones that it fills with texts of drawn shapes, or with versions.
 - Keys, the page's markup, its use of the cache and its events are tested on a simulated server. test/largest.py sends the built one an 8 MiB profile, 1,000 tangled definitions, a contract of 1.6 million columns and a page of 100 datasets, and test/deepest.py two chains of 10,000 definitions.

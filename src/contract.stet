@@ -1,5 +1,6 @@
 // What a contract or a shared definition says. The two have the same shape.
 import json { Json }
+import ./effort { Spend }
 import ./precedence { Hierarchy, Parents }
 
 const name_characters =
@@ -82,6 +83,11 @@ pub Column is Json {
 }
 
 pub Contract is Json { writes_null = true }
+
+// About how many steps it takes to copy it, and to judge a small profile by it.
+pub fn Contract.steps_to_judge(self) -> Int {
+  @columns.map((_, column) => 300 + 50 * (column.allowed?.size else 0)).sum()
+}
 
 // Each of these is inherited by itself.
 pub type Setting =
@@ -170,9 +176,9 @@ pub spec fn Contract.is_resolved_from(
 }
 
 // `layers` has the contract's ancestors, and then its own definition.
-pub fn resolve(layers: [Frozen<Definition>], parents: Parents) -> Contract {
+pub fn resolve<E>(layers: [Frozen<Definition>], parents: Parents, spend: Spend<E>) -> Contract {
   proved require parents.size == layers.size and precedence.is_lineage(parents)
-  claim result.is_resolved_from(layers, parents)
+  claim if succeeds { result.is_resolved_from(layers, parents) }
 
   var resolved = overlay(layers)
   prove every setting: Setting {
@@ -190,6 +196,7 @@ pub fn resolve(layers: [Frozen<Definition>], parents: Parents) -> Contract {
     return resolved
   }
 
+  spend(parents.size * parents.sum(extends => extends.size))
   hierarchy = Hierarchy(parents)
   disputes = disputed(layers, hierarchy)
   prove every setting: Setting {
@@ -211,7 +218,7 @@ pub fn resolve(layers: [Frozen<Definition>], parents: Parents) -> Contract {
       _rest.has(done) or resolved.value(done) == value_at(layers, parents, layers.size - 1, done)
     }
 
-    winner = winners.get_or_insert_by(writers, () => hierarchy.winner(writers))
+    winner = winners.get_or_insert_by(writers, () => hierarchy.winner(writers, spend))
       else panic("a disputed setting has a writer")
     resolved.take_from(layers[winner], setting)
   }

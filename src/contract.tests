@@ -1,7 +1,7 @@
 // Each layer extends the one before it.
 fn resolved(layers: [Str]) -> Contract {
   chain = List.filled_by<List<Int>>(layers.size, at => if at == 0 { [] } else { [at - 1] })
-  resolve(layers.map(layer => Frozen.of(json.decode_strict<Definition>(layer))), chain)
+  resolve(layers.map(layer => Frozen.of(json.decode_strict<Definition>(layer))), chain, _ => {})
 }
 
 const strict =

@@ -1,5 +1,6 @@
 // Gathers the stored rows that a contract is resolved from.
 import ./contract { ColumnName, Contract, Definition, Name, Setting }
+import ./effort { Spend }
 import ./lineage
 import ./precedence { Parents }
 import ./state { Saved, State }
@@ -42,6 +43,22 @@ pub fn of(own: Saved, state: State) -> Layers {
   Layers { ancestors, rows }
 }
 
+// The bytes in the layers that `own` has, as the quotas count them. It stops once it's past
+// `limit`.
+pub fn size_up_to(limit: Int, own: Saved, state: State) -> Int {
+  var bytes: Int = own.size, seen = Set<Name>(), waiting: List<Saved> = [own]
+  while bytes <= limit and waiting.pop() is some(row) {
+    for name in row.definition.extends {
+      if not seen.add(name) { continue }
+      parent = state.definitions.get(name) else panic("an ancestor exists")
+      bytes += parent.size
+      waiting.push(parent)
+    }
+  }
+
+  bytes
+}
+
 // This is only here to be proved, since `never panics` can't have a condition.
 pub fn each_stored_contract_has_layers(dataset: Name, state: State) {
   proved require state.is_valid()
@@ -58,9 +75,6 @@ pub fn Layers.definitions(self) -> List<Frozen<Definition>> {
 }
 
 pub fn Layers.revisions(self) -> List<Int> { @rows.map(row => row.revision) }
-
-// In bytes, as the quotas count them.
-pub fn Layers.size(self) -> Int { @rows.sum(row => row.size) }
 
 pub fn Layers.have_their_revisions_in(self, state: State, dataset: Name) -> Bool {
   for at, name in @ancestors {
@@ -95,7 +109,7 @@ pub fn Layers.parents(self) -> Parents {
 pub fn Layers.resolved(self) -> Contract {
   claim result.is_resolved_from(@definitions(), @parents())
 
-  contract.resolve(@definitions(), @parents())
+  contract.resolve(@definitions(), @parents(), _ => {})
 }
 
 // What a contract inherits, which depends only on its `extends`. The last of the `layers` stands in
@@ -104,22 +118,25 @@ pub type Inheritance {
   pub readonly layers: Layers,
   definitions: List<Frozen<Definition>>,
   parents: Parents,
-  resolved: Contract,
+  pub readonly resolved: Contract,
 }
   claim @definitions.size == @layers.rows.size and @definitions[@layers.ancestors.size].is_bare()
   claim every at, row in @layers.rows { identical(@definitions[at], row.definition) }
   claim @layers.are_linked_by(@parents) and @resolved.is_resolved_from(@definitions, @parents)
 
-pub fn Inheritance.new(extends: [Name], state: State) -> Inheritance {
-  claim result.extends() == extends
-  claim every at, name in result.layers.ancestors {
-    state.definitions.row(name) is some(row) and identical(row, result.layers.rows[at])
+pub fn Inheritance.new<E>(extends: [Name], state: State, spend: Spend<E>) -> Inheritance {
+  claim if succeeds { result.extends() == extends }
+  claim if succeeds {
+    every at, name in result.layers.ancestors {
+      state.definitions.row(name) is some(row) and identical(row, result.layers.rows[at])
+    }
   }
 
   bare = Saved { owner: "", revision: 0, size: 0, definition: Frozen.of(Definition { extends }) }
   layers = of(bare, state)
   (definitions, parents) = (layers.definitions(), layers.parents())
-  Inheritance { resolved: contract.resolve(definitions, parents), layers, definitions, parents }
+  resolved = contract.resolve(definitions, parents, spend)
+  Inheritance { resolved, layers, definitions, parents }
 }
 
 pub spec fn Inheritance.extends(self) -> [Name] { @definitions[@layers.ancestors.size].extends }

@@ -3,6 +3,7 @@
 part proofs/precedence
 
 import bitset { BitSet }
+import ./effort { Spend }
 
 // Each layer's `extends`.
 pub type Parents = List<List<Int>>
@@ -173,12 +174,12 @@ data Visit {
 
 // Returns the one of `writers` whose setting the contract gets. This keeps its own stack, since
 // users decide how deep a chain goes.
-pub fn Hierarchy.winner(self, writers: [Int]) -> Int? {
+pub fn Hierarchy.winner<E>(self, writers: [Int], spend: Spend<E>) -> Int? {
   require not @parents.is_empty()
-  claim result == writer_for(@parents, writers, @parents.size - 1)
+  claim if succeeds { result == writer_for(@parents, writers, @parents.size - 1) }
 
   var offers = Map<Int, Int?>(), waiting = List<Visit>()
-  var visit = @visit(@parents.size - 1, writers)
+  var visit = @visit(@parents.size - 1, writers, spend)
   loop {
     // Each offer that's known, and each visit so far, is what the rule gives.
     invariant every asked, offer in offers { offer == writer_for(@parents, writers, asked) }
@@ -186,12 +187,13 @@ pub fn Hierarchy.winner(self, writers: [Int]) -> Int? {
     invariant every child in waiting { child.is_sound(@parents, writers) }
     invariant (waiting.first() else visit).asked == @parents.size - 1
 
+    spend(visit.unreached.size)
     if visit.unreached.is_empty() {
       proof a_finished_visit_has_the_winner(visit, @parents, writers)
       offers[visit.asked] = visit.winner
       visit = waiting.pop() else return visit.winner
     } else if @hear_next_parent(edit visit, offers, writers) is some(parent) {
-      waiting.push(replace(edit visit, @visit(parent, writers)))
+      waiting.push(replace(edit visit, @visit(parent, writers, spend)))
     }
   }
 }
@@ -236,8 +238,10 @@ fn Hierarchy.hear_next_parent(
   none
 }
 
-fn Hierarchy.visit(self, asked: Int, writers: [Int]) -> Visit {
-  claim result.asked == asked and result.is_sound(@parents, writers)
+fn Hierarchy.visit<E>(self, asked: Int, writers: [Int], spend: Spend<E>) -> Visit {
+  claim if succeeds { result.asked == asked and result.is_sound(@parents, writers) }
+
+  spend(writers.size)
 
   // The last writer usually wins, and then no parent has to be asked.
   inherited = writers.filter(writer => @ancestry[asked].has(writer))
@@ -248,7 +252,7 @@ fn Hierarchy.visit(self, asked: Int, writers: [Int]) -> Visit {
   }
 
   var layer = asked
-  while @sole_source(layer, inherited) is some(n) {
+  while @sole_source(layer, inherited, spend) is some(n) {
     invariant writer_for(@parents, writers, layer) == writer_for(@parents, writers, asked)
     invariant every writer in writers { inherited.has(writer) == includes(@parents, layer, writer) }
 
@@ -261,14 +265,15 @@ fn Hierarchy.visit(self, asked: Int, writers: [Int]) -> Visit {
 
 // Returns the index in `extends` of the first parent that includes any of the writers, if it
 // includes them all. No other parent's offer can count then.
-fn Hierarchy.sole_source(self, layer: Int, writers: [Int]) -> Size? {
-  claim if result is some(n) {
+fn Hierarchy.sole_source<E>(self, layer: Int, writers: [Int], spend: Spend<E>) -> Size? {
+  claim if succeeds and result is some(n) {
     n < parent_count(@parents, layer) and every writer in writers {
       includes(@parents, @parents[layer][n], writer) and not is_reached(@parents, layer, n, writer)
     }
   }
 
   for n, parent in @parents[layer] {
+    spend(writers.size)
     if writers.any(writer => @ancestry[parent].has(writer)) {
       return if writers.all(writer => @ancestry[parent].has(writer)) { n } else { none }
     }

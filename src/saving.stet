@@ -201,9 +201,7 @@ fn clears(earlier: Survey, state: State, edited: State) -> Bool {
     surveys.is_harmless(earlier.proposed, state)
   }
 
-  if not earlier.is_close_to(state, edited) { return false }
-  survey = earlier.taken_in(state) catch _ { panic("the edit has just been applied") }
-  not survey.breaks_any()
+  earlier.caught_up_in(state, edited) is some(survey) and not survey.breaks_any()
 }
 
 type Outcome = refused(Response) | harmless(Survey)

@@ -8,16 +8,19 @@ import server/members { Members }
 import ./changes { Change, Difference, Preview }
 import ./contract { Contract, Definition, Name }
 import ./edits { Edit }
+import ./effort { Budget, Spend }
 import ./heirs
 import ./layers { Inheritance, Layers }
+import ./lineage
 import ./profile { Profile }
 import ./state { Saved, State, Version }
 import ./violations { Violation }
 
 // Other writers wait for a change, so one judges at most this many datasets, with this many bytes
-// of definitions and profiles between them.
+// of definitions and profiles between them, and gives up after this many steps.
 const max_datasets_in_a_change = 10
 const max_bytes_in_a_change = 4 << 20
+const max_steps_in_a_change = 100_000_000
 
 // A dataset's latest version, and the `owner` and `revision` of its own contract.
 data Latest { owner: Text, revision: Int, version: Name, posted: Version }
@@ -53,6 +56,28 @@ type Extends = (List<Name>, List<Name>)
 // Returns the survey of `state`, for which it judges only what this one doesn't know. Fails with
 // `lineage.Broken`.
 pub fn Survey.taken_in(self, state: State) -> Survey {
+  @taken_within(state, _ => {})
+}
+
+// Like `taken_in`, but returns none unless that's quick enough for a change. `edited` is `state`
+// with the edit.
+pub fn Survey.caught_up_in(self, state: State, edited: State) -> Survey? {
+  claim if result is some(survey) {
+    identical(survey.proposed, @proposed)
+      and if @may_be_reused_in(state) { survey.describes(state) }
+  }
+
+  if not @is_close_to(state, edited) { return none }
+  var budget = Budget { steps: max_steps_in_a_change }
+  @taken_within(state, steps => budget.spend(steps)) catch failure {
+    match failure {
+      effort.OverBudget(_) => return none
+      lineage.Broken(_) => panic("the edit has just been applied")
+    }
+  }
+}
+
+fn Survey.taken_within<E>(self, state: State, spend: Spend<E>) -> Survey {
   claim if succeeds { identical(result.proposed, @proposed) }
   claim if succeeds and @may_be_reused_in(state) { result.describes(state) }
 
@@ -91,7 +116,7 @@ pub fn Survey.taken_in(self, state: State) -> Survey {
       }
     }
 
-    survey.judge(datasets, extends, state, edited)
+    survey.judge(datasets, extends, state, edited, spend)
   }
 
   survey
@@ -105,15 +130,25 @@ spec fn all_extend(datasets: [Name], extends: Extends, state: State, edited: Sta
 }
 
 // These datasets have the same parents, so their ancestors are resolved once for all of them.
-fn Survey.judge(edit self, datasets: [Name], extends: Extends, state: State, edited: State) {
+fn Survey.judge<E>(
+  edit self,
+  datasets: [Name],
+  extends: Extends,
+  state: State,
+  edited: State,
+  spend: Spend<E>,
+) {
   proved require @proposed.turns(state, edited) and all_extend(datasets, extends, state, edited)
   claim identical(@proposed, old @proposed)
   claim if (old self).is_sound_in(state) { @is_sound_in(state) }
-  claim every dataset: Name {
-    @findings.has(dataset) == ((old @findings).has(dataset) or datasets.has(dataset))
+  claim if succeeds {
+    every dataset: Name {
+      @findings.has(dataset) == ((old @findings).has(dataset) or datasets.has(dataset))
+    }
   }
 
-  (before, after) = (Inheritance(extends.0, state), Inheritance(extends.1, edited))
+  (before, after) = (Inheritance(extends.0, state, spend), Inheritance(extends.1, edited, spend))
+  spend(datasets.size * (before.resolved.steps_to_judge() + after.resolved.steps_to_judge()))
   @note_revisions(before.layers.ancestors, state)
   @note_revisions(after.layers.ancestors, state)
   for dataset in datasets {
@@ -144,9 +179,8 @@ fn Survey.finding(
   Finding { latest, difference: changes.between(found_before, found_after) }
 }
 
-// Whether `taken_in(state)` has so little to judge that it may run inside a change. `edited` is
-// `state` with the edit.
-pub fn Survey.is_close_to(self, state: State, edited: State) -> Bool {
+// Whether `taken_in(state)` has few enough datasets and bytes to judge for a change.
+fn Survey.is_close_to(self, state: State, edited: State) -> Bool {
   is_reusable = @has_its_definitions_in(state)
   var count = 0, bytes = 0, resolved = Set<Extends>()
   for dataset in reached_by(@proposed, state) {
@@ -156,7 +190,8 @@ pub fn Survey.is_close_to(self, state: State, edited: State) -> Bool {
     count += 1
     bytes += latest.posted.size
       + if resolved.add(extends_of(dataset, state, edited)) {
-        layers.of(own, state).size() + layers.of(edited_own, edited).size()
+        layers.size_up_to(max_bytes_in_a_change, own, state)
+          + layers.size_up_to(max_bytes_in_a_change, edited_own, edited)
       } else {
         own.size + edited_own.size
       }

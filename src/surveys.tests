@@ -134,7 +134,7 @@ fn is_close_after(make_edit: fn(edit State)) -> Bool {
   proposed = Proposal.define(:a, Body {}).as_edit()
   survey = Survey(proposed).taken_in(state)
   make_edit(edit state)
-  survey.is_close_to(state, proposed.applied_to(state, "ann"))
+  survey.caught_up_in(state, proposed.applied_to(state, "ann")) is not none
 }
 
 test "a change judges only a few small versions" {
@@ -149,5 +149,29 @@ test "a change judges only a few small versions" {
     expect (posted == 10) == is_close_after(state => {
       for dataset in heirs.datasets(state, "a").keys()[..posted] { post(edit state, dataset, 1) }
     })
+  }
+}
+
+test "a change doesn't judge many datasets by a wide definition that they share" {
+  for (count, should_judge) in [(1, true), (10, false)] {
+    var state = first_state()
+    columns = Map.of_pairs(
+      List.filled_by(50_000, i => (contract.ColumnName("{i}"), contract.ColumnSettings {}))
+    )
+    state =
+      Edit { target: :definition("c"), definition: Definition { columns } }.applied_to(state, "ann")
+    for i in 0..count {
+      definition = Definition { extends: ["c"] }
+      state = Edit { target: :contract(Name("d{i}")), definition }.applied_to(state, "ann")
+      post(edit state, Name("d{i}"), 1)
+    }
+
+    proposed = Edit {
+      target: :definition("c"),
+      definition: Definition { columns, min_rows: some(1) },
+    }
+
+    caught_up = Survey(proposed).caught_up_in(state, proposed.applied_to(state, "ann"))
+    expect (caught_up is not none) == should_judge
   }
 }
