@@ -19,7 +19,7 @@
 13. A refused undo changes nothing, and doesn't use up the step back.
 14. Earlier texts don't let an account fill the server's memory, and none outlasts its definition or its dataset.
 15. Whatever the server has acknowledged, it serves after a restart with the same settings.
-16. Nobody's posting or login waits for a safe save's check. Its own change judges only a few datasets, and stops after about a tenth of a second.
+16. Nobody's posting or login waits for a safe save's check. Its own change only finds the datasets that it reaches, and judges a few of them, which it gives up after about a tenth of a second.
 
 ## Other rules
 - Anyone who can reach the server may sign up, so it belongs on a private network. Every member may read every definition, contract, verdict and profile, with all of its values. Any account can take an unused name, or keep a definition from being deleted by extending it, and two to four full accounts leave a server that has 1 GB no room for more texts.

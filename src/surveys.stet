@@ -56,7 +56,7 @@ type Extends = (List<Name>, List<Name>)
 // Returns the survey of `state`, for which it judges only what this one doesn't know. Fails with
 // `lineage.Broken`.
 pub fn Survey.taken_in(self, state: State) -> Survey {
-  @taken_within(state, _ => {})
+  @taken_within(state, reached_by(@proposed, state), _ => {})
 }
 
 // Like `taken_in`, but returns none unless that's quick enough for a change. `edited` is `state`
@@ -67,9 +67,10 @@ pub fn Survey.caught_up_in(self, state: State, edited: State) -> Survey? {
       and if @may_be_reused_in(state) { survey.describes(state) }
   }
 
-  if not @is_close_to(state, edited) { return none }
+  reached = reached_by(@proposed, state)
+  if not @is_close_to(state, edited, reached) { return none }
   var budget = Budget { steps: max_steps_in_a_change }
-  @taken_within(state, steps => budget.spend(steps)) catch failure {
+  @taken_within(state, reached, steps => budget.spend(steps)) catch failure {
     match failure {
       effort.OverBudget(_) => return none
       lineage.Broken(_) => panic("the edit has just been applied")
@@ -77,12 +78,15 @@ pub fn Survey.caught_up_in(self, state: State, edited: State) -> Survey? {
   }
 }
 
-fn Survey.taken_within<E>(self, state: State, spend: Spend<E>) -> Survey {
+fn Survey.taken_within<E>(self, state: State, reached: Set<Name>, spend: Spend<E>) -> Survey {
+  proved require every dataset: Name {
+    if reaches(@proposed, dataset, state) { reached.has(dataset) }
+  }
+
   claim if succeeds { identical(result.proposed, @proposed) }
   claim if succeeds and @may_be_reused_in(state) { result.describes(state) }
 
   edited = @proposed.applied_to(state, owner: "")  // No verdict depends on who owns a row.
-  reached = reached_by(@proposed, state)
   is_reusable = @has_its_definitions_in(state)
   var survey = Survey { proposed: @proposed, reached: reached.size }
   var unjudged = Map<Extends, List<Name>>()
@@ -180,10 +184,10 @@ fn Survey.finding(
 }
 
 // Whether `taken_in(state)` has few enough datasets and bytes to judge for a change.
-fn Survey.is_close_to(self, state: State, edited: State) -> Bool {
+fn Survey.is_close_to(self, state: State, edited: State, reached: Set<Name>) -> Bool {
   is_reusable = @has_its_definitions_in(state)
   var count = 0, bytes = 0, resolved = Set<Extends>()
-  for dataset in reached_by(@proposed, state) {
+  for dataset in reached {
     latest = latest_of(dataset, state) else continue
     if is_reusable and @findings.get(dataset)?.latest == latest { continue }
     (own, edited_own) = (own_of(dataset, state), own_of(dataset, edited))
