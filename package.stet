@@ -8,3 +8,5 @@ limits src/main.stet
   may edit ($DATA or data) including $MORE_DATA
   // What's proved of every State would be lost after one change that skipped its proof.
   nobody may use saved_state.Tx.skip_proof
+  // The library keeps the keys, so no rule sees them. Their quota rests on this.
+  only src/keys may use api_keys.create, api_keys.add, api_keys.revoke, api_keys.revoke_team_keys

@@ -1,4 +1,11 @@
-import server/scenarios { TestClient, day, wait }
+import random
+import tasks
+import server/auth
+import server/saved_state
+import server/saved_state_disk
+import server/scenarios { TestClient, day, kill, start, wait }
+import ./accounts
+import ./datasets
 import ./scenes { new_pipeline, profile_of, sign_up, with_server }
 
 with scenarios
@@ -76,5 +83,93 @@ test "an old session needs the password to make a key" {
     expect ann.post("/datasets/orders/keys", `{"label":"a"}`).status() == 403
     expect ann.post("/datasets/orders/keys", `{"label":"a","password":"ann password"}`).status()
       == 201
+  })
+}
+
+// Gives a dataset keys as a build that had no limit on them did.
+fn add_old_keys(caller: SignedIn<Text>, dataset: Name, count: Int) -> Response {
+  tokens = List.filled_by(count, _ => auth.new_prefixed_token("key_"))
+  database.change(caller, (_, tx) => {
+    for token in tokens {
+      _ = api_keys.add(edit tx, caller, "old", token, rights: :team(dataset))
+    }
+  })
+
+  http.empty(204)
+}
+
+fn sign_in(request: http.SignInRequest) -> auth.SignIn<Text> {
+  members.identify_caller(request, database.members())
+}
+
+fn main() {
+  with saved_state.Store = saved_state_disk.open(database) {
+    http.serve("127.0.0.1", 8090, http.Config {}, sign_in, http.coded_errors, router => {
+      accounts.add_routes(edit router)
+      datasets.add_routes(edit router)
+      add_routes(edit router)
+      router.write("POST /old/:dataset/:count", add_old_keys)
+    }, store: database.upkeep())
+  }
+}
+
+// Returns an account that has 19,900 old keys in `bulk` datasets, 98 in `most`, and `extra` in `a`.
+fn owner_of_old_keys(extra: Int) -> TestClient {
+  bulk = List.filled_by(199, i => "bulk{i}")
+  ann = owner_of("ann", (bulk + ["most", "a", "b"]).map(name => name[..]))
+  for (dataset, count) in bulk.map(name => (name, 100)) + [("most", 98), ("a", extra)] {
+    expect ann.post("/old/{dataset}/{count}", "").status() == 204
+  }
+
+  ann
+}
+
+fn key_count(owner: TestClient, dataset: Str) -> Int {
+  owner.get("/datasets/{dataset}/keys").int_at("keys.size")
+}
+
+fn make_key(owner: TestClient, dataset: Str) -> Int {
+  owner.post("/datasets/{dataset}/keys", `{"label":"new"}`).status()
+}
+
+test "however keys come and go, an account gets another just if it lists fewer than 20,000" {
+  set_time_limit(120s)
+  extra = each(0, 2, 6)
+  var rng = random.new(u64(extra))
+  scenarios.run(main, () => {
+    (ann, bo) = (owner_of_old_keys(extra), owner_of("bo", ["other"]))
+    expect key_count(ann, "a") == extra
+    for _ in 0..60 {
+      dataset = if rng.below(2) == 0 { "a" } else { "b" }
+      path = "/datasets/{dataset}"
+      match rng.below(16) {
+        0..=7 => {
+          listed = 19_998 + key_count(ann, "a") + key_count(ann, "b")
+          expect make_key(ann, dataset) == if listed < 20_000 { 201 } else { 409 }
+        }
+        8..=10 => if key_count(ann, dataset) > 0 {
+          id = ann.get("{path}/keys").text_at("keys.0.id")
+          expect [bo, ann, ann].map(it => it.delete("{path}/keys/{id}").status()) == [403, 204, 404]
+        }
+        11 => {
+          expect ann.delete(path).status() == 204
+          expect ann.put("{path}/contract", `{}`).status() == 201
+        }
+        12..=14 => expect make_key(bo, dataset) == 403 and make_key(bo, "other") == 201
+        else => {
+          kill()
+          start([])
+        }
+      }
+    }
+  })
+}
+
+test "of several keys that are asked for at once, only those that fit are made" {
+  set_time_limit(120s)
+  scenarios.run(main, () => {
+    ann = owner_of_old_keys(0)
+    statuses = tasks.map_index(6, i => make_key(ann, if i % 2 == 0 { "a" } else { "b" }))
+    expect statuses.sorted() == [201, 201, 409, 409, 409, 409]
   })
 }
