@@ -55,5 +55,6 @@
 - The name of a definition, a dataset or a version has 1 to 200 letters, digits or `_-.:+=`, and can't begin with a dot. A column's name may have 1,000 bytes, and a type 10,000.
 - A definition or a contract may take 1 MiB, and a profile 8 MiB.
 - An account may have 10,000 definitions and 10,000 contracts, with 16 MiB of each, and 100,000 versions with 8 GiB of profiles. A save past that gets 409.
+- An account may have 20,000 keys over all of its datasets, and a dataset 100. One more gets 409. An account that already has more keeps them, and gets no new one until it has fewer.
 - A check may use 1 GiB of memory, which covers a whole account's definitions. A contract that inherits millions of columns from several accounts can get 507. So can one with over 100,000 ancestors, unless they form a plain chain. One that's too tangled to work out in 30 s gets 504, and never a guessed verdict. Either error fails the whole of a page that watches it, and of a preview or a safe save that reaches it. Those two have 2 GiB, and the 30 s, for all of their datasets together, so thousands that each change in 20 very long messages can get 507 too.
 - The cache takes a 32nd of the server's memory, and drops what has been unused longest.

@@ -16,6 +16,7 @@ Set `STET_MEMORY` to the memory that it may use, as in `STET_MEMORY=1G`. It star
 | Account that fills its quotas of definitions and contracts with ordinary typed columns | 300 MB, so 1 GB holds three |
 | Account that fills them with the shortest columns, which take the most | 1 GB |
 | 100,000 versions | 100 MB, or 300 MB with the longest names |
+| 20,000 keys, which is an account's quota | 40 MB |
 
 Once two thirds of the memory is in use, a save or an undo that adds a text or makes one longer gets 507. The rest is for profiles, verdicts and logins. At three quarters, postings and keys get 507 too, and a read that needs more than a hundredth of the memory can get 503 or 507. Deleting makes room. A folder that an earlier build filled still opens in the memory that it had, but takes no more text until it has more, or some is deleted.
 
@@ -195,7 +196,7 @@ The proofs also trust the server library: its sign-in, that its cache returns wh
 ## What's checked at run time, or only tested
 
 - A profile is taken at its word. Refusing one that contradicts its count of rows is only tested.
-- Every change is checked for the quotas, and that only a dataset's owner or keys post its versions.
+- Every change is checked for the quotas, and that only a dataset's owner or keys post its versions. Keeping an account's count of keys right is only tested, with drawn steps and by test/many_keys.py.
 - Generated edits, postings, deletions and crashes are run against a model that has no cache. It has every kind of rule, the `null` that lifts one, and parents that share ancestors in different orders. Other tests have races, disk faults and an edit in the middle of a check.
 - Each generated edit is also previewed and saved safely, and compared with the verdicts before and after it. Races and crashes are tested on a simulated server. test/many_heirs.py times the built one on 1,000 datasets amid new versions, test/too_large.py gets its 507, and slow/too_tangled.py, which is run by hand, its 504.
 - That other writers don't wait for a safe save's check is only tested. One test counts the steps that they'd wait for with several shapes of contract, and slow/tangled_save.py, which is run by hand, times their waits.

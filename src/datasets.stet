@@ -1,13 +1,13 @@
 // The routes for datasets and their contracts. A dataset exists once it has a contract.
 import error
 import json { Json }
-import server/api_keys
 import server/http { Request, Response, SignedIn }
 import server/verbs { Verbs }
 import ./access
 import ./contract { Contract, Definition, Name }
 import ./edits { Edit }
 import ./heirs
+import ./keys
 import ./layers
 import ./quotas
 import ./replies { Filter, Listing, Paging, SavedView }
@@ -74,7 +74,7 @@ fn delete(caller: SignedIn<Text>, request: Request, dataset: Name) -> Response {
     state.contracts.remove(dataset)
     state.earlier_contracts.remove(dataset)
     state.note_deletion()
-    api_keys.revoke_team_keys(edit tx, dataset)  // Someone else may take this name next.
+    keys.revoke_all(edit state, edit tx, dataset)  // Someone else may take this name next.
     http.empty(204)
   })
 }

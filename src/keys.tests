@@ -6,6 +6,7 @@ import server/saved_state_disk
 import server/scenarios { TestClient, day, kill, start, wait }
 import ./accounts
 import ./datasets
+import ./versions
 import ./scenes { new_pipeline, profile_of, sign_up, with_server }
 
 with scenarios
@@ -86,10 +87,11 @@ test "an old session needs the password to make a key" {
   })
 }
 
-// Gives a dataset keys as a build that had no limit on them did.
+// Gives a dataset keys as a build that didn't count them did.
 fn add_old_keys(caller: SignedIn<Text>, dataset: Name, count: Int) -> Response {
   tokens = List.filled_by(count, _ => auth.new_prefixed_token("key_"))
-  database.change(caller, (_, tx) => {
+  database.change(caller, (state, tx) => {
+    state.key_counts.remove(tx.user_id)
     for token in tokens {
       _ = api_keys.add(edit tx, caller, "old", token, rights: :team(dataset))
     }
@@ -107,6 +109,7 @@ fn main() {
     http.serve("127.0.0.1", 8090, http.Config {}, sign_in, http.coded_errors, router => {
       accounts.add_routes(edit router)
       datasets.add_routes(edit router)
+      versions.add_routes(edit router)
       add_routes(edit router)
       router.write("POST /old/:dataset/:count", add_old_keys)
     }, store: database.upkeep())
@@ -171,5 +174,17 @@ test "of several keys that are asked for at once, only those that fit are made" 
     ann = owner_of_old_keys(0)
     statuses = tasks.map_index(6, i => make_key(ann, if i % 2 == 0 { "a" } else { "b" }))
     expect statuses.sorted() == [201, 201, 409, 409, 409, 409]
+  })
+}
+
+test "an account that already has more than 20,000 keys keeps them, and they work" {
+  set_time_limit(120s)
+  scenarios.run(main, () => {
+    ann = owner_of_old_keys(0)
+    pipeline = new_pipeline(ann, "b")
+    expect ann.post("/old/a/100", "").status() == 204
+    expect make_key(ann, "b") == 409
+      and key_count(ann, "a") == 100
+      and post_to(pipeline, "b") == 201
   })
 }

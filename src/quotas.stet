@@ -20,6 +20,8 @@ pub const max_survey_memory = 2 << 30
 pub const preview_routes = http.Options { ..definition_routes, cpu: 10s, memory: max_survey_memory }
 pub const saving_routes = http.Options { ..preview_routes, memory: 2 * max_survey_memory }
 
+pub const max_keys = 20_000
+
 // The store refuses everyone's writes, and all but small reads, at three quarters of the memory.
 // Texts stop growing sooner, so that they can't take it there, before a restart or after one.
 pub fn has_memory_for_texts() -> Bool {
@@ -55,6 +57,12 @@ pub fn guard(before: State, after: State, edit tx: Tx) {
     "the quota of versions",
     has_room_for_versions,
     message: "an account may have 100,000 versions, with 8 GiB of profiles in all",
+  )
+
+  tx.guard_rule(
+    "the quota of keys",
+    after.key_counts.all_changes(before.key_counts, (_, _, count) => (count else 0) <= max_keys),
+    message: "an account may have 20,000 keys, over all of its datasets",
   )
 }
 

@@ -47,3 +47,8 @@ test "versions are limited by count and by size" {
   expect fits(state => post(edit state, 100_000, 1))
   expect not fits(state => post(edit state, 100_001, 1))
 }
+
+test "keys are limited by count" {
+  expect fits(state => state.key_counts.put("ann", 20_000))
+  expect not fits(state => state.key_counts.put("ann", 20_001))
+}

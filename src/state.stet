@@ -84,6 +84,9 @@ pub type State {
   // These are large and keep coming, so they aren't held in memory.
   pub profiles: store.Table<Text, Profile, store.OnDisk> = store.Table(),
 
+  // How many keys each member's datasets have. A member has no row until they next make one.
+  pub key_counts: store.Table<Text, Int> = store.Table(),
+
   // The last revision and posting are in rows, so that a live page sleeps through other changes.
   pub counters: store.Table<Text, Int> = store.Table(),
 }
@@ -224,6 +227,7 @@ pub State is saved_state.Stored {
       earlier_contracts,
       versions,
       profiles,
+      key_counts: _,  // `quotas.guard` has its rule.
       counters: _,
     } = after
 
