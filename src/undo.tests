@@ -248,3 +248,50 @@ test "an earlier text counts toward the quota only when it's put back" {
     expect ann.get("/definitions/shrunk").body.size > 1_040_000
   })
 }
+
+const cur = "/definitions/cur"
+
+// The text at `path` once extended `cur`, and `orders` fails. Since then `platform` has deleted
+// `cur`, and `stranger` has taken its name. Returns `platform`, `sales` and `stranger`.
+fn after_a_stranger_takes_the_parent(path: Str) -> (TestClient, TestClient, TestClient) {
+  (platform, sales, stranger) = (sign_up("platform"), sign_up("sales"), sign_up("stranger"))
+  expect platform.put(cur, only_eur).status() == 201
+  expect sales.put(path, extending(["cur"])).status() == 201
+  save(sales, path, without_hrk)
+  if path != orders {
+    expect sales.put(orders, extending(["currency"])).status() == 201
+  }
+
+  post(sales, "orders", "v1", ["XXX"])
+  expect platform.delete(cur).status() == 204 and stranger.put(cur, `{}`).status() == 201
+  kill()
+  start([])
+  (platform, sales, stranger)
+}
+
+test "an undo doesn't inherit from a stranger who took a deleted parent's name" {
+  path = each(orders, currency)
+  with_server(() => {
+    (_, sales, _) = after_a_stranger_takes_the_parent(path)
+    before = sales.get(path).body
+    for query in ["", "?safe=true"] {
+      refused = sales.post("{path}/undo{query}", "")
+      expect refused.status() == 409 and refused.text_at("error") == "unknown_definition"
+      expect refused.text_at("message").words().has("cur")
+      expect sales.get(path).body == before and not passes(sales, "orders")
+    }
+  })
+}
+
+test "an undo inherits a parent that its old owner, or whoever is undoing, has saved again" {
+  path = each(orders, currency)
+  is_its_old_owner = each(true, false)
+  with_server(() => {
+    (platform, sales, stranger) = after_a_stranger_takes_the_parent(path)
+    expect undo(sales, path) == "409 unknown_definition" and stranger.delete(cur).status() == 204
+    saver = if is_its_old_owner { platform } else { sales }
+    expect saver.put(cur, only_eur.replace("EUR", "GBP")).status() == 201
+    expect undo(sales, path) == "200"
+    expect sales.get("{orders}/resolved").json_at("contract.columns.currency.allowed") == `["GBP"]`
+  })
+}
