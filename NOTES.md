@@ -20,6 +20,7 @@
 14. Earlier texts don't let an account fill the server's memory, and none outlasts its definition or its dataset.
 15. Whatever the server has acknowledged, it serves after a restart with the same settings.
 16. Nobody's posting or login waits for a safe save's check. Its own change only finds the datasets that it reaches, and judges a few of them, which it gives up after about a tenth of a second.
+17. An undo never inherits from a stranger. Each parent has to belong to the account that owned it when the text was replaced, or to the one that's undoing.
 
 ## Other rules
 - Anyone who can reach the server may sign up, so it belongs on a private network. Every member may read every definition, contract, verdict and profile, with all of its values. Any account can take an unused name, or keep a definition from being deleted by extending it, and two to four full accounts leave a server that has 1 GB no room for more texts.
@@ -44,10 +45,10 @@
 - A safe save guards only the versions that are latest when it's saved. One that's posted later, or that becomes the latest by a deletion, can still fail.
 - If its datasets change while a safe save checks them, it checks those again, or all of them if a definition that any of them inherits was edited. After five tries, the caller gets 503. So a dataset that's slow to check, and gets new versions faster than that, makes a safe save that reaches it get 503 or 504.
 - Spacing, the order of a definition's or a column's own fields, and spelling out an empty `extends` or `columns` make no change, since `GET` doesn't show them.
-- An earlier text doesn't keep its parents from being deleted. They're found by name when it's put back, whoever owns them by then.
+- An earlier text doesn't keep its parents from being deleted. They're found by name when it's put back. One that was kept before their owners were recorded inherits from whoever owns them by then.
 - An undo ignores any body. A bad query gets its 400 before a 403 or a 404, as in a save.
 - If the text is changed while a safe undo checks it, the undo is of that newer change, and is checked afresh.
-- Earlier texts are on disk, where an account's can take up to 20 GiB, at 1 MiB for each definition and contract.
+- Earlier texts are on disk, where an account's can take up to 20 GiB, at 1 MiB for each definition and contract, plus the name and owner of each different parent.
 - The latest version is the one that was first posted most recently, whatever its name. A deleted version's name can be posted again, with any profile.
 - Deleting a dataset revokes its keys. A key gets 401 on a route that isn't for keys.
 - The page watches up to 100 datasets, and shows the first 100 violations of each, or as many as fit in 64 KiB, with a link to the rest. Only that part is cached for it, so the page and the API each check a version once.

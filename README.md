@@ -98,7 +98,7 @@ If a forced edit turns out wrong, its owner can take it back:
 
 An undo puts back the text from before the last *change*, which is a save that alters the `definition` that `GET` shows. So saving the same text again doesn't cost the undo. There's one step back and no redo: if nothing has been changed, or the last change has been undone, the reply is 409 `nothing_to_undo`. What was saved by a build that had no undo has nothing to undo until its next change.
 
-An undo takes `?safe=true` as a save does. Like a save, it gets 409 if the text would close a cycle, extend a definition that has since been deleted, or go over a quota. A refused undo changes nothing, and can be tried again. The earlier text is kept on disk, counts toward no quota until it's put back, and is forgotten when the definition or the dataset is deleted.
+An undo takes `?safe=true` as a save does. Like a save, it gets 409 if the text would close a cycle, extend a definition that has since been deleted, or go over a quota. It also gets 409 `unknown_definition` if a deleted parent's name now belongs to a stranger, which is any account but your own and the one that owned it when the text was replaced. A refused undo changes nothing, and can be tried again. The earlier text is kept on disk, counts toward no quota until it's put back, and is forgotten when the definition or the dataset is deleted.
 
 ## Contracts and profiles
 
@@ -185,6 +185,7 @@ The proofs also trust the server library: its sign-in, that its cache returns wh
 **Undo**
 - No route changes a text without keeping the one that it replaced, unless it puts the kept one back and forgets it. A save of the same text leaves the kept one alone, and none outlasts its definition or its dataset.
 - A safe undo puts back the text that's kept at the moment that it's saved, leaves nothing to undo, and changes no other text and no version. What's proved of a safe save holds of it too.
+- A save records who owns each parent of the text that it replaces. A safe undo is made only if each recorded parent still has that owner, or belongs to the caller.
 - A plain undo uses the same proved steps to find that text and to save it, but joining them is only tested. So it isn't proved that a plain undo can't be redone.
 - A save or an undo that's refused for its owner or its parents changes nothing.
 - Telling whether two texts are the same, as `GET` shows them, is only tested. The rules for undo all rest on that.
@@ -200,7 +201,7 @@ The proofs also trust the server library: its sign-in, that its cache returns wh
 - Generated edits, postings, deletions and crashes are run against a model that has no cache. It has every kind of rule, the `null` that lifts one, and parents that share ancestors in different orders. Other tests have races, disk faults and an edit in the middle of a check.
 - Each generated edit is also previewed and saved safely, and compared with the verdicts before and after it. Races and crashes are tested on a simulated server. test/many_heirs.py times the built one on 1,000 datasets amid new versions, test/too_large.py gets its 507, and slow/too_tangled.py, which is run by hand, its 504.
 - That other writers don't wait for a safe save's check is only tested. One test counts the steps that they'd wait for with several shapes of contract, and slow/tangled_save.py, which is run by hand, times their waits.
-- Generated undos, plain and safe, are compared with the model too, and others race with saves, faults and each other. test/earlier_texts.py leaves the built server 660 MiB of earlier texts in 512 MB of memory, kills it, and puts some back.
+- Generated undos, plain and safe, are compared with the model too, and others race with saves, faults and each other, or are drawn among three accounts that take each other's parents. test/earlier_texts.py leaves the built server 660 MiB of earlier texts in 512 MB of memory, kills it, and puts some back.
 - Starting again in the same memory is only tested. test/full_server.py and test/full_account.py restart a full server of 1 GB, and test/restarts.py smaller ones that it fills with texts of drawn shapes, or with versions.
 - Keys, the page's markup, its use of the cache and its events are tested on a simulated server. test/largest.py sends the built one an 8 MiB profile, 1,000 tangled definitions, a contract of 1.6 million columns and a page of 100 datasets, and test/deepest.py two chains of 10,000 definitions.
 - test/page.sh tests that the page's script doesn't say "Live" over an old verdict, and recovers, in each order of four edits, replies, failures and silences, and against the built server. It uses Node.js with a stand-in for the page, and is skipped if there's no `nodejs` command. The script hasn't been run in a browser.

@@ -1,4 +1,5 @@
 // An edit to a shared definition or a contract, apart from whether it's ever saved.
+import ./access
 import ./contract { Definition, Name }
 import ./lineage
 import ./state { Earlier, Saved, State }
@@ -14,18 +15,20 @@ pub spec fn Target.earlier_in(self, state: State) -> Earlier? {
   }
 }
 
-// The edit that would take back its last change.
-pub fn Target.undo_in(self, state: State) -> Edit? {
+// The edit that would take back its last change. Fails with `access.TakenParent`.
+pub fn Target.undo_in(self, state: State, user_id: Str) -> Edit? {
   earlier = try match self {
     :definition(name) => state.earlier_definitions.get(name)
     :contract(dataset) => state.earlier_contracts.get(dataset)
   }
 
+  access.require_no_strangers_parent(user_id, earlier, state)
   Edit { target: self, definition: earlier.definition }
 }
 
 pub fn Target.keep_earlier_text(self, edit state: State, replaced: Saved) {
-  earlier = Earlier { definition: replaced.definition }
+  parent_owners = state.owners_of(replaced.definition.extends)
+  earlier = Earlier { definition: replaced.definition, parent_owners }
   match self {
     :definition(name) => state.earlier_definitions.put(name, earlier)
     :contract(dataset) => state.earlier_contracts.put(dataset, earlier)
@@ -104,18 +107,25 @@ pub spec fn Edit.is_made_by(self, owner: Str, state: State, edited: State) -> Bo
     }
 }
 
+spec fn is_kept_from(kept: Earlier, replaced: Saved, state: State) -> Bool {
+  identical(kept.definition, replaced.definition) and every parent in replaced.definition.extends {
+    kept.parent_owners.get(parent) == state.definitions.row(parent)?.owner
+  }
+}
+
 // A change can be undone and an undo can't. A save of the same text, or of another row, doesn't
 // cost the undo.
 pub spec fn Edit.leaves_one_step_back(self, is_undo: Bool, state: State, edited: State) -> Bool {
-  own = if is_undo {
-    none
+  own = @target.earlier_in(edited)
+  is_own_right = if is_undo {
+    own is none
   } else if @previous_in(state) is some(was) and not @definition.has_the_text_of(was.definition) {
-    some(Earlier { definition: was.definition })
+    own is some(kept) and is_kept_from(kept, was, state)
   } else {
-    @target.earlier_in(state)
+    identical(own, @target.earlier_in(state))
   }
 
-  every name: Name {
+  is_own_right and every name: Name {
     identical(
       edited.earlier_definitions.row(name),
       if @target == :definition(name) { own } else { state.earlier_definitions.row(name) },

@@ -3,6 +3,7 @@ import error
 import format
 import json { Json }
 import server/http { Response }
+import ./access { TakenParent }
 import ./changes { Preview }
 import ./contract { Definition, Name }
 import ./lineage
@@ -66,6 +67,11 @@ pub fn refusal(broken: lineage.Broken) -> Response {
   }
 
   http.json(409, json.encode(refused))
+}
+
+pub fn taken_parent(parent: TakenParent) -> Response {
+  message = "the definition {parent.name} was deleted, and another account has taken its name"
+  http.json(409, json.encode(Refusal { error: "unknown_definition", message }))
 }
 
 data WouldBreak is Json { error: Text, message: Text, preview: format.Flat<Preview> }

@@ -37,22 +37,30 @@ fn carry_out(caller: SignedIn<Text>, request: Request, action: Action) -> Respon
 
   may_grow = quotas.has_memory_for_texts()
   database.write(request, caller, (state, tx) => {
-    apply(edit state, tx, action.edit_in(state, tx.user_id), may_grow, is_undo: action is :undo(_))
+    proposed = action.edit_in(state, tx.user_id) catch access.TakenParent(parent) {
+      return replies.taken_parent(parent)
+    }
+
+    apply(edit state, tx, proposed, may_grow, is_undo: action is :undo(_))
   })
 }
 
-// Whether `made` is the edit that was asked for, if it's made in `state`.
-spec fn Action.asks_for(self, made: Edit, state: State) -> Bool {
+// Whether `made` is the edit that was asked for, if it's made in `state`. An undo never inherits
+// from an account that its text didn't, unless that's the caller's own.
+spec fn Action.asks_for(self, made: Edit, state: State, user_id: Str) -> Bool {
   match self {
     :save(proposed) => made.is_same_as(proposed)
     :undo(target) => made.target == target
       and target.earlier_in(state) is some(earlier)
       and made.definition.has_the_text_of(earlier.definition)
+      and every parent, was in earlier.parent_owners {
+        if state.definitions.row(parent) is some(now) { now.owner == was or now.owner == user_id }
+      }
   }
 }
 
 fn Action.edit_in(self, state: State, user_id: Str) -> Edit {
-  claim if succeeds { @asks_for(result, state) }
+  claim if succeeds { @asks_for(result, state, user_id) }
 
   match self {
     :save(proposed) => proposed
@@ -66,7 +74,7 @@ fn undo_of(target: Target, state: State, user_id: Str) -> Edit {
     :contract(dataset) => state.contract(dataset)
   })
 
-  target.undo_in(state)
+  target.undo_in(state, user_id)
     else fail error.conflict("it has no change to undo", code: "nothing_to_undo")
 }
 
@@ -169,7 +177,7 @@ fn apply_if_cleared(
   claim if succeeds and result.status >= 400 { identical(state, old state) }
   claim if succeeds and result.status < 400 {
     earlier is some(survey) and any made: Edit {
-      action.asks_for(made, old state)
+      action.asks_for(made, old state, tx.user_id)
         and made.is_made_by(tx.user_id, old state, state)
         and made.leaves_one_step_back(action is :undo(_), old state, state)
         and if survey.may_be_reused_in(old state) { surveys.is_harmless(made, old state) }
@@ -180,7 +188,10 @@ fn apply_if_cleared(
   claim never uses Survey.taken_in
 
   before = copy state
-  fresh = Survey(action.edit_in(before, tx.user_id))
+  fresh = Survey(action.edit_in(before, tx.user_id)) catch access.TakenParent(parent) {
+    return replies.taken_parent(parent)
+  }
+
   begun = fresh.resumed_from(earlier)
   response = apply(edit state, tx, begun.proposed, may_grow, is_undo: action is :undo(_))
   if response.status >= 400 { return response }
@@ -214,7 +225,10 @@ fn look_again(
 ) -> Outcome {
   (state, accounts) = (database.state(), database.members())
   with_limits_of_a_preview(() => saved_state.read(request, state, stored => {
-    fresh = Survey(action.edit_in(stored, caller.id))
+    fresh = Survey(action.edit_in(stored, caller.id)) catch access.TakenParent(parent) {
+      return Outcome.refused(replies.taken_parent(parent))
+    }
+
     survey = fresh.resumed_from(earlier).taken_in(stored) catch broken {
       return Outcome.refused(replies.refusal(broken))
     }

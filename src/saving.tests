@@ -10,7 +10,7 @@ import ./contract { ColumnName, ColumnSettings, Definition, Name }
 import ./datasets
 import ./definitions
 import ./profile { Profile }
-import ./state { Version }
+import ./state { Earlier, Version }
 import ./verdicts
 import ./versions
 import ./currencies { add_crowd, outline, passes, post, two_teams, with_hrk, without_hrk }
@@ -366,4 +366,13 @@ test "however its datasets are built, a safe save's own change is brief" {
 
   // The built server takes about a tenth of a second over this many.
   expect each(Shape.all).steps_in_a_change(each(1, 3, 7, 10)) < 2_500_000_000
+}
+
+test "an earlier text that was kept without its parents' owners inherits from whoever has them" {
+  var state = State {}
+  define(edit state, "cur")
+  define(edit state, "child")
+  definition = Frozen.of(Definition { extends: ["cur"] })
+  state.earlier_definitions.put("child", Earlier { definition })
+  expect undo_of(:definition("child"), state, "child").definition.extends == ["cur"]
 }

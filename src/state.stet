@@ -47,8 +47,9 @@ pub SavedIndexes is store.Indexes<Name, Saved> {
 
 pub type SavedTable = store.Table<Name, Saved, store.InMemory, SavedIndexes>
 
-// What a row of a SavedTable said before its last change, until that's undone.
-pub data Earlier { definition: Frozen<Definition> }
+// What a row of a SavedTable said before its last change, until that's undone. `parent_owners` says
+// who owned each of its parents then, and is empty if it was kept before those were recorded.
+pub data Earlier { definition: Frozen<Definition>, parent_owners: Map<Name, Text> = Map() }
 
 // These count toward no quota, so they aren't held in memory.
 pub type EarlierTable = store.Table<Name, Earlier, store.OnDisk>
@@ -151,6 +152,24 @@ pub fn State.unknown_parent(self, definition: Definition) -> Name? {
 
 pub fn State.revision_of(self, name: Name) -> Int? {
   @definitions.read(name, saved => saved.revision)
+}
+
+// Who owns each of these definitions. Those that don't exist are left out.
+pub fn State.owners_of(self, names: [Name]) -> Map<Name, Text> {
+  claim every name: Name {
+    result.get(name) == if names.has(name) { @definitions.row(name)?.owner } else { none }
+  }
+
+  var owners = Map<Name, Text>()
+  for at, name in names {
+    invariant every done: Name {
+      owners.get(done) == if names[..at].has(done) { @definitions.row(done)?.owner } else { none }
+    }
+
+    if @definitions.get(name) is some(saved) { owners[name] = saved.owner }
+  }
+
+  owners
 }
 
 pub fn State.parents_of(self, name: Name) -> List<Name>? {
