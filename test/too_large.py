@@ -19,9 +19,10 @@ def too_wide():
     sign_up("wide")
     call(201, "PUT", "/definitions/wide", {})
     call(201, "PUT", "/datasets/wide/contract", {"extends": parents + ["wide"]})
-    call(200, "PUT", "/definitions/wide?safe=true", {}, "save safely, with no version to check")
+    call(200, "PUT", "/definitions/wide?safe=true", {"max_rows": 8}, "save safely, with no version to check")
     call(201, "PUT", "/datasets/wide/versions/v1", {"rows": 0, "columns": {}})
     assert call(507, "GET", "/datasets/wide/verdict")["error"] == "over_memory"
+    call(200, "PUT", "/definitions/wide?safe=true", {"max_rows": 8}, "save the same text safely")
     expect_too_much(507, "over_memory", "wide")
     assert call(507, "POST", "/definitions/wide/undo?safe=true")["error"] == "over_memory"
     call(200, "POST", "/definitions/wide/undo")
