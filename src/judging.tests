@@ -8,7 +8,7 @@ import ./accounts
 import ./contract { Definition }
 import ./datasets
 import ./definitions
-import ./edits { Target }
+import ./edits { Edit, Target }
 import ./scenes { extending, profile_of, sign_up }
 import ./versions
 import ./state { Saved }
@@ -55,6 +55,24 @@ test "a check is thrown away only if its own contract was edited meanwhile" {
     state.contracts.remove("orders")
     state.note_deletion()
   })
+}
+
+type Layer = base | middle | own
+
+fn Layer.same_text(self) -> Edit {
+  match self {
+    :base => Edit { target: :definition("base"), definition: Definition {} }
+    :middle => Edit { target: :definition("middle"), definition: Definition { extends: ["base"] } }
+    :own => Edit { target: :contract("orders"), definition: Definition { extends: ["middle"] } }
+  }
+}
+
+test "a check outlasts any saves that change nothing" (saved: List<Layer>) {
+  expect outlasts(
+    state => for layer in saved {
+      state = layer.same_text().applied_to(state, "ann") catch _ { panic("its parents exist") }
+    }
+  )
 }
 
 data Interrupted is Json { verdicts: List<Verdict>, tries: Int, is_unavailable: Bool = false }

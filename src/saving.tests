@@ -220,6 +220,19 @@ test "a safe save looks again after an edit to what it reaches, and gets 503 aft
   })
 }
 
+test "a safe save that's no change needs no survey, and gets a new revision" {
+  scenarios.run(main, () => {
+    (platform, sales) = two_teams()
+    add_crowd(sales)
+    _ = platform.put("/definitions/currency", without_hrk)
+    paths = [("/definitions/currency", "revision"), ("/datasets/orders/verdict", "resolution")]
+    before = paths.map(((path, field)) => sales.get(path).int_at(field))
+    expect sales.post("/edit/money/0", money).status() == 403
+    expect platform.post("/edit/money/0", money).body == "[200,0]"
+    expect paths.map(((path, field)) => sales.get(path).int_at(field) - 1) == before
+  })
+}
+
 test "a few datasets that changed after the survey are judged in the save's own change" {
   scenarios.run(main, () => {
     (platform, sales) = two_teams()

@@ -152,6 +152,28 @@ test "a change judges only a few small versions" {
   }
 }
 
+// Saves each definition and each contract with the text that it has.
+fn save_all_again(edit state: State) {
+  again = state.definitions.all()
+      .map(row => Edit { target: :definition(row.key()), definition: row.value().definition })
+    + state.contracts.all()
+      .map(row => Edit { target: :contract(row.key()), definition: row.value().definition })
+  for same in again { state = same.applied_to(state, "ann") }
+}
+
+test "saves that change nothing leave a survey nothing to judge again" (
+  proposal: Proposal,
+  steps: Steps,
+) {
+  var state = first_state()
+  for step in steps { take_step(edit state, step) }
+  survey = Survey(proposal.as_edit()).taken_in(state) catch _ { return }
+  save_all_again(edit state)
+  var spent = 0
+  caught_up = survey.taken_within(state, reached_by(survey.proposed, state), _ => spent += 1)
+  expect spent == 0 and caught_up.findings == survey.findings
+}
+
 test "a change doesn't judge many datasets by a wide definition that they share" {
   for (count, should_judge) in [(1, true), (10, false)] {
     var state = first_state()
