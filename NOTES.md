@@ -1,7 +1,7 @@
 # Notes
 
 ## Open questions
-- Is a save that only reorders the columns a change? It's taken to be, since `GET` shows their order, and violations follow it. So a deploy that writes the same columns in another order each time does cost the undo.
+None.
 
 ## What must always hold
 1. A version passes only if every rule of its resolved contract holds. A rule that the profile can't show to hold counts as violated.
@@ -21,6 +21,7 @@
 15. Whatever the server has acknowledged, it serves after a restart with the same settings.
 16. Nobody's posting or login waits for a safe save's check. Its own change only finds the datasets that it reaches, and judges a few of them, which it gives up after about a tenth of a second.
 17. An undo never inherits from a stranger. Each parent has to belong to the account that owned it when the text was replaced, or to the one that's undoing.
+18. A save that's no change is never checked, so a safe one is refused only if a plain one would be. It never makes another request's check begin again.
 
 ## Other rules
 - Anyone who can reach the server may sign up, so it belongs on a private network. Every member may read every definition, contract, verdict and profile, with all of its values. Any account can take an unused name, or keep a definition from being deleted by extending it, and two to four full accounts leave a server that has 1 GB no room for more texts.
@@ -37,14 +38,14 @@
 - A parent has to exist before it's extended, or the save gets 409.
 - A `min_rows` above `max_rows` is accepted, since an ancestor's edit can cause that too. Every version then fails.
 - Every undo and every save gets a new `revision`, even a save that changes nothing. Old versions are judged by today's contract, and earlier verdicts aren't kept.
-- If a contract is edited during a check, the check begins again. After five tries, the caller gets 503.
+- If a contract is changed during a check, the check begins again. After five tries, the caller gets 503.
 - An `inherits` that's empty, or that couldn't be a name, gets 404 like any other unknown definition.
 - A preview doesn't look at quotas. A safe save that's over one gets that refusal, and not `would_break`.
 - A reached dataset that has no versions isn't resolved, so it can't be too large to check.
 - A save gets 400 if `safe` is empty or is given twice.
 - A safe save guards only the versions that are latest when it's saved. One that's posted later, or that becomes the latest by a deletion, can still fail.
-- If its datasets change while a safe save checks them, it checks those again, or all of them if a definition that any of them inherits was edited. After five tries, the caller gets 503. So a dataset that's slow to check, and gets new versions faster than that, makes a safe save that reaches it get 503 or 504.
-- Spacing, the order of a definition's or a column's own fields, and spelling out an empty `extends` or `columns` make no change, since `GET` doesn't show them.
+- If its datasets change while a safe save checks them, it checks those again, or all of them if a definition that any of them inherits was changed. After five tries, the caller gets 503. So a dataset that's slow to check, and gets new versions faster than that, makes a safe save that reaches it get 503 or 504.
+- Spacing, the order of a definition's or a column's own fields, and spelling out an empty `extends` or `columns` make no change, since `GET` doesn't show them. Reordering the columns is a change.
 - An earlier text doesn't keep its parents from being deleted. They're found by name when it's put back. One that was kept before their owners were recorded inherits from whoever owns them by then.
 - An undo ignores any body. A bad query gets its 400 before a 403 or a 404, as in a save.
 - If the text is changed while a safe undo checks it, the undo is of that newer change, and is checked afresh.

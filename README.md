@@ -79,7 +79,7 @@ To save the edit only if it breaks nothing, add `?safe=true`:
  "reached": 1, "changed": 1, "broken": 1, "changes": […]}
 ```
 
-That's a 409. A dataset that already fails never blocks a safe save, and with `safe=false` or no `safe`, the owner can force the edit. Any other query gets 400. If a reached dataset is too large or tangled to check, the request gets 507 or 504, and if other changes keep a safe save from being settled, it gets 503. None of those saves anything.
+That's a 409. A dataset that already fails never blocks a safe save, and with `safe=false` or no `safe`, the owner can force the edit. Any other query gets 400. If a reached dataset is too large or tangled to check, the request gets 507 or 504, and if other changes keep a safe save from being settled, it gets 503. None of those saves anything. A save of the text that's already there needs no check, and disturbs nobody else's, so a deploy can safely save all of its definitions at once.
 
 For 1,000 datasets of 50 columns, either takes about a tenth of a second. It takes longer as their profiles and lists of allowed values grow, and passes two seconds at about 40,000 allowed values in each contract. Ancestors are resolved once for each different `extends`, so it's also slower if every dataset has thousands of them and parents of its own.
 
@@ -172,13 +172,14 @@ The proofs also trust the server library: its sign-in, that its cache returns wh
 **No stale verdict**
 - Two requests share a cached verdict only if they have the same resolved contract and the same profile, whatever was changed between them.
 - A verdict is looked up under its own key, and worked out from that contract and that profile. That it's then cached and sent on unaltered is only tested.
-- No route returns a verdict, cached or new, without a last look at its contract. That look passes exactly when neither the contract nor anything that it inherits has been saved or deleted since the check began. An edit can still be saved while the reply is on its way.
+- No route returns a verdict, cached or new, without a last look at its contract. That look passes exactly when neither the contract nor anything that it inherits has been changed or deleted since the check began. An edit can still be saved while the reply is on its way.
 - A preview uses no cache and has no last look, since it describes one moment of its request.
 
 **Previews and safe saves**
 - No dataset that inherits an edited definition is missed, and every other keeps the same contract and ancestors.
 - A preview judges each reached dataset that has a version, all at the same moment, by the rules above. For each, it finds just the violations that the edit adds or removes, lists up to 20 of either, and counts them all.
 - A safe save stores just its edit, and only if no latest version goes from passed to failed at the moment that it's saved.
+- A save that's no change leaves every text as it was, and isn't marked as a change. That it's never checked, and never makes another safe save check again, is only tested.
 - A safe save does most of its checking beforehand. What it reuses of that is still true, whatever was posted, deleted or edited in between.
 - It's only tested that `safe=true` leads to a safe save, and that the checks which it reuses are the ones that it made. So are the count `reached`, the lists for `?inherits=`, and that a preview leaves no trace.
 
@@ -199,7 +200,7 @@ The proofs also trust the server library: its sign-in, that its cache returns wh
 - A profile is taken at its word. Refusing one that contradicts its count of rows is only tested.
 - Every change is checked for the quotas, and that only a dataset's owner or keys post its versions. Keeping an account's count of keys right is only tested, with drawn steps and by test/many_keys.py.
 - Generated edits, postings, deletions and crashes are run against a model that has no cache. It has every kind of rule, the `null` that lifts one, and parents that share ancestors in different orders. Other tests have races, disk faults and an edit in the middle of a check.
-- Each generated edit is also previewed and saved safely, and compared with the verdicts before and after it. Races and crashes are tested on a simulated server. test/many_heirs.py times the built one on 1,000 datasets amid new versions, test/too_large.py gets its 507, and slow/too_tangled.py, which is run by hand, its 504.
+- Each generated edit is also previewed and saved safely, and compared with the verdicts before and after it. Races and crashes are tested on a simulated server. test/many_heirs.py times the built one on 1,000 datasets amid new versions, test/deploys.py saves 16 definitions at once, test/too_large.py gets its 507, and slow/too_tangled.py, which is run by hand, its 504.
 - That other writers don't wait for a safe save's check is only tested. One test counts the steps that they'd wait for with several shapes of contract, and slow/tangled_save.py, which is run by hand, times their waits.
 - Generated undos, plain and safe, are compared with the model too, and others race with saves, faults and each other, or are drawn among three accounts that take each other's parents. test/earlier_texts.py leaves the built server 660 MiB of earlier texts in 512 MB of memory, kills it, and puts some back.
 - Starting again in the same memory is only tested. test/full_server.py and test/full_account.py restart a full server of 1 GB, and test/restarts.py smaller ones that it fills with texts of drawn shapes, or with versions.

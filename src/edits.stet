@@ -60,8 +60,12 @@ pub fn Edit.previous_in(self, state: State) -> Saved? {
   }
 }
 
+pub fn Edit.changes_nothing_in(self, state: State) -> Bool {
+  @previous_in(state) is some(was) and @definition.has_the_text_of(was.definition)
+}
+
 pub spec fn Edit.definition_after(self, state: State, name: Name) -> Frozen<Definition>? {
-  if @target == :definition(name) {
+  if @target == :definition(name) and not @changes_nothing_in(state) {
     Frozen.of(@definition)
   } else {
     state.definitions.row(name)?.definition
@@ -69,7 +73,7 @@ pub spec fn Edit.definition_after(self, state: State, name: Name) -> Frozen<Defi
 }
 
 pub spec fn Edit.contract_after(self, state: State, dataset: Name) -> Frozen<Definition>? {
-  if @target == :contract(dataset) {
+  if @target == :contract(dataset) and not @changes_nothing_in(state) {
     Frozen.of(@definition)
   } else {
     state.contracts.row(dataset)?.definition
@@ -98,6 +102,11 @@ pub spec fn Edit.is_made_by(self, owner: Str, state: State, edited: State) -> Bo
     and @previous_in(edited) is some(row)
     and row.owner == owner
     and row.revision == state.last_revision() + 1
+    and (if @changes_nothing_in(state) {
+      edited.has_the_texts_of(state)
+    } else {
+      row.text_revision == row.revision
+    })
     and edited.last_revision() == row.revision
     and edited.last_posting() == state.last_posting()
     and (if state.has_no_cycle() { edited.has_no_cycle() })
@@ -143,7 +152,7 @@ pub fn Edit.applied_to(self, state: State, owner: Str) -> State {
   claim if succeeds { @turns(state, result) }
 
   var edited = copy state
-  saved = edited.revise(owner, @definition)
+  saved = edited.revise(owner, @definition, @previous_in(state))
   match @target {
     :definition(name) => {
       edited.definitions.put(name, saved)

@@ -7,7 +7,7 @@ import server/saved_state
 import ./contract { Name }
 import ./layers { Layers }
 import ./profile { Profile }
-import ./state { database, State, Version }
+import ./state { database, Saved, State, Version }
 import ./violations { Violation }
 
 // An entry never becomes wrong, so this only says how long one may be kept.
@@ -143,7 +143,7 @@ pub fn current(
 }
 
 // Returns what `show` makes of the verdict on each version that `find` names. Checks can take a
-// while, so this begins again if any of their contracts was edited meanwhile.
+// while, so this begins again if any of their contracts was changed meanwhile.
 pub fn current_each<T: Copy + Owned>(
   request: Request,
   find: Find,
@@ -202,14 +202,26 @@ fn are_current(subjects: [Subject]) -> Bool {
   subjects.all(found => found.is_current(latest))
 }
 
+// Whether `now` has the layer's text, and has had it ever since this was found.
+spec fn Subject.is_unchanged(self, layer: Saved, now: Saved?) -> Bool {
+  now is some(saved)
+    and identical(saved.definition, layer.definition)
+    and saved.text_revision <= @found_in.last_revision()
+}
+
 fn Subject.is_current(self, latest: State) -> Bool {
-  // It passes exactly when the contract still has these layers, with none of them edited.
+  // It passes exactly when the contract still has these layers, and none of their texts has
+  // changed.
   claim if @found_in.is_valid() and latest.follows(@found_in) {
-    result == @layers.are_of_dataset(@dataset, latest)
+    result
+      == (@is_unchanged(@layers.rows[@layers.ancestors.size], latest.contracts.row(@dataset))
+        and every at, name in @layers.ancestors {
+          @is_unchanged(@layers.rows[at], latest.definitions.row(name))
+        })
   }
 
   latest.last_revision() == @found_in.last_revision()
-    or @layers.have_their_revisions_in(latest, @dataset)
+    or @layers.have_their_texts_in(latest, @dataset)
 }
 
 // A brief verdict has an entry of its own. If it were cut from the whole one's, a page of large

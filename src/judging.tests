@@ -13,8 +13,9 @@ import ./scenes { extending, profile_of, sign_up }
 import ./versions
 import ./state { Saved }
 
+// No two of these have the same text.
 fn revised(edit state: State, extends: List<Name>) -> Saved {
-  state.revise("ann", Definition { extends })
+  state.revise("ann", Definition { extends, min_rows: some(contract.Count(state.last_revision())) })
 }
 
 fn define(edit state: State, name: Name, extends: List<Name> = []) {
@@ -59,26 +60,37 @@ test "a check is thrown away only if its own contract was edited meanwhile" {
 
 type Layer = base | middle | own
 
-fn Layer.same_text(self) -> Edit {
+fn Layer.target(self) -> Target {
   match self {
-    :base => Edit { target: :definition("base"), definition: Definition {} }
-    :middle => Edit { target: :definition("middle"), definition: Definition { extends: ["base"] } }
-    :own => Edit { target: :contract("orders"), definition: Definition { extends: ["middle"] } }
+    :base | :middle => :definition(Name(@name))
+    :own => :contract("orders")
+  }
+}
+
+fn save(edit state: State, target: Target, text: fn(Definition) -> Definition) {
+  row = Edit { target, definition: Definition {} }.previous_in(state) else panic("it exists")
+  state = Edit { target, definition: text(row.definition) }.applied_to(state, "ann") catch _ {
+    panic("its parents exist")
   }
 }
 
 test "a check outlasts any saves that change nothing" (saved: List<Layer>) {
-  expect outlasts(
-    state => for layer in saved {
-      state = layer.same_text().applied_to(state, "ann") catch _ { panic("its parents exist") }
-    }
-  )
+  expect outlasts(state => for layer in saved { save(edit state, layer.target(), same => same) })
+}
+
+test "a check doesn't outlast a change, though it's taken back or saved again" {
+  target = each(Layer.all).target()
+  last_max_rows = each<contract.Count??>(none, some(some(1)))
+  expect not outlasts(state => {
+    save(edit state, target, text => Definition { ..text, max_rows: some(1) })
+    save(edit state, target, text => Definition { ..text, max_rows: last_max_rows })
+  })
 }
 
 data Interrupted is Json { verdicts: List<Verdict>, tries: Int, is_unavailable: Bool = false }
 
 // Asks for the verdicts on users and orders. In each of the first `edits` tries, it makes the
-// definition `name` need 6 rows, after both verdicts have been worked out.
+// definition `name` need more rows, after both verdicts have been worked out.
 fn ask_during_edits(
   caller: SignedIn<Text>,
   request: Request,
@@ -91,13 +103,13 @@ fn ask_during_edits(
       tries += 1
       if tries <= edits {
         database.change(caller, (state, tx) => {
-          definition = Definition { min_rows: some(6) }
+          definition = Definition { min_rows: some(contract.Count(5 + tries)) }
           if state.definitions.get(name) is some(was)
               and not definition.has_the_text_of(was.definition) {
             Target.definition(name).keep_earlier_text(edit state, was)
           }
 
-          row = state.revise(tx.user_id, definition)
+          row = state.revise(tx.user_id, definition, state.definitions.get(name))
           state.definitions.put(name, row)
         })
       }

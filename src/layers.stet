@@ -76,12 +76,12 @@ pub fn Layers.definitions(self) -> List<Frozen<Definition>> {
 
 pub fn Layers.revisions(self) -> List<Int> { @rows.map(row => row.revision) }
 
-pub fn Layers.have_their_revisions_in(self, state: State, dataset: Name) -> Bool {
+pub fn Layers.have_their_texts_in(self, state: State, dataset: Name) -> Bool {
   for at, name in @ancestors {
-    if state.revision_of(name) != @rows[at].revision { return false }
+    if state.text_revision_of(name) != @rows[at].text_revision { return false }
   }
 
-  state.contracts.get(dataset)?.revision == @rows[@ancestors.size].revision
+  state.contracts.get(dataset)?.text_revision == @rows[@ancestors.size].text_revision
 }
 
 // Whether `parents` has each row's `extends`, as positions in `rows`.

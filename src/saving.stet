@@ -149,7 +149,7 @@ fn save_safely(
 }
 
 // Returns none, and saves nothing, if the edit isn't refused and isn't cleared either. Without an
-// `earlier` survey, it's never cleared.
+// `earlier` survey, it's only cleared if it's no change.
 fn try_to_save(
   caller: SignedIn<Text>,
   request: Request,
@@ -173,14 +173,17 @@ fn apply_if_cleared(
   earlier: Survey?,
   may_grow: Bool,
 ) -> Response {
-  // Nothing is saved but this edit, and that only if it's harmless to the very State that it's in.
+  // Nothing is saved but this edit, and that only if it changes no text, or is harmless to the very
+  // State that it's in.
   claim if succeeds and result.status >= 400 { identical(state, old state) }
   claim if succeeds and result.status < 400 {
-    earlier is some(survey) and any made: Edit {
+    any made: Edit {
       action.asks_for(made, old state, tx.user_id)
         and made.is_made_by(tx.user_id, old state, state)
         and made.leaves_one_step_back(action is :undo(_), old state, state)
-        and if survey.may_be_reused_in(old state) { surveys.is_harmless(made, old state) }
+        and (state.has_the_texts_of(old state)
+          or (earlier is some(survey)
+            and if survey.may_be_reused_in(old state) { surveys.is_harmless(made, old state) }))
     }
   }
 
@@ -194,7 +197,7 @@ fn apply_if_cleared(
 
   begun = fresh.resumed_from(earlier)
   response = apply(edit state, tx, begun.proposed, may_grow, is_undo: action is :undo(_))
-  if response.status >= 400 { return response }
+  if response.status >= 400 or begun.proposed.changes_nothing_in(before) { return response }
   quotas.guard(before, state, edit tx)
   if tx.broken_rule is some(over_quota) { fail over_quota }
   if earlier is none or not clears(begun, before, state) {
@@ -229,6 +232,8 @@ fn look_again(
       return Outcome.refused(replies.taken_parent(parent))
     }
 
+    // Another request may have saved this very text since the last try.
+    if fresh.proposed.changes_nothing_in(stored) { return :harmless(fresh) }
     survey = fresh.resumed_from(earlier).taken_in(stored) catch broken {
       return Outcome.refused(replies.refusal(broken))
     }

@@ -124,13 +124,16 @@ test "a repeat gets the first reply, though the edit would break a dataset by no
   })
 }
 
+data Rivalry is http.Query { each_differs: Bool = false }
+
 // Safely saves `currency` without HRK. After each of its first `edits` surveys, the caller's
-// definition `name` is saved as `rival`.
+// definition `name` is saved as `rival`, with another `max_rows` each time if `each_differs`.
 fn save_during_edits(
   caller: SignedIn<Text>,
   request: Request,
   name: Name,
   edits: Int,
+  query: Rivalry,
   rival: Definition,
 ) -> List<Int> {
   proposed = Edit {
@@ -138,7 +141,11 @@ fn save_during_edits(
     definition: json.decode<Definition>(without_hrk),
   }
 
-  rivals = List.filled(edits, Edit { target: :definition(name), definition: rival })
+  rivals = List.filled_by(edits, i => {
+    max_rows = if query.each_differs { some(some(contract.Count(100 + i))) } else { rival.max_rows }
+    Edit { target: :definition(name), definition: Definition { ..rival, max_rows } }
+  })
+
   act_during(caller, request, :save(proposed), rivals)
 }
 
@@ -215,8 +222,17 @@ test "a safe save looks again after an edit to what it reaches, and gets 503 aft
     (platform, sales) = two_teams()
     post(sales, "orders", "v3", ["EUR"])
     add_crowd(sales)
-    expect platform.post("/edit/{name}/{edits}", money).body == answer
+    expect platform.post("/edit/{name}/{edits}?each_differs=true", money).body == answer
     expect platform.get("/definitions/currency").contains("HRK") == (answer == "[503,5]")
+  })
+}
+
+test "a safe save doesn't look again after a save that changes nothing" {
+  scenarios.run(main, () => {
+    (platform, sales) = two_teams()
+    post(sales, "orders", "v3", ["EUR"])
+    add_crowd(sales)
+    expect platform.post("/edit/money/5", money).body == "[200,1]"
   })
 }
 
@@ -237,7 +253,7 @@ test "a few datasets that changed after the survey are judged in the save's own 
   scenarios.run(main, () => {
     (platform, sales) = two_teams()
     post(sales, "orders", "v3", ["EUR"])
-    expect platform.post("/edit/money/5", money).body == "[200,1]"
+    expect platform.post("/edit/money/5?each_differs=true", money).body == "[200,1]"
   })
 }
 
@@ -256,7 +272,7 @@ test "a safe undo takes back a change that's saved after its survey, and judges 
   with_gbp = with_hrk.replace(`"HRK"`, `"HRK","GBP"`)
   (rival, answer, crowded_answer, left) = each(
     (`{}`, "[200,1]", "[200,2]", `["EUR","USD","HRK","GBP"]`),
-    (with_gbp, "[200,1]", "[200,2]", `["EUR","USD","HRK"]`),
+    (with_gbp, "[200,1]", "[200,1]", `["EUR","USD","HRK"]`),
   )
 
   scenarios.run(main, () => {

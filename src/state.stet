@@ -12,23 +12,36 @@ import ./profile { Profile }
 import ./quotas
 
 // A shared definition or a contract, as it was last saved. `owner` is a member's id. Each save
-// has a `revision` that no other has had. `size` counts toward the owner's quota.
-pub data Saved { owner: Text, revision: Int, size: Size, definition: Frozen<Definition> }
+// has a `revision` that no other has had. `text_revision` is that of the last save that changed the
+// text, and is 0 if that was before they were recorded. `size` counts toward the owner's quota.
+pub data Saved {
+  owner: Text,
+  revision: Int,
+  size: Size,
+  definition: Frozen<Definition>,
+  text_revision: Int = 0,
+}
 
 // A Saved as it's on the disk.
-data SavedRecord { owner: Text, revision: Int, size: Size, definition: Frozen<Definition> }
+data SavedRecord {
+  owner: Text,
+  revision: Int,
+  size: Size,
+  definition: Frozen<Definition>,
+  text_revision: Int = 0,
+}
 
 pub Saved is StandIn {
   fn stand_in(self) -> SavedRecord {
-    Saved { owner, revision, size, definition } = self
-    SavedRecord { owner, revision, size, definition }
+    Saved { owner, revision, size, definition, text_revision } = self
+    SavedRecord { owner, revision, size, definition, text_revision }
   }
 
   // A list or a map that has just been read has up to twice the room that it needs, and a copy has
   // none to spare. Without this copy, the rows could take more memory after a restart than before.
   fn from_stand_in(take record: SavedRecord) -> Saved? {
-    SavedRecord { owner, revision, size, definition } = record
-    Saved { owner, revision, size, definition: Frozen.of(copy definition.value) }
+    SavedRecord { owner, revision, size, definition, text_revision } = record
+    Saved { owner, revision, size, definition: Frozen.of(copy definition.value), text_revision }
   }
 }
 
@@ -114,10 +127,20 @@ pub fn State.next_posting(edit self) -> Int {
   posting
 }
 
-// Returns a row to save, with a revision of its own.
-pub fn State.revise(edit self, owner: Str, definition: Definition) -> Saved {
+// Returns a row to save in place of `previous`, with a revision of its own.
+pub fn State.revise(
+  edit self,
+  owner: Str,
+  definition: Definition,
+  previous: Saved? = none,
+) -> Saved {
+  revision = @next_revision()
+  if previous is some(was) and definition.has_the_text_of(was.definition) {
+    return Saved { ..was, owner, revision }
+  }
+
   size = json.encode(definition).size
-  Saved { owner, revision: @next_revision(), size, definition: Frozen.of(definition) }
+  Saved { owner, revision, size, definition: Frozen.of(definition), text_revision: revision }
 }
 
 pub fn State.contract(self, dataset: Name) -> Saved {
@@ -150,8 +173,8 @@ pub fn State.unknown_parent(self, definition: Definition) -> Name? {
   definition.extends.first_where(parent => not @definitions.has(parent))
 }
 
-pub fn State.revision_of(self, name: Name) -> Int? {
-  @definitions.read(name, saved => saved.revision)
+pub fn State.text_revision_of(self, name: Name) -> Int? {
+  @definitions.read(name, saved => saved.text_revision)
 }
 
 // Who owns each of these definitions. Those that don't exist are left out.
@@ -275,6 +298,12 @@ pub State is saved_state.Stored {
     kept_revised = tx.keeps_rule("each edit has a higher revision than all before it", revised)
     proved require kept_revised
 
+    // A check in progress begins again for a new `text_revision`, and for no other save.
+    marked = definitions.all_changes(before.definitions, (_, was, now) => is_marked(was, now))
+      and contracts.all_changes(before.contracts, (_, was, now) => is_marked(was, now))
+    kept_marked = tx.keeps_rule("a text's revision rises just when it changes", marked)
+    proved require kept_marked
+
     no_orphans = definitions.all_changes(before.definitions, (name, _, now) => {
       now is not none or not after.is_extended(name)
     })
@@ -360,6 +389,15 @@ fn is_own(row: Saved?, user_id: Str) -> Bool { row is none or row?.owner == user
 
 fn is_revised(row: Saved?, last: Int, new_last: Int) -> Bool {
   if row is some(saved) { last < saved.revision <= new_last } else { last < new_last }
+}
+
+fn is_marked(was: Saved?, now: Saved?) -> Bool {
+  saved = now else return true
+  if was is some(replaced) and saved.definition.has_the_text_of(replaced.definition) {
+    saved.text_revision == replaced.text_revision
+  } else {
+    saved.text_revision == saved.revision
+  }
 }
 
 // Whether each row's earlier text is replaced by a change, used up by an undo, forgotten with a

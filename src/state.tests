@@ -1,17 +1,13 @@
 // These tests break each rule in `State.rules` on purpose. The routes never do, so nothing else
 // would notice if a rule were weakened or removed.
 
-fn saved(edit state: State, owner: Str, extends: List<Name> = []) -> Saved {
-  state.revise(owner, Definition { extends })
-}
-
 fn put_definition(edit state: State, name: Name, owner: Str, extends: List<Name> = []) {
-  row = saved(edit state, owner, extends)
+  row = state.revise(owner, Definition { extends }, state.definitions.get(name))
   state.definitions.put(name, row)
 }
 
 fn put_contract(edit state: State, dataset: Name, owner: Str, extends: List<Name> = []) {
-  row = saved(edit state, owner, extends)
+  row = state.revise(owner, Definition { extends }, state.contracts.get(dataset))
   state.contracts.put(dataset, row)
 }
 
@@ -124,6 +120,24 @@ test "each edit has a higher revision than all before it" {
   expect rule == refusal("ann", state => state.contracts.remove("orders"))
 }
 
+test "a text's revision rises just when it changes" {
+  is_contract = each(false, true)
+  is_changed = each(false, true)
+  expect "a text's revision rises just when it changes" == refusal("ann", state => {
+    row = state.revise(
+      "ann",
+      if is_changed { Definition { min_rows: some(1) } } else { Definition {} },
+    )
+    edit rows = if is_contract { state.contracts } else { state.definitions }
+    _ = rows.update(if is_contract { "orders" } else { "id" }, was => {
+      was = Saved {
+        ..row,
+        text_revision: if is_changed { was.text_revision } else { row.revision },
+      }
+    })
+  })
+}
+
 // Each letter is a column. None is no row, or no earlier text.
 data Texts { now: Text? = none, earlier: Text? = none }
 
@@ -134,7 +148,8 @@ fn with_columns(letters: Str) -> Definition {
 }
 
 fn set_texts(edit state: State, is_contract: Bool, texts: Texts) {
-  row = texts.now.map(letters => state.revise("ann", with_columns(letters)))
+  previous = if is_contract { state.contracts.get("it") } else { state.definitions.get("it") }
+  row = texts.now.map(letters => state.revise("ann", with_columns(letters), previous))
   state.note_deletion()
   edit rows = if is_contract { state.contracts } else { state.definitions }
   if row is some(saved) { rows.put("it", saved) } else { rows.remove("it") }

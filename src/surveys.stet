@@ -22,14 +22,14 @@ const max_datasets_in_a_change = 10
 const max_bytes_in_a_change = 4 << 20
 const max_steps_in_a_change = 100_000_000
 
-// A dataset's latest version, and the `owner` and `revision` of its own contract.
-data Latest { owner: Text, revision: Int, version: Name, posted: Version }
+// A dataset's latest version, and the `owner` and `text_revision` of its own contract.
+data Latest { owner: Text, text_revision: Int, version: Name, posted: Version }
 
 data Finding { latest: Latest, difference: Difference? }
 
-// `findings` has the reached datasets that have a version. `inherited` has the revision of each
-// definition that those inherit, with the edit or without it. A finding stays true for as long as
-// these revisions and its own `latest` stay the same.
+// `findings` has the reached datasets that have a version. `inherited` has the `text_revision` of
+// each definition that those inherit, with the edit or without it. A finding stays true for as long
+// as these revisions and its own `latest` stay the same.
 pub type Survey {
   pub readonly proposed: Edit,
   reached: Size = 0,
@@ -219,7 +219,7 @@ pub fn Survey.breaks_any(self) -> Bool {
 fn Survey.has_its_definitions_in(self, state: State) -> Bool {
   claim result == are_revisions_in(@inherited, state)
 
-  @inherited.all((name, revision) => state.revision_of(name) == revision)
+  @inherited.all((name, revision) => state.text_revision_of(name) == revision)
 }
 
 fn Survey.note_revisions(edit self, ancestors: [Name], state: State) {
@@ -234,7 +234,7 @@ fn Survey.note_revisions(edit self, ancestors: [Name], state: State) {
   for name in ancestors {
     invariant if are_revisions_in(fewer, state) { are_revisions_in(@inherited, state) }
 
-    @inherited[name] = state.revision_of(name) else panic("an ancestor exists")
+    @inherited[name] = state.text_revision_of(name) else panic("an ancestor exists")
   }
 
   prove every dataset, finding in @findings {
@@ -275,7 +275,7 @@ fn latest_of(dataset: Name, state: State) -> Latest? {
   version = try state.latest_version(dataset)
   own = own_of(dataset, state)
   posted = state.versions.get((dataset, version)) else panic("the latest version exists")
-  Latest { owner: own.owner, revision: own.revision, version, posted }
+  Latest { owner: own.owner, text_revision: own.text_revision, version, posted }
 }
 
 pub fn Survey.preview(self, accounts: Members) -> Preview {

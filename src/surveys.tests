@@ -141,6 +141,7 @@ test "a change judges only a few small versions" {
   expect is_close_after(state => take_step(edit state, :save(:define(:c, Body {}))))
   expect not is_close_after(state => take_step(edit state, :save(:define(:b, Body {
     extends: [:a],
+    min_rows: 1,
   }))))
 
   expect is_close_after(state => post(edit state, "orders", 1, size: 3 << 20))

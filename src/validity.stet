@@ -72,13 +72,15 @@ spec fn may_precede(earlier: Earlier?, row: Saved?) -> Bool {
 spec fn State.is_numbered(self) -> Bool {
   (every name: Name {
     if @definitions.row(name) is some(saved) {
-      saved.revision <= @last_revision() and every other: Name {
+      saved.text_revision <= saved.revision <= @last_revision() and every other: Name {
         other == name or @definitions.row(other)?.revision != saved.revision
       }
     }
   })
     and (every dataset: Name {
-      if @contracts.row(dataset) is some(saved) { saved.revision <= @last_revision() }
+      if @contracts.row(dataset) is some(saved) {
+        saved.text_revision <= saved.revision <= @last_revision()
+      }
     })
     and every key: (Name, Name) {
       if @versions.row(key) is some(version) { version.posting <= @last_posting() }
@@ -86,7 +88,7 @@ spec fn State.is_numbered(self) -> Bool {
 }
 
 // Whether each row is either just as it was in `earlier`, or has a number that shows that it's
-// newer.
+// newer, and the same goes for its text.
 pub spec fn State.follows(self, earlier: State) -> Bool {
   (last, new_last) = (earlier.last_revision(), @last_revision())
   last <= new_last
@@ -104,7 +106,24 @@ pub spec fn State.follows(self, earlier: State) -> Bool {
 }
 
 spec fn is_kept_or_revised(was: Saved?, now: Saved?, last: Int, new_last: Int) -> Bool {
-  identical(was, now) or (last < new_last and if now is some(saved) { last < saved.revision })
+  identical(was, now)
+    or (last < new_last
+      and if now is some(saved) {
+        last < saved.revision and (last < saved.text_revision or has_same_text(was, now))
+      })
+}
+
+spec fn has_same_text(was: Saved?, now: Saved?) -> Bool {
+  was?.text_revision == now?.text_revision and identical(was?.definition, now?.definition)
+}
+
+// Whether every text is as it was in `earlier`, so that no verdict differs, and no check in
+// progress has to begin again.
+pub spec fn State.has_the_texts_of(self, earlier: State) -> Bool {
+  every name: Name {
+    has_same_text(earlier.definitions.row(name), @definitions.row(name))
+      and has_same_text(earlier.contracts.row(name), @contracts.row(name))
+  }
 }
 
 // So a State follows every earlier one, however many changes lie between them.

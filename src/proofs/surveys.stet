@@ -59,7 +59,7 @@ spec fn is_difference(
 spec fn Latest.is_of(self, dataset: Name, state: State) -> Bool {
   state.contracts.row(dataset) is some(own)
     and own.owner == @owner
-    and own.revision == @revision
+    and own.text_revision == @text_revision
     and state.latest_version(dataset) == @version
     and state.versions.row((dataset, @version)) == @posted
 }
@@ -82,7 +82,7 @@ spec fn Finding.is_true_of(
 }
 
 spec fn are_revisions_in(inherited: Map<Name, Int>, state: State) -> Bool {
-  every name, revision in inherited { state.definitions.row(name)?.revision == revision }
+  every name, revision in inherited { state.definitions.row(name)?.text_revision == revision }
 }
 
 spec fn Survey.is_sound_in(self, state: State) -> Bool {
@@ -150,10 +150,13 @@ proof fn a_finding_stays_true(
   claim finding.is_true_of(dataset, later, proposed, among)
 
   prove every name, _ in among {
-    identical(earlier.definitions.row(name), later.definitions.row(name))
+    identical(earlier.definitions.row(name)?.definition, later.definitions.row(name)?.definition)
   }
 
-  prove identical(earlier.contracts.row(dataset), later.contracts.row(dataset))
+  prove identical(
+    earlier.contracts.row(dataset)?.definition,
+    later.contracts.row(dataset)?.definition,
+  )
   prove every resolved: Contract {
     every with_edit: Edit? {
       if resolves_to(resolved, dataset, earlier, with_edit, among) {
