@@ -93,6 +93,17 @@ test "a verdict is worked out once, until something that it inherits is edited" 
   })
 }
 
+test "a save that changes nothing raises the resolution, and costs no new check" with scenarios {
+  path = each("/definitions/base", "/definitions/middle", "/datasets/orders/contract")
+  with_server(() => {
+    ann = owner_of_orders()
+    first = checked_at(ann)
+    expect ann.put(path, ann.get(path).json_at("definition")).status() == 200
+    expect ann.get(v1_verdict).int_at("resolution") == ann.get(path).int_at("revision")
+    expect checked_at(ann) == first
+  })
+}
+
 test "a version that's deleted and posted again is judged by its new profile" with scenarios {
   with_server(() => {
     ann = owner_of_orders()
