@@ -37,7 +37,7 @@ None.
 - An unknown or repeated field gets 400, so a misspelled rule isn't ignored.
 - A parent has to exist before it's extended, or the save gets 409.
 - A `min_rows` above `max_rows` is accepted, since an ancestor's edit can cause that too. Every version then fails.
-- Every undo and every save gets a new `revision`, even a save that changes nothing. Old versions are judged by today's contract, and earlier verdicts aren't kept.
+- Every undo and every save gets a new `revision`, even a save that changes nothing. That one raises `resolution` too, and leaves `checked_at` as it was. Old versions are judged by today's contract, and earlier verdicts aren't kept.
 - If a contract is changed during a check, the check begins again. After five tries, the caller gets 503.
 - An `inherits` that's empty, or that couldn't be a name, gets 404 like any other unknown definition.
 - A preview doesn't look at quotas. A safe save that's over one gets that refusal, and not `would_break`.

@@ -1,6 +1,6 @@
 # Contract Verdict Service
 
-An HTTP service that says whether a version of a dataset meets its contract. Teams write contracts that extend shared definitions, pipelines post a profile of each version and ask for its verdict, and consumers watch a live page. Verdicts are cached until the contract, or anything that it inherits, is edited.
+An HTTP service that says whether a version of a dataset meets its contract. Teams write contracts that extend shared definitions, pipelines post a profile of each version and ask for its verdict, and consumers watch a live page. Verdicts are cached until the contract, or anything that it inherits, is changed.
 
 ## Running it
 
@@ -171,7 +171,7 @@ The proofs also trust the server library: its sign-in, that its cache returns wh
 
 **No stale verdict**
 - Two requests share a cached verdict only if they have the same resolved contract and the same profile, whatever was changed between them.
-- A verdict is looked up under its own key, and worked out from that contract and that profile. That it's then cached and sent on unaltered is only tested.
+- A verdict is looked up under its own key, and worked out from that contract and that profile. That it's then cached, and sent on with nothing altered but its `resolution`, is only tested.
 - No route returns a verdict, cached or new, without a last look at its contract. That look passes exactly when neither the contract nor anything that it inherits has been changed or deleted since the check began. An edit can still be saved while the reply is on its way.
 - A preview uses no cache and has no last look, since it describes one moment of its request.
 

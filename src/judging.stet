@@ -89,14 +89,14 @@ fn subject(state: Frozen<State>, dataset: Name, version: Name) -> Subject {
   }
 }
 
-// A revision names one content for good, so this list stands for the fully resolved contract, and
-// a hit needn't merge the layers. An edit to any of them leads to another key, so no entry ever has
-// to be removed.
+// A text revision names one text for good, so this list stands for the fully resolved contract, and
+// a hit needn't merge the layers. A change to any of them leads to another key, so no entry ever
+// has to be removed.
 data Key is Json {
   dataset: Text,
   version: Text,
   posting: Int,
-  revisions: List<Int>,
+  text_revisions: List<Int>,
   length: Length,
 }
 
@@ -105,7 +105,7 @@ fn Subject.key(self, length: Length) -> Key {
     dataset: @dataset,
     version: @version,
     posting: @posted.posting,
-    revisions: @layers.revisions(),
+    text_revisions: @layers.text_revisions(),
     length,
   }
 }
@@ -122,9 +122,19 @@ pub proof fn one_key_has_one_verdict(
   require a.key(lengths.0) == b.key(lengths.1)
 
   claim lengths.0 == lengths.1
-  claim identical(a.layers.rows, b.layers.rows) and a.layers.resolved() == b.layers.resolved()
+  claim identical(a.layers.definitions(), b.layers.definitions())
+  claim if a.layers.resolved() returns first and b.layers.resolved() returns second {
+    identical(first, second)
+  }
+
   claim identical(a.stored_profile(), b.stored_profile()) and a.stored_profile() is not none
-  claim a.judge(profile, now) == b.judge(profile, now)
+  claim if a.judge(profile, now) returns kept and b.judge(profile, now) returns fresh {
+    fresh == Verdict { ..kept, resolution: fresh.resolution }
+  }
+
+  prove identical(a.layers.ancestors, b.layers.ancestors)
+  prove identical(a.layers.definitions(), b.layers.definitions())
+  prove identical(a.layers.parents(), b.layers.parents())
 }
 
 spec fn Subject.stored_profile(self) -> Profile? { @found_in.profiles.row(@posted.profile_id) }
@@ -229,7 +239,11 @@ fn Subject.is_current(self, latest: State) -> Bool {
 fn Subject.cached_verdict(self, request: Request, length: Length) -> Excerpt {
   claim before cached.any_answer<Key, Excerpt>(_, _, key, _) { key == @key(length) }
   claim if succeeds {
-    last cached.any_answer<Key, Excerpt> returned kept and kept == result
+    last cached.any_answer<Key, Excerpt> returned kept
+      and result == Excerpt {
+        ..kept,
+        verdict: Verdict { ..kept.verdict, resolution: @layers.last_revision() },
+      }
   }
 
   claim before Subject.judge(judged, profile, _) {
@@ -239,16 +253,21 @@ fn Subject.cached_verdict(self, request: Request, length: Length) -> Excerpt {
   claim before Verdict.excerpt(_, cut_to) { cut_to == length }
 
   // A proof doesn't know that `read` passes on the State that it's given, so this names it again.
-  cached.any_answer("verdicts", cache_lifetime, @key(length), () => {
+  var excerpt = cached.any_answer("verdicts", cache_lifetime, @key(length), () => {
     now = Clock.now()
     saved_state.read(request, @found_in, _ => {
       @judge(@found_in.profile(@posted.profile_id), now).excerpt(length)
     })
   })
+
+  // A save that changes nothing raises this, and leaves the key as it was.
+  excerpt.verdict.resolution = @layers.last_revision()
+  excerpt
 }
 
 fn Subject.judge(self, profile: Profile, now: Moment) -> Verdict {
   claim result.violations == violations.find(@layers.resolved(), profile)
+  claim result.resolution == @layers.last_revision()
   claim result.passed == violations.is_safe_to_use(@layers.resolved(), profile)
 
   found = violations.find(@layers.resolved(), profile)
@@ -257,7 +276,7 @@ fn Subject.judge(self, profile: Profile, now: Moment) -> Verdict {
     version: @version,
     passed: found.is_empty(),
     violations: found,
-    resolution: @layers.revisions().max() else panic("a contract is its own last layer"),
+    resolution: @layers.last_revision(),
     posted_at: @posted.posted_at,
     checked_at: now,
   }

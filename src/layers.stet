@@ -74,7 +74,11 @@ pub fn Layers.definitions(self) -> List<Frozen<Definition>> {
   @rows.map(row => row.definition)
 }
 
-pub fn Layers.revisions(self) -> List<Int> { @rows.map(row => row.revision) }
+pub fn Layers.text_revisions(self) -> List<Int> { @rows.map(row => row.text_revision) }
+
+pub fn Layers.last_revision(self) -> Int {
+  @rows.map(row => row.revision).max() else panic("a contract is its own last layer")
+}
 
 pub fn Layers.have_their_texts_in(self, state: State, dataset: Name) -> Bool {
   for at, name in @ancestors {
@@ -96,14 +100,24 @@ pub fn Layers.parents(self) -> Parents {
   claim @are_linked_by(result)
   claim precedence.is_lineage(result)
 
+  link(@ancestors, @definitions())
+}
+
+// It's apart from Layers, so that a proof can see that no revision matters to it.
+fn link(ancestors: [Name], definitions: [Frozen<Definition>]) -> Parents {
+  claim result.size == definitions.size and every at, layer in definitions {
+    result[at].size == layer.extends.size
+      and every n, name in layer.extends { ancestors.get(result[at][n]) == name }
+  }
+
   var positions = Map<Name, Int>()
-  for at, name in @ancestors {
-    invariant every known, position in positions { @ancestors.get(position) == known }
+  for at, name in ancestors {
+    invariant every known, position in positions { ancestors.get(position) == known }
 
     positions[name] = at
   }
 
-  @rows.map(row => row.definition.extends.map(parent => positions[parent]))
+  definitions.map(layer => layer.extends.map(parent => positions[parent]))
 }
 
 pub fn Layers.resolved(self) -> Contract {
@@ -132,7 +146,14 @@ pub fn Inheritance.new<E>(extends: [Name], state: State, spend: Spend<E>) -> Inh
     }
   }
 
-  bare = Saved { owner: "", revision: 0, size: 0, definition: Frozen.of(Definition { extends }) }
+  bare = Saved {
+    owner: "",
+    revision: 0,
+    text_revision: 0,
+    size: 0,
+    definition: Frozen.of(Definition { extends }),
+  }
+
   layers = of(bare, state)
   (definitions, parents) = (layers.definitions(), layers.parents())
   resolved = contract.resolve(definitions, parents, spend)

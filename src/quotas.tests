@@ -11,7 +11,7 @@ fn fits(make_edit: fn(edit State)) -> Bool {
 fn fill(edit rows: SavedTable, owner: Str, count: Int, size: Size) {
   definition = Frozen.of(Definition {})
   for i in 0..count {
-    rows.put(Name("{owner}{i}"), Saved { owner, revision: i, size, definition })
+    rows.put(Name("{owner}{i}"), Saved { owner, revision: i, text_revision: i, size, definition })
   }
 }
 

@@ -12,36 +12,38 @@ import ./profile { Profile }
 import ./quotas
 
 // A shared definition or a contract, as it was last saved. `owner` is a member's id. Each save
-// has a `revision` that no other has had. `text_revision` is that of the last save that changed the
-// text, and is 0 if that was before they were recorded. `size` counts toward the owner's quota.
+// has a `revision` that no other has had, and `text_revision` is that of the last save that changed
+// the text. `size` counts toward the owner's quota.
 pub data Saved {
   owner: Text,
   revision: Int,
+  text_revision: Int,
   size: Size,
   definition: Frozen<Definition>,
-  text_revision: Int = 0,
 }
 
-// A Saved as it's on the disk.
+// A Saved as it's on the disk, where an older one has no `text_revision`.
 data SavedRecord {
   owner: Text,
   revision: Int,
+  text_revision: Int? = none,
   size: Size,
   definition: Frozen<Definition>,
-  text_revision: Int = 0,
 }
 
 pub Saved is StandIn {
   fn stand_in(self) -> SavedRecord {
-    Saved { owner, revision, size, definition, text_revision } = self
-    SavedRecord { owner, revision, size, definition, text_revision }
+    Saved { owner, revision, text_revision, size, definition } = self
+    SavedRecord { owner, revision, text_revision, size, definition }
   }
 
-  // A list or a map that has just been read has up to twice the room that it needs, and a copy has
-  // none to spare. Without this copy, the rows could take more memory after a restart than before.
   fn from_stand_in(take record: SavedRecord) -> Saved? {
-    SavedRecord { owner, revision, size, definition, text_revision } = record
-    Saved { owner, revision, size, definition: Frozen.of(copy definition.value), text_revision }
+    SavedRecord { owner, revision, text_revision, size, definition } = record
+
+    // A list or a map that has just been read has up to twice the room that it needs, and a copy
+    // has none to spare. Without this, the rows could take more memory after a restart than before.
+    compact = Frozen.of(copy definition.value)
+    Saved { owner, revision, text_revision: text_revision else revision, size, definition: compact }
   }
 }
 
@@ -140,7 +142,7 @@ pub fn State.revise(
   }
 
   size = json.encode(definition).size
-  Saved { owner, revision, size, definition: Frozen.of(definition), text_revision: revision }
+  Saved { owner, revision, text_revision: revision, size, definition: Frozen.of(definition) }
 }
 
 pub fn State.contract(self, dataset: Name) -> Saved {
@@ -298,7 +300,7 @@ pub State is saved_state.Stored {
     kept_revised = tx.keeps_rule("each edit has a higher revision than all before it", revised)
     proved require kept_revised
 
-    // A check in progress begins again for a new `text_revision`, and for no other save.
+    // A check begins again, and a cached verdict is passed over, just for a new `text_revision`.
     marked = definitions.all_changes(before.definitions, (_, was, now) => is_marked(was, now))
       and contracts.all_changes(before.contracts, (_, was, now) => is_marked(was, now))
     kept_marked = tx.keeps_rule("a text's revision rises just when it changes", marked)
