@@ -186,11 +186,7 @@ pub fn State.owners_of(self, names: [Name]) -> Map<Name, Text> {
   }
 
   var owners = Map<Name, Text>()
-  for at, name in names {
-    invariant every done: Name {
-      owners.get(done) == if names[..at].has(done) { @definitions.row(done)?.owner } else { none }
-    }
-
+  for name in names {
     if @definitions.get(name) is some(saved) { owners[name] = saved.owner }
   }
 

@@ -56,6 +56,9 @@ type Extends = (List<Name>, List<Name>)
 // Returns the survey of `state`, for which it judges only what this one doesn't know. Fails with
 // `lineage.Broken`.
 pub fn Survey.taken_in(self, state: State) -> Survey {
+  claim if succeeds { identical(result.proposed, @proposed) }
+  claim if succeeds and @may_be_reused_in(state) { result.describes(state) }
+
   @taken_within(state, reached_by(@proposed, state), _ => {})
 }
 

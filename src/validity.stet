@@ -68,12 +68,14 @@ spec fn may_precede(earlier: Earlier?, row: Saved?) -> Bool {
   }
 }
 
-// No row is ahead of its counter, and no two definitions have the same `text_revision`.
+// No row is ahead of its counter, and no two definitions share either kind of revision.
 spec fn State.is_numbered(self) -> Bool {
   (every name: Name {
     if @definitions.row(name) is some(saved) {
       saved.text_revision <= saved.revision <= @last_revision() and every other: Name {
-        other == name or @definitions.row(other)?.text_revision != saved.text_revision
+        other == name
+          or (@definitions.row(other)?.revision != saved.revision
+            and @definitions.row(other)?.text_revision != saved.text_revision)
       }
     }
   })
