@@ -15,7 +15,7 @@ Set `STET_MEMORY` to the memory that it may use, as in `STET_MEMORY=1G`. It star
 |-|-|
 | Account that fills its quotas of definitions and contracts with ordinary typed columns | 300 MB, so 1 GB holds three |
 | Account that fills them with the shortest columns, which take the most | 1 GB |
-| 100,000 versions | 100 MB, or 300 MB with the longest names |
+| 100,000 versions | 50 MB, or 300 MB with the longest names |
 | 20,000 keys, which is an account's quota | 40 MB |
 
 Once two thirds of the memory is in use, a save or an undo that adds a text or makes one longer gets 507. The rest is for profiles, verdicts and logins. At three quarters, postings and keys get 507 too, and a read that needs more than a hundredth of the memory can get 503 or 507. Deleting makes room. A folder that an earlier build filled still opens in the memory that it had, but takes no more text until it has more, or some is deleted. Going back to an earlier build takes a backup.
