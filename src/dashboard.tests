@@ -35,6 +35,20 @@ test "the page has the latest verdict of each dataset in its address" {
   })
 }
 
+test "a page watches up to 100 datasets, and offers another only while it has room" {
+  with_server(() => {
+    ann = sign_up("ann")
+    watched = List.filled_by(101, i => "dataset=d{i}")
+    for (count, has_room) in [(99, true), (100, false)] {
+      shown = ann.get("/?{watched[..count].join("&")}").body
+      expect shown.count("<section>") == count
+      expect shown.contains("<button>Watch</button>") == has_room
+    }
+
+    expect ann.get("/?{watched.join("&")}").status() == 400
+  })
+}
+
 test "a visitor who hasn't logged in gets only the form for that" {
   with_server(() => {
     _ = publisher()

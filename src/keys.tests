@@ -87,6 +87,19 @@ test "an old session needs the password to make a key" {
   })
 }
 
+test "a dataset may have 100 keys" {
+  with_server(() => {
+    (ann, path) = (owner_of("ann", ["orders"]), "/datasets/orders/keys")
+    for _ in 0..100 { expect make_key(ann, "orders") == 201 }
+    refused = ann.post(path, `{"label":"new"}`)
+    expect refused.status() == 409 and refused.text_at("error") == "too_many_keys"
+    expect key_count(ann, "orders") == 100
+
+    expect ann.delete("{path}/{ann.get(path).text_at("keys.0.id")}").status() == 204
+    expect make_key(ann, "orders") == 201
+  })
+}
+
 // Gives a dataset keys as a build that didn't count them did.
 fn add_old_keys(caller: SignedIn<Text>, dataset: Name, count: Int) -> Response {
   tokens = List.filled_by(count, _ => auth.new_prefixed_token("key_"))

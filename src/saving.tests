@@ -14,7 +14,7 @@ import ./state { Earlier, Version }
 import ./verdicts
 import ./versions
 import ./currencies { add_crowd, outline, passes, post, two_teams, with_hrk, without_hrk }
-import ./scenes { with_server }
+import ./scenes { profile_of, sign_up, with_server }
 
 with scenarios
 
@@ -63,6 +63,23 @@ test "a contract can be saved safely too, and an unused name breaks nothing" {
     expect sales.put("/datasets/dirty/contract?safe=true", body).status() == 200
     expect sales.put("/datasets/fresh/contract?safe=true", body).status() == 201
     expect sales.put("/definitions/fresh?safe=true", body).status() == 201
+  })
+}
+
+test "a safe save doesn't guard a version that becomes the latest by a deletion" {
+  with_server(() => {
+    ann = sign_up("ann")
+    expect ann.put("/datasets/o/contract", `{}`).status() == 201
+    for (version, rows) in [("v1", 0), ("v2", 5)] {
+      expect ann.put("/datasets/o/versions/{version}", profile_of(rows)).status() == 201
+    }
+
+    expect ann.put("/datasets/o/contract?safe=true", `{"min_rows":1}`).status() == 200
+    expect ann.delete("/datasets/o/versions/v2").status() == 204
+    verdict = ann.get("/datasets/o/verdict")
+    expect verdict.text_at("version") == "v1" and verdict.json_at("passed") == "false"
+    expect verdict.int_at("violations.size") == 1
+    expect verdict.text_at("violations.0.rule") == "min_rows"
   })
 }
 

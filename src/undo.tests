@@ -146,6 +146,35 @@ test "only its owner may undo, whether or not there's anything to" {
   })
 }
 
+test "a bad query is refused before a stranger or an unknown name is" {
+  with_server(() => {
+    (ann, bo) = (sign_up("ann"), sign_up("bo"))
+    expect ann.put("/definitions/a", `{}`).status() == 201
+    for refused in [
+      bo.put("/definitions/a?saef=true", `{}`),
+      bo.post("/definitions/a/undo?saef=true", ""),
+      bo.post("/definitions/nope/undo?saef=true", ""),
+      bo.post("/datasets/nope/contract/undo?saef=true", ""),
+    ] {
+      expect refused.status() == 400 and refused.text_at("error") == "bad_request"
+    }
+  })
+}
+
+test "an undo or a deletion of an unknown name says which kind is missing" {
+  (path, whole, code) = each(
+    ("/definitions/nope", "/definitions/nope", "not_found"),
+    ("/datasets/nope/contract", "/datasets/nope", "no_dataset"),
+  )
+
+  with_server(() => {
+    ann = sign_up("ann")
+    for refused in [ann.post("{path}/undo", ""), ann.delete(whole)] {
+      expect refused.status() == 404 and refused.text_at("error") == code
+    }
+  })
+}
+
 test "a safe undo that would break a dataset is refused, and can then be forced" {
   path = each(currency, orders)
   with_server(() => {
@@ -293,5 +322,42 @@ test "an undo inherits a parent that its old owner, or whoever is undoing, has s
     expect saver.put(cur, only_eur.replace("EUR", "GBP")).status() == 201
     expect undo(sales, path) == "200"
     expect sales.get("{orders}/resolved").json_at("contract.columns.currency.allowed") == `["GBP"]`
+  })
+}
+
+test "an undo names a stranger's parent before a missing one or a cycle" {
+  with_server(() => {
+    (ann, bo, child) = (sign_up("ann"), sign_up("bo"), "/definitions/child")
+    parents = ["gone", "taken"]
+    for name in parents { expect ann.put("/definitions/{name}", `{}`).status() == 201 }
+    expect ann.put(child, extending(parents)).status() == 201
+    save(ann, child, `{}`)
+    for name in parents { expect ann.delete("/definitions/{name}").status() == 204 }
+    missing = ann.post("{child}/undo", "")
+    expect missing.status() == 409 and missing.text_at("error") == "unknown_definition"
+    expect missing.text_at("message") == "no definition is named gone"
+
+    expect bo.put("/definitions/taken", extending(["child"])).status() == 201
+    for query in ["", "?safe=true"] {
+      taken = ann.post("{child}/undo{query}", "")
+      expect taken.status() == 409 and taken.text_at("error") == "unknown_definition"
+      expect taken.text_at("message")
+        == "the definition taken was deleted, and another account has taken its name"
+      not_his = bo.post("{child}/undo{query}", "")
+      expect not_his.status() == 403 and not_his.text_at("error") == "not_owner"
+    }
+  })
+}
+
+test "saving the same text doesn't let an undo inherit from a stranger, though a save may" {
+  with_server(() => {
+    (ann, bo, cy) = (sign_up("ann"), sign_up("bo"), sign_up("cy"))
+    (parent, path) = ("/definitions/p", "/datasets/d/contract")
+    expect bo.put(parent, `{}`).status() == 201 and ann.put(path, extending(["p"])).status() == 201
+    save(ann, path, `{}`)
+    expect bo.delete(parent).status() == 204 and cy.put(parent, `{}`).status() == 201
+    save(ann, path, `{}`)
+    expect undo(ann, path) == "409 unknown_definition"
+    save(ann, path, extending(["p"]))
   })
 }
