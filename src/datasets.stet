@@ -5,7 +5,7 @@ import server/http { Request, Response, SignedIn }
 import server/verbs { Verbs }
 import ./access
 import ./contract { Contract, Definition, Name }
-import ./edits { Edit }
+import ./edits { Edit, Target }
 import ./heirs
 import ./keys
 import ./layers
@@ -71,9 +71,7 @@ fn delete(caller: SignedIn<Text>, request: Request, dataset: Name) -> Response {
       fail error.conflict("delete its versions first", code: "in_use")
     }
 
-    state.contracts.remove(dataset)
-    state.earlier_contracts.remove(dataset)
-    state.note_deletion()
+    Target.contract(dataset).delete(edit state)
     keys.revoke_all(edit state, edit tx, dataset)  // Someone else may take this name next.
     http.empty(204)
   })

@@ -4,7 +4,7 @@ import server/http { Request, Response, SignedIn }
 import server/verbs { Verbs }
 import ./access
 import ./contract { Definition, Name }
-import ./edits { Edit }
+import ./edits { Edit, Target }
 import ./heirs
 import ./quotas
 import ./replies { Filter, Listing, Paging, SavedView }
@@ -32,7 +32,7 @@ fn list(_: SignedIn<Text>, request: Request, paging: Paging, filter: Filter) -> 
 }
 
 fn show(_: SignedIn<Text>, name: Name) -> SavedView {
-  replies.view(name, error.found(database.state().definitions.get(name)))
+  replies.view(name, database.state().definition(name))
 }
 
 fn put(caller: SignedIn<Text>, request: Request, name: Name, definition: Definition) -> Response {
@@ -45,11 +45,9 @@ fn undo(caller: SignedIn<Text>, request: Request, name: Name) -> Response {
 
 fn delete(caller: SignedIn<Text>, request: Request, name: Name) -> Response {
   database.write(request, caller, (state, tx) => {
-    access.require_owner(tx.user_id, error.found(state.definitions.get(name)))
+    access.require_owner(tx.user_id, state.definition(name))
     if state.is_extended(name) { fail error.conflict("something extends it", code: "in_use") }
-    state.definitions.remove(name)
-    state.earlier_definitions.remove(name)
-    state.note_deletion()
+    Target.definition(name).delete(edit state)
     http.empty(204)
   })
 }

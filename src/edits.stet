@@ -7,6 +7,27 @@ import ./state { Earlier, Saved, State }
 pub type Target = definition(Name) | contract(Name)
 pub data Edit { target: Target, definition: Definition }
 
+pub fn Target.name(self) -> Name {
+  match self {
+    :definition(name) | :contract(name) => name
+  }
+}
+
+pub fn Target.row_in(self, state: State) -> Saved? {
+  match self {
+    :definition(name) => state.definitions.get(name)
+    :contract(dataset) => state.contracts.get(dataset)
+  }
+}
+
+// Fails with 404 if it has no row.
+pub fn Target.existing_row_in(self, state: State) -> Saved {
+  match self {
+    :definition(name) => state.definition(name)
+    :contract(dataset) => state.contract(dataset)
+  }
+}
+
 // What it said before its last change, unless that has been undone.
 pub spec fn Target.earlier_in(self, state: State) -> Earlier? {
   match self {
@@ -42,26 +63,22 @@ pub fn Target.forget_earlier_text(self, edit state: State) {
   }
 }
 
-pub fn Edit.name(self) -> Name {
-  match @target {
-    :definition(name) | :contract(name) => name
+pub fn Target.delete(self, edit state: State) {
+  match self {
+    :definition(name) => state.definitions.remove(name)
+    :contract(dataset) => state.contracts.remove(dataset)
   }
+
+  @forget_earlier_text(edit state)
+  state.note_deletion()
 }
 
 pub fn Edit.is_same_as(self, other: Edit) -> Bool {
   @target == other.target and @definition.has_the_text_of(other.definition)
 }
 
-// The row that it would replace.
-pub fn Edit.previous_in(self, state: State) -> Saved? {
-  match @target {
-    :definition(name) => state.definitions.get(name)
-    :contract(dataset) => state.contracts.get(dataset)
-  }
-}
-
 pub fn Edit.changes_nothing_in(self, state: State) -> Bool {
-  @previous_in(state) is some(was) and @definition.has_the_text_of(was.definition)
+  @target.row_in(state) is some(was) and @definition.has_the_text_of(was.definition)
 }
 
 pub spec fn Edit.definition_after(self, state: State, name: Name) -> Frozen<Definition>? {
@@ -98,8 +115,8 @@ pub spec fn Edit.turns(self, state: State, edited: State) -> Bool {
 // Whether `edited` has this edit in a row of `owner`'s, with the next revision and sound parents.
 pub spec fn Edit.is_made_by(self, owner: Str, state: State, edited: State) -> Bool {
   @turns(state, edited)
-    and (@previous_in(state)?.owner else owner) == owner
-    and @previous_in(edited) is some(row)
+    and (@target.row_in(state)?.owner else owner) == owner
+    and @target.row_in(edited) is some(row)
     and row.owner == owner
     and row.revision == state.last_revision() + 1
     and (if @changes_nothing_in(state) {
@@ -128,7 +145,7 @@ pub spec fn Edit.leaves_one_step_back(self, is_undo: Bool, state: State, edited:
   own = @target.earlier_in(edited)
   is_own_right = if is_undo {
     own is none
-  } else if @previous_in(state) is some(was) and not @definition.has_the_text_of(was.definition) {
+  } else if @target.row_in(state) is some(was) and not @definition.has_the_text_of(was.definition) {
     own is some(kept) and is_kept_from(kept, was, state)
   } else {
     identical(own, @target.earlier_in(state))
@@ -152,7 +169,7 @@ pub fn Edit.applied_to(self, state: State, owner: Str) -> State {
   claim if succeeds { @turns(state, result) }
 
   var edited = copy state
-  saved = edited.revise(owner, @definition, @previous_in(state))
+  saved = edited.revise(owner, @definition, @target.row_in(state))
   match @target {
     :definition(name) => {
       edited.definitions.put(name, saved)

@@ -68,7 +68,7 @@ fn Layer.target(self) -> Target {
 }
 
 fn save(edit state: State, target: Target, text: fn(Definition) -> Definition) {
-  row = Edit { target, definition: Definition {} }.previous_in(state) else panic("it exists")
+  row = target.row_in(state) else panic("it exists")
   state = Edit { target, definition: text(row.definition) }.applied_to(state, "ann") catch _ {
     panic("its parents exist")
   }

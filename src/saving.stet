@@ -69,11 +69,7 @@ fn Action.edit_in(self, state: State, user_id: Str) -> Edit {
 }
 
 fn undo_of(target: Target, state: State, user_id: Str) -> Edit {
-  access.require_owner(user_id, match target {
-    :definition(name) => error.found(state.definitions.get(name))
-    :contract(dataset) => state.contract(dataset)
-  })
-
+  access.require_owner(user_id, target.existing_row_in(state))
   target.undo_in(state, user_id)
     else fail error.conflict("it has no change to undo", code: "nothing_to_undo")
 }
@@ -101,25 +97,25 @@ fn apply(
       and proposed.leaves_one_step_back(is_undo, old state, state)
   }
 
-  previous = proposed.previous_in(state)
+  previous = proposed.target.row_in(state)
   access.require_owner_or_free(tx.user_id, previous)
   edited = proposed.applied_to(state, tx.user_id) catch broken { return replies.refusal(broken) }
-  if not may_grow and (proposed.previous_in(edited)?.size else 0) > (previous?.size else 0) {
+  if not may_grow and (proposed.target.row_in(edited)?.size else 0) > (previous?.size else 0) {
     fail error.with_client_message(
       error.new(507, "texts have used their share of the memory", code: "memory"),
       "there's no room to save it",
     )
   }
 
+  is_change = not proposed.changes_nothing_in(state)
   state = edited
   if is_undo {
     proposed.target.forget_earlier_text(edit state)
-  } else if previous is some(replaced)
-      and not proposed.definition.has_the_text_of(replaced.definition) {
+  } else if is_change and previous is some(replaced) {
     proposed.target.keep_earlier_text(edit state, replaced)
   }
 
-  replies.receipt(proposed.name(), is_new: previous is none)
+  replies.receipt(proposed.target.name(), is_new: previous is none)
 }
 
 // A survey is too slow for a change, so it's taken outside one, and the change brings it up to

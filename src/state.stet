@@ -145,6 +145,8 @@ pub fn State.revise(
   Saved { owner, revision, text_revision: revision, size, definition: Frozen.of(definition) }
 }
 
+pub fn State.definition(self, name: Name) -> Saved { error.found(@definitions.get(name)) }
+
 pub fn State.contract(self, dataset: Name) -> Saved {
   @contracts.get(dataset)
     else fail error.new(404, "that dataset has no contract", code: "no_dataset")
