@@ -40,7 +40,10 @@ fn show(request: Request, proposed: Edit) -> Response {
   // The members are read second, so that they include each owner in the State.
   (state, accounts) = (database.state(), database.members())
   saved_state.read(request, state, stored => {
-    survey = Survey(proposed).taken_in(stored) catch broken { return replies.refusal(broken) }
+    survey = Survey(proposed).taken_in(stored) catch broken {
+      return replies.broken_lineage(broken).response
+    }
+
     http.json_of(200, survey.preview(accounts))
   })
 }

@@ -54,36 +54,39 @@ pub fn receipt(name: Name, is_new: Bool) -> Response {
   http.json_of(if is_new { 201 } else { 200 }, Receipt { name })
 }
 
-// This has the shape of the server's other errors, with the cycle added for programs to read.
-data Refusal is Json { error: Text, message: Text, cycle: List<Name>? = none }
+// A failure whose reply says more than an `error.Error` can, such as a name that the client sent.
+// The library doesn't know it, so it has to be caught before it leaves a write or a route.
+pub data Refusal { response: Response }
 
-pub fn refusal(broken: lineage.Broken) -> Response {
-  refused = match broken {
-    :cycle(cycle) => Refusal { error: "cycle", message: cycle.join(" extends "), cycle }
-    :unknown(name) => Refusal {
+fn conflict<T: Json>(body: T) -> Refusal { Refusal { response: http.json(409, json.encode(body)) } }
+
+// This has the shape of the server's other errors, with the cycle added for programs to read.
+data ErrorBody is Json { error: Text, message: Text, cycle: List<Name>? = none }
+
+pub fn broken_lineage(broken: lineage.Broken) -> Refusal {
+  conflict(match broken {
+    :cycle(cycle) => ErrorBody { error: "cycle", message: cycle.join(" extends "), cycle }
+    :unknown(name) => ErrorBody {
       error: "unknown_definition",
       message: "no definition is named {name}",
     }
-  }
-
-  http.json(409, json.encode(refused))
+  })
 }
 
-pub fn taken_parent(parent: TakenParent) -> Response {
+pub fn taken_parent(parent: TakenParent) -> Refusal {
   message = "the definition {parent.name} was deleted, and another account has taken its name"
-  http.json(409, json.encode(Refusal { error: "unknown_definition", message }))
+  conflict(ErrorBody { error: "unknown_definition", message })
 }
 
 data WouldBreak is Json { error: Text, message: Text, preview: format.Flat<Preview> }
 
-pub fn would_break(take preview: Preview) -> Response {
+pub fn would_break(take preview: Preview) -> Refusal {
   message =
     "this edit would break {preview.broken.with_noun("dataset", "datasets")}, so it wasn't saved"
-  refused = WouldBreak { error: "would_break", message, preview: format.Flat(preview) }
-  http.json(409, json.encode(refused))
+  conflict(WouldBreak { error: "would_break", message, preview: format.Flat(preview) })
 }
 
 pub fn impossible_profile(column: Str) -> Response {
   message = "the nulls or values of column {json.quote(column)} contradict the count of rows"
-  http.json(400, json.encode(Refusal { error: "impossible_profile", message }))
+  http.json(400, json.encode(ErrorBody { error: "impossible_profile", message }))
 }

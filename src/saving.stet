@@ -4,11 +4,12 @@ import error
 import tasks
 import url
 import server/http { Request, Response, SignedIn }
+import server/marks
 import server/saved_state { Tx }
 import ./access
 import ./edits { Edit, Target }
 import ./quotas
-import ./replies
+import ./replies { Refusal }
 import ./state { database, State }
 import ./surveys { Survey }
 
@@ -35,14 +36,32 @@ fn carry_out(caller: SignedIn<Text>, request: Request, action: Action) -> Respon
     )
   }
 
-  may_grow = quotas.has_memory_for_texts()
-  database.write(request, caller, (state, tx) => {
-    proposed = action.edit_in(state, tx.user_id) catch access.TakenParent(parent) {
-      return replies.taken_parent(parent)
-    }
-
+  write(caller, request, action.target(), (state, tx, may_grow) => {
+    proposed = action.edit_in(state, tx.user_id)
     apply(edit state, tx, proposed, may_grow, is_undo: action is :undo(_))
   })
+}
+
+// Runs `make_edit` in a write to the store, and replies with its refusal or else with a receipt.
+fn write(
+  caller: SignedIn<Text>,
+  request: Request,
+  target: Target,
+  make_edit: pure fn(edit State, edit Tx, Bool) fails Refusal | error.Error allowing marks.InTx,
+) -> Response {
+  may_grow = quotas.has_memory_for_texts()
+  database.write(request, caller, (state, tx) => {
+    is_new = target.row_in(state) is none
+    make_edit(edit state, edit tx, may_grow) catch Refusal(refusal) { return refusal.response }
+    replies.receipt(target.name(), is_new)
+  })
+}
+
+fn Action.target(self) -> Target {
+  match self {
+    :save(proposed) => proposed.target
+    :undo(target) => target
+  }
 }
 
 // Whether `made` is the edit that was asked for, if it's made in `state`. An undo never inherits
@@ -70,8 +89,8 @@ fn Action.edit_in(self, state: State, user_id: Str) -> Edit {
 
 fn undo_of(target: Target, state: State, user_id: Str) -> Edit {
   access.require_owner(user_id, target.existing_row_in(state))
-  target.undo_in(state, user_id)
-    else fail error.conflict("it has no change to undo", code: "nothing_to_undo")
+  found = target.undo_in(state, user_id) catch taken { fail replies.taken_parent(taken) }
+  found else fail error.conflict("it has no change to undo", code: "nothing_to_undo")
 }
 
 // An `http.Query` would ignore a misspelled parameter, and the guard would be dropped.
@@ -84,22 +103,19 @@ fn wants_safety(request: Request) -> Bool {
   }
 }
 
-fn apply(
-  edit state: State,
-  tx: Tx,
-  proposed: Edit,
-  may_grow: Bool,
-  is_undo: Bool = false,
-) -> Response {
-  claim if fails or result.status >= 400 { identical(state, old state) }
-  claim if succeeds and result.status < 400 {
+fn apply(edit state: State, tx: Tx, proposed: Edit, may_grow: Bool, is_undo: Bool = false) {
+  claim if fails { identical(state, old state) }
+  claim if succeeds {
     proposed.is_made_by(tx.user_id, old state, state)
       and proposed.leaves_one_step_back(is_undo, old state, state)
   }
 
   previous = proposed.target.row_in(state)
   access.require_owner_or_free(tx.user_id, previous)
-  edited = proposed.applied_to(state, tx.user_id) catch broken { return replies.refusal(broken) }
+  edited = proposed.applied_to(state, tx.user_id) catch broken {
+    fail replies.broken_lineage(broken)
+  }
+
   if not may_grow and (proposed.target.row_in(edited)?.size else 0) > (previous?.size else 0) {
     fail error.with_client_message(
       error.new(507, "texts have used their share of the memory", code: "memory"),
@@ -114,8 +130,6 @@ fn apply(
   } else if is_change and previous is some(replaced) {
     proposed.target.keep_earlier_text(edit state, replaced)
   }
-
-  replies.receipt(proposed.target.name(), is_new: previous is none)
 }
 
 // A survey is too slow for a change, so it's taken outside one, and the change brings it up to
@@ -124,17 +138,13 @@ fn save_safely(
   caller: SignedIn<Text>,
   request: Request,
   action: Action,
-  look: fn(Survey?) -> Outcome fails error.Error,
+  look: fn(Survey?) -> Survey fails Refusal | error.Error,
 ) -> Response {
   // The other refusals, and a repeat's stored reply, come before the survey.
   var survey: Survey? = none
   if try_to_save(caller, request, action, survey) is some(response) { return response }
   for _ in 0..max_tries {
-    match look(survey) {
-      :refused(response) => return response
-      :harmless(newer) => survey = newer
-    }
-
+    survey = look(survey) catch Refusal(refusal) { return refusal.response }
     if try_to_save(caller, request, action, survey) is some(response) { return response }
   }
 
@@ -152,12 +162,9 @@ fn try_to_save(
   action: Action,
   earlier: Survey?,
 ) -> Response? {
-  may_grow = quotas.has_memory_for_texts()
-  database.write(
-    request,
-    caller,
-    (state, tx) => apply_if_cleared(edit state, edit tx, action, earlier, may_grow),
-  ) catch error.Error { code: "not_cleared", .. } {
+  write(caller, request, action.target(), (state, tx, may_grow) => {
+    apply_if_cleared(edit state, edit tx, action, earlier, may_grow)
+  }) catch error.Error { code: "not_cleared", .. } {
     none
   }
 }
@@ -168,11 +175,11 @@ fn apply_if_cleared(
   action: Action,
   earlier: Survey?,
   may_grow: Bool,
-) -> Response {
+) {
   // Nothing is saved but this edit, and that only if it changes no text, or is harmless to the very
   // State that it's in.
-  claim if succeeds and result.status >= 400 { identical(state, old state) }
-  claim if succeeds and result.status < 400 {
+  claim if fails Refusal(_) { identical(state, old state) }
+  claim if succeeds {
     any made: Edit {
       action.asks_for(made, old state, tx.user_id)
         and made.is_made_by(tx.user_id, old state, state)
@@ -187,21 +194,15 @@ fn apply_if_cleared(
   claim never uses Survey.taken_in
 
   before = copy state
-  fresh = Survey(action.edit_in(before, tx.user_id)) catch access.TakenParent(parent) {
-    return replies.taken_parent(parent)
-  }
-
-  begun = fresh.resumed_from(earlier)
-  response = apply(edit state, tx, begun.proposed, may_grow, is_undo: action is :undo(_))
-  if response.status >= 400 or begun.proposed.changes_nothing_in(before) { return response }
+  begun = Survey(action.edit_in(before, tx.user_id)).resumed_from(earlier)
+  apply(edit state, tx, begun.proposed, may_grow, is_undo: action is :undo(_))
+  if begun.proposed.changes_nothing_in(before) { return }
   quotas.guard(before, state, edit tx)
   if tx.broken_rule is some(over_quota) { fail over_quota }
   if earlier is none or not clears(begun, before, state) {
     tx.rollback()  // so that this request may write again
     fail error.conflict(code: "not_cleared")
   }
-
-  response
 }
 
 // It judges the versions that came after the survey, so that a steady flow of them can't hold a
@@ -214,51 +215,50 @@ fn clears(earlier: Survey, state: State, edited: State) -> Bool {
   earlier.caught_up_in(state, edited) is some(survey) and not survey.breaks_any()
 }
 
-type Outcome = refused(Response) | harmless(Survey)
-
+// Returns a survey that finds the edit harmless, or fails with its refusal.
 fn look_again(
   caller: SignedIn<Text>,
   request: Request,
   action: Action,
   earlier: Survey?,
-) -> Outcome {
+) -> Survey {
   (state, accounts) = (database.state(), database.members())
   with_limits_of_a_preview(() => saved_state.read(request, state, stored => {
-    fresh = Survey(action.edit_in(stored, caller.id)) catch access.TakenParent(parent) {
-      return Outcome.refused(replies.taken_parent(parent))
-    }
+    fresh = Survey(action.edit_in(stored, caller.id))
 
     // Another request may have saved this very text since the last try.
-    if fresh.proposed.changes_nothing_in(stored) { return :harmless(fresh) }
+    if fresh.proposed.changes_nothing_in(stored) { return fresh }
     survey = fresh.resumed_from(earlier).taken_in(stored) catch broken {
-      return Outcome.refused(replies.refusal(broken))
+      fail replies.broken_lineage(broken)
     }
 
-    if survey.breaks_any() {
-      return :refused(replies.would_break(survey.preview(accounts)))
-    }
-
-    :harmless(survey)
+    if survey.breaks_any() { fail replies.would_break(survey.preview(accounts)) }
+    survey
   }))
 }
 
 // The library sends 507 and 504 only for a route that reads. This one would get 500 or 503.
-fn with_limits_of_a_preview(look: concurrent fn() -> Outcome fails error.Error) -> Outcome {
+fn with_limits_of_a_preview(look: concurrent fn() -> Survey fails Refusal | error.Error) -> Survey {
   tasks.isolated(limits: tasks.Limits { memory: quotas.max_survey_memory }, look) catch failure {
-    fail match failure {
-      _ if tasks.cancel_reason() == :timed_out => error.with_client_message(
+    match take failure {
+      Refusal(refusal) => fail refusal
+      _ if tasks.cancel_reason() == :timed_out => fail error.with_client_message(
         error.new(504, "a safe save ran out of time"),
         "the datasets that this edit reaches take too long to check, so it wasn't saved",
       )
-      tasks.StopReport(report) => match report.reason {
-        :memory => error.with_client_message(
-          error.new(507, "a safe save ran out of memory", code: "over_memory"),
-          "the datasets that this edit reaches are too large to check, so it wasn't saved",
-        )
-        :cpu | :canceled | :shutdown => error.unavailable("a safe save's survey was stopped")
-        :panic => panic("a safe save's survey panicked")
-      }
-      error.Error(other) => other
+      tasks.StopReport(report) => fail error_for_stop(report)
+      error.Error(other) => fail other
     }
+  }
+}
+
+fn error_for_stop(report: tasks.StopReport) -> error.Error {
+  match report.reason {
+    :memory => error.with_client_message(
+      error.new(507, "a safe save ran out of memory", code: "over_memory"),
+      "the datasets that this edit reaches are too large to check, so it wasn't saved",
+    )
+    :cpu | :canceled | :shutdown => error.unavailable("a safe save's survey was stopped")
+    :panic => panic("a safe save's survey panicked")
   }
 }

@@ -182,13 +182,17 @@ fn act_during(
 ) -> List<Int> {
   var surveys = 0
   status = save_safely(caller, request, action, earlier => {
-    outcome = look_again(caller, request, action, earlier)
-    if rivals.get(surveys) is some(rival) {
-      database.change(caller, (state, tx) => _ = apply(edit state, tx, rival, may_grow: true))
+    surveys += 1
+    survey = look_again(caller, request, action, earlier)
+    if rivals.get(surveys - 1) is some(rival) {
+      database.change(caller, (state, tx) => {
+        apply(edit state, tx, rival, may_grow: true) catch Refusal(_) {
+          panic("its parents are sound")
+        }
+      })
     }
 
-    surveys += 1
-    outcome
+    survey
   }).status catch error.Error { status: 503, .. } {
     503  // The library would send it as 500, since this route has saved something.
   }
@@ -394,15 +398,13 @@ fn Shape.steps_in_a_change(self, scale: Int) -> Int {
 
   proposed = Edit { target: :definition("base"), definition: Definition { max_rows: some(5) } }
   began = steps_so_far()
-  _ = apply_if_cleared(
+  apply_if_cleared(
     edit state,
     edit tx,
     :save(proposed),
     Survey(proposed),
     may_grow: true,
-  ) catch error.Error { code: "not_cleared", .. } {
-    http.empty(503)
-  }
+  ) catch error.Error { code: "not_cleared", .. } {}
 
   steps_so_far() - began
 }
