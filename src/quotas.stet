@@ -1,4 +1,5 @@
 // How much one member may store. Sizes are in bytes of compact JSON.
+import error
 import runtime
 import server/http
 import server/saved_state { Tx }
@@ -24,10 +25,22 @@ pub const max_keys = 20_000
 
 // The store refuses everyone's writes, and all but small reads, at three quarters of the memory.
 // Texts stop growing sooner, so that they can't take it there, before a restart or after one.
-pub fn has_memory_for_texts() -> Bool {
-  limit = runtime.read(:memory_limit) else return true
-  used = runtime.read(:memory_long_lived) else return true
-  used < limit / 3 * 2
+pub type RoomForTexts = to_spare | used_up
+
+pub fn room_for_texts() -> RoomForTexts {
+  limit = runtime.read(:memory_limit) else return :to_spare
+  used = runtime.read(:memory_long_lived) else return :to_spare
+  if used < limit / 3 * 2 { :to_spare } else { :used_up }
+}
+
+// A text may always shrink, or keep its size.
+pub fn RoomForTexts.require_for(self, growth: Int) {
+  if self is :used_up and growth > 0 {
+    fail error.with_client_message(
+      error.new(507, "texts have used their share of the memory", code: "memory"),
+      "there's no room to save it",
+    )
+  }
 }
 
 // Each message is sent with a 409.

@@ -52,3 +52,9 @@ test "keys are limited by count" {
   expect fits(state => state.key_counts.put("ann", 20_000))
   expect not fits(state => state.key_counts.put("ann", 20_001))
 }
+
+test "once texts have used up their room, they can only stay as they are or shrink" {
+  RoomForTexts.to_spare.require_for(growth: 1)
+  RoomForTexts.used_up.require_for(growth: each(-1, 0))
+  expect RoomForTexts.used_up.require_for(growth: 1) fails error.Error { status: 507, .. }
+}

@@ -8,7 +8,7 @@ import server/marks
 import server/saved_state { Tx }
 import ./access
 import ./edits { Edit, Target }
-import ./quotas
+import ./quotas { RoomForTexts }
 import ./replies { Refusal }
 import ./state { database, State }
 import ./surveys { Survey }
@@ -36,9 +36,9 @@ fn carry_out(caller: SignedIn<Text>, request: Request, action: Action) -> Respon
     )
   }
 
-  write(caller, request, action.target(), (state, tx, may_grow) => {
+  write(caller, request, action.target(), (state, tx, room) => {
     proposed = action.edit_in(state, tx.user_id)
-    apply(edit state, tx, proposed, may_grow, is_undo: action is :undo(_))
+    action.apply(proposed, edit state, tx, room)
   })
 }
 
@@ -47,12 +47,17 @@ fn write(
   caller: SignedIn<Text>,
   request: Request,
   target: Target,
-  make_edit: pure fn(edit State, edit Tx, Bool) fails Refusal | error.Error allowing marks.InTx,
+  make_edit: pure fn(
+    edit State,
+    edit Tx,
+    RoomForTexts,
+  ) fails Refusal | error.Error allowing marks.InTx,
 ) -> Response {
-  may_grow = quotas.has_memory_for_texts()
+  // The store only runs pure code in a write, so the memory can't be measured inside one.
+  room = quotas.room_for_texts()
   database.write(request, caller, (state, tx) => {
     is_new = target.row_in(state) is none
-    make_edit(edit state, edit tx, may_grow) catch Refusal(refusal) { return refusal.response }
+    make_edit(edit state, edit tx, room) catch Refusal(refusal) { return refusal.response }
     replies.receipt(target.name(), is_new)
   })
 }
@@ -103,33 +108,30 @@ fn wants_safety(request: Request) -> Bool {
   }
 }
 
-fn apply(edit state: State, tx: Tx, proposed: Edit, may_grow: Bool, is_undo: Bool = false) {
+// Makes `proposed`, which is the edit that this asks for in `state`.
+fn Action.apply(self, proposed: Edit, edit state: State, tx: Tx, room: RoomForTexts) {
   claim if fails { identical(state, old state) }
   claim if succeeds {
     proposed.is_made_by(tx.user_id, old state, state)
-      and proposed.leaves_one_step_back(is_undo, old state, state)
+      and proposed.leaves_one_step_back(self is :undo(_), old state, state)
   }
 
+  replaced = if proposed.changes_nothing_in(state) { none } else { proposed.target.row_in(state) }
+  state = with_allowed_edit(state, proposed, tx.user_id, room)
+  match self {
+    :save(_) => if replaced is some(row) { proposed.target.keep_earlier_text(edit state, row) }
+    :undo(_) => proposed.target.forget_earlier_text(edit state)
+  }
+}
+
+// Returns a copy of `state` that has the edit, unless its owner, its parents or its size rule it
+// out.
+fn with_allowed_edit(state: State, proposed: Edit, user_id: Str, room: RoomForTexts) -> State {
   previous = proposed.target.row_in(state)
-  access.require_owner_or_free(tx.user_id, previous)
-  edited = proposed.applied_to(state, tx.user_id) catch broken {
-    fail replies.broken_lineage(broken)
-  }
-
-  if not may_grow and (proposed.target.row_in(edited)?.size else 0) > (previous?.size else 0) {
-    fail error.with_client_message(
-      error.new(507, "texts have used their share of the memory", code: "memory"),
-      "there's no room to save it",
-    )
-  }
-
-  is_change = not proposed.changes_nothing_in(state)
-  state = edited
-  if is_undo {
-    proposed.target.forget_earlier_text(edit state)
-  } else if is_change and previous is some(replaced) {
-    proposed.target.keep_earlier_text(edit state, replaced)
-  }
+  access.require_owner_or_free(user_id, previous)
+  edited = proposed.applied_to(state, user_id) catch broken { fail replies.broken_lineage(broken) }
+  room.require_for(growth: (proposed.target.row_in(edited)?.size else 0) - (previous?.size else 0))
+  edited
 }
 
 // A survey is too slow for a change, so it's taken outside one, and the change brings it up to
@@ -162,8 +164,8 @@ fn try_to_save(
   action: Action,
   earlier: Survey?,
 ) -> Response? {
-  write(caller, request, action.target(), (state, tx, may_grow) => {
-    apply_if_cleared(edit state, edit tx, action, earlier, may_grow)
+  write(caller, request, action.target(), (state, tx, room) => {
+    apply_if_cleared(edit state, edit tx, action, earlier, room)
   }) catch error.Error { code: "not_cleared", .. } {
     none
   }
@@ -174,7 +176,7 @@ fn apply_if_cleared(
   edit tx: Tx,
   action: Action,
   earlier: Survey?,
-  may_grow: Bool,
+  room: RoomForTexts,
 ) {
   // Nothing is saved but this edit, and that only if it changes no text, or is harmless to the very
   // State that it's in.
@@ -195,7 +197,7 @@ fn apply_if_cleared(
 
   before = copy state
   begun = Survey(action.edit_in(before, tx.user_id)).resumed_from(earlier)
-  apply(edit state, tx, begun.proposed, may_grow, is_undo: action is :undo(_))
+  action.apply(begun.proposed, edit state, tx, room)
   if begun.proposed.changes_nothing_in(before) { return }
   quotas.guard(before, state, edit tx)
   if tx.broken_rule is some(over_quota) { fail over_quota }

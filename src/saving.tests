@@ -186,7 +186,7 @@ fn act_during(
     survey = look_again(caller, request, action, earlier)
     if rivals.get(surveys - 1) is some(rival) {
       database.change(caller, (state, tx) => {
-        apply(edit state, tx, rival, may_grow: true) catch Refusal(_) {
+        Action.save(rival).apply(rival, edit state, tx, room: :to_spare) catch Refusal(_) {
           panic("its parents are sound")
         }
       })
@@ -403,7 +403,7 @@ fn Shape.steps_in_a_change(self, scale: Int) -> Int {
     edit tx,
     :save(proposed),
     Survey(proposed),
-    may_grow: true,
+    room: :to_spare,
   ) catch error.Error { code: "not_cleared", .. } {}
 
   steps_so_far() - began
