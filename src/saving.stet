@@ -13,7 +13,7 @@ import ./replies { Refusal }
 import ./state { database, State }
 import ./surveys { Survey }
 
-const max_tries = 5
+const max_surveys = 5
 
 // What a request asks for. Which edit an undo makes depends on the State that it's made in.
 type Action = save(Edit) | undo(Target)
@@ -42,16 +42,15 @@ fn carry_out(caller: SignedIn<Text>, request: Request, action: Action) -> Respon
   })
 }
 
+type MakeEdit =
+  pure fn(edit State, edit Tx, RoomForTexts) fails Refusal | error.Error allowing marks.InTx
+
 // Runs `make_edit` in a write to the store, and replies with its refusal or else with a receipt.
 fn write(
   caller: SignedIn<Text>,
   request: Request,
   target: Target,
-  make_edit: pure fn(
-    edit State,
-    edit Tx,
-    RoomForTexts,
-  ) fails Refusal | error.Error allowing marks.InTx,
+  make_edit: MakeEdit,
 ) -> Response {
   // The store only runs pure code in a write, so the memory can't be measured inside one.
   room = quotas.room_for_texts()
@@ -134,43 +133,52 @@ fn with_allowed_edit(state: State, proposed: Edit, user_id: Str, room: RoomForTe
   edited
 }
 
-// A survey is too slow for a change, so it's taken outside one, and the change brings it up to
-// date.
+// A survey is too slow for a write, so `next_survey` takes it outside one, and the write only
+// brings it up to date. If that's too much work, it goes round again.
 fn save_safely(
   caller: SignedIn<Text>,
   request: Request,
   action: Action,
-  look: fn(Survey?) -> Survey fails Refusal | error.Error,
+  next_survey: fn(Survey?) -> Survey fails Refusal | error.Error,
 ) -> Response {
-  // The other refusals, and a repeat's stored reply, come before the survey.
-  var survey: Survey? = none
-  if try_to_save(caller, request, action, survey) is some(response) { return response }
-  for _ in 0..max_tries {
-    survey = look(survey) catch Refusal(refusal) { return refusal.response }
-    if try_to_save(caller, request, action, survey) is some(response) { return response }
+  // The first write has no survey, so that the other refusals, and a repeat's stored reply, don't
+  // wait for one.
+  var last_survey: Survey? = none, surveys_taken = 0
+  loop {
+    return write_if_cleared(caller, request, action, last_survey) catch failure {
+      if not is_unsettled(failure) or surveys_taken == max_surveys { fail failure }
+      last_survey = next_survey(last_survey) catch Refusal(refusal) { return refusal.response }
+      surveys_taken += 1
+      continue
+    }
   }
+}
 
-  fail error.with_client_message(
+// The failure of a write that can't tell that its edit is harmless. The caller only gets it once
+// the surveys have run out.
+fn unsettled() -> error.Error {
+  error.with_client_message(
     error.unavailable("a safe save's datasets kept changing"),
     "the datasets that this edit reaches keep changing, so try again",
   )
 }
 
-// Returns none, and saves nothing, if the edit isn't refused and isn't cleared either. Without an
-// `earlier` survey, it's only cleared if it's no change.
-fn try_to_save(
+// The library lets only an `error.Error` out of a write, so this can't be a type of its own.
+fn is_unsettled(failure: error.Error) -> Bool { failure.reason == unsettled().reason }
+
+fn write_if_cleared(
   caller: SignedIn<Text>,
   request: Request,
   action: Action,
-  earlier: Survey?,
-) -> Response? {
+  last_survey: Survey?,
+) -> Response {
   write(caller, request, action.target(), (state, tx, room) => {
-    apply_if_cleared(edit state, edit tx, action, earlier, room)
-  }) catch error.Error { code: "not_cleared", .. } {
-    none
-  }
+    apply_if_cleared(edit state, edit tx, action, last_survey, room)
+  })
 }
 
+// Fails with `unsettled()` if the edit isn't refused and isn't cleared either. Without a survey,
+// it's only cleared if it's no change.
 fn apply_if_cleared(
   edit state: State,
   edit tx: Tx,
@@ -180,7 +188,7 @@ fn apply_if_cleared(
 ) {
   // Nothing is saved but this edit, and that only if it changes no text, or is harmless to the very
   // State that it's in.
-  claim if fails Refusal(_) { identical(state, old state) }
+  claim if fails { identical(state, old state) }
   claim if succeeds {
     any made: Edit {
       action.asks_for(made, old state, tx.user_id)
@@ -195,16 +203,20 @@ fn apply_if_cleared(
   // Every other writer waits for this, so it starts no work that has no limit.
   claim never uses Survey.taken_in
 
-  before = copy state
-  begun = Survey(action.edit_in(before, tx.user_id)).resumed_from(earlier)
-  action.apply(begun.proposed, edit state, tx, room)
-  if begun.proposed.changes_nothing_in(before) { return }
-  quotas.guard(before, state, edit tx)
-  if tx.broken_rule is some(over_quota) { fail over_quota }
-  if earlier is none or not clears(begun, before, state) {
-    tx.rollback()  // so that this request may write again
-    fail error.conflict(code: "not_cleared")
+  begun = Survey(action.edit_in(state, tx.user_id)).resumed_from(earlier)
+  var edited = copy state
+  action.apply(begun.proposed, edit edited, tx, room)
+  if not begun.proposed.changes_nothing_in(state) {
+    // `State.rules` would look at the quotas only after the survey.
+    quotas.guard(state, edited, edit tx)
+    if tx.broken_rule is some(over_quota) { fail over_quota }
+    if earlier is none or not clears(begun, state, edited) {
+      tx.rollback()  // so that this request may write again
+      fail unsettled()
+    }
   }
+
+  state = edited
 }
 
 // It judges the versions that came after the survey, so that a steady flow of them can't hold a

@@ -404,7 +404,9 @@ fn Shape.steps_in_a_change(self, scale: Int) -> Int {
     :save(proposed),
     Survey(proposed),
     room: :to_spare,
-  ) catch error.Error { code: "not_cleared", .. } {}
+  ) catch error.Error(failure) {
+    expect is_unsettled(failure)
+  }
 
   steps_so_far() - began
 }
