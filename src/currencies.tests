@@ -51,7 +51,7 @@ pub fn two_teams() -> (TestClient, TestClient) {
   (platform, sales)
 }
 
-// Adds more datasets than a change may judge. They pass, with or without HRK.
+// Adds more datasets than a write may judge. They pass, with or without HRK.
 pub fn add_crowd(sales: TestClient) {
   for i in 0..11 {
     _ = sales.put("/datasets/crowd{i}/contract", extending(["money"]))
@@ -65,7 +65,7 @@ pub fn passes(client: TestClient, dataset: Str) -> Bool {
 
 data Violation { column: Text?, rule: Text }
 
-data Change {
+data DatasetDifference {
   dataset: Text,
   version: Text,
   passed_before: Bool,
@@ -74,19 +74,18 @@ data Change {
   removed: List<Violation>,
 }
 
-data Preview is Json { reached: Int, changed: Int, broken: Int, changes: List<Change> }
+data Preview is Json { reached: Int, changed: Int, broken: Int, changes: List<DatasetDifference> }
 
-// A line for a preview's counts, and then one for each change.
+// A line for a preview's counts, and then one for each dataset that it lists.
 pub fn outline(body: Str) -> List<Text> {
   preview = json.decode<Preview>(body)
   counts: List<Text> = [
     "reached {preview.reached}, changed {preview.changed}, broken {preview.broken}",
   ]
-  counts + preview.changes.map(change => {
-    results =
-      [change.passed_before, change.passed_after].map(it => if it { "pass" } else { "fail" })
-    listed = change.added.map(it => "+{it.column else "null"}.{it.rule}")
-      + change.removed.map(it => "-{it.column else "null"}.{it.rule}")
-    "{change.dataset} {change.version} {results[0]} to {results[1]}: {listed.join(" ")}"
+  counts + preview.changes.map(line => {
+    results = [line.passed_before, line.passed_after].map(it => if it { "pass" } else { "fail" })
+    listed = line.added.map(it => "+{it.column else "null"}.{it.rule}")
+      + line.removed.map(it => "-{it.column else "null"}.{it.rule}")
+    "{line.dataset} {line.version} {results[0]} to {results[1]}: {listed.join(" ")}"
   })
 }

@@ -44,14 +44,14 @@ fn show(visitor: IfSignedIn<Text>, request: Request, watched: Watched) -> Respon
 // The page fetches itself again at each event.
 fn events(caller: SignedIn<Text>, edit out: http.Stream, request: Request, watched: Watched) {
   updates.notify_on_change(request, caller.id, edit out, () => {
-    some(change_mark(database.state(), watched.dataset))
+    some(update_mark(database.state(), watched.dataset))
   })
 }
 
-// Differs after any change to what the page shows, and never comes back to what it was, since
-// several changes can fall between two looks. An edit to any definition changes it, as this runs
-// every second and can't afford to walk a lineage. The cache makes a needless fetch cheap.
-fn change_mark(state: State, datasets: [Name]) -> (Int, List<Int>) {
+// Differs after any write that alters what the page shows, and never comes back to what it was,
+// since several writes can fall between two looks. An edit to any definition alters it, as this
+// runs every second and can't afford to walk a lineage. The cache makes a needless fetch cheap.
+fn update_mark(state: State, datasets: [Name]) -> (Int, List<Int>) {
   latest = datasets.filter_map(dataset => {
     state.versions.get((dataset, try state.latest_version(dataset)))?.posting
   })

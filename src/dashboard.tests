@@ -200,12 +200,12 @@ fn post(edit state: State, version: Name) {
 test "a version that's replaced between two looks is noticed, though its name is the same" {
   var state = State {}
   post(edit state, "v1")
-  seen = change_mark(state, ["orders"])
+  seen = update_mark(state, ["orders"])
 
   post(edit state, "v2")
   state.versions.remove(("orders", "v1"))  // It's not the latest, so this uses up no revision.
   post(edit state, "v1")
-  expect change_mark(state, ["orders"]) != seen
+  expect update_mark(state, ["orders"]) != seen
 }
 
 test "the events need a session, and end with it" {

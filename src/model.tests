@@ -175,7 +175,7 @@ fn Resolved.violations(self, profile: Profile) -> List<Text> {
 
 fn Model.has_parents(self, body: Body) -> Bool { body.extends.all(name => @definitions.has(name)) }
 
-// Makes the change if it's allowed, and returns the status that the server should answer with.
+// Takes the step if it's allowed, and returns the status that the server should answer with.
 fn Model.apply(edit self, step: Step) -> Int {
   match step {
     :define(name, body) => {
@@ -318,7 +318,7 @@ fn Model.is_reached(self, dataset: Dataset, step: Step) -> Bool {
     or (step is :set_contract(edited, _) | :undo_contract(edited) and edited == dataset)
 }
 
-data Change {
+data DatasetDifference {
   dataset: Dataset,
   version: Version,
   passed_before: Bool,
@@ -329,7 +329,7 @@ data Change {
   removed_count: Int,
 }
 
-data Preview is Json { reached: Int, changed: Int, broken: Int, changes: List<Change> }
+data Preview is Json { reached: Int, changed: Int, broken: Int, changes: List<DatasetDifference> }
 
 fn verdict_of(ann: TestClient, dataset: Dataset) -> Verdict {
   json.decode<Verdict>(ann.get("/datasets/{dataset.name}/verdict").body)
@@ -369,11 +369,11 @@ fn Model.expect_a_true_preview(edit self, ann: TestClient, step: Step) {
   }
 
   expect status == if saved.status() == 409 { send(ann, step) } else { saved.status() }
-  changes = before.filter_map(was => {
+  lines = before.filter_map(was => {
     now = verdict_of(ann, was.dataset)
     (added, removed) = (now.violations_not_in(was), was.violations_not_in(now))
     if added.is_empty() and removed.is_empty() { return none }
-    Change {
+    DatasetDifference {
       dataset: was.dataset,
       version: was.version,
       passed_before: was.passed,
@@ -385,9 +385,9 @@ fn Model.expect_a_true_preview(edit self, ann: TestClient, step: Step) {
     }
   })
 
-  broken = changes.filter(change => change.passed_before and not change.passed_after)
-  listed = broken + changes.filter(change => not broken.has(change))
-  expected = Preview { reached, changed: changes.size, broken: broken.size, changes: listed }
+  broken = lines.filter(line => line.passed_before and not line.passed_after)
+  listed = broken + lines.filter(line => not broken.has(line))
+  expected = Preview { reached, changed: lines.size, broken: broken.size, changes: listed }
   expect json.decode<Preview>(previewed.body) == expected
   expect (saved.status() == 409) == not broken.is_empty()
   if not broken.is_empty() { expect json.decode<Preview>(saved.body) == expected }

@@ -4,7 +4,7 @@ import format
 import json { Json }
 import server/http { Response }
 import ./access { TakenParent }
-import ./changes { Preview }
+import ./differences { Preview }
 import ./contract { Definition, Name }
 import ./lineage
 import ./state { database, Saved, SavedTable, State }

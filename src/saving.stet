@@ -32,7 +32,7 @@ fn carry_out(caller: SignedIn<Text>, request: Request, action: Action) -> Respon
       caller,
       request,
       action,
-      earlier => look_again(caller, request, action, earlier),
+      last_survey => take_survey(caller, request, action, last_survey),
     )
   }
 
@@ -183,7 +183,7 @@ fn apply_if_cleared(
   edit state: State,
   edit tx: Tx,
   action: Action,
-  earlier: Survey?,
+  last_survey: Survey?,
   room: RoomForTexts,
 ) {
   // Nothing is saved but this edit, and that only if it changes no text, or is harmless to the very
@@ -195,7 +195,7 @@ fn apply_if_cleared(
         and made.is_made_by(tx.user_id, old state, state)
         and made.leaves_one_step_back(action is :undo(_), old state, state)
         and (state.has_the_texts_of(old state)
-          or (earlier is some(survey)
+          or (last_survey is some(survey)
             and if survey.may_be_reused_in(old state) { surveys.is_harmless(made, old state) }))
     }
   }
@@ -203,14 +203,14 @@ fn apply_if_cleared(
   // Every other writer waits for this, so it starts no work that has no limit.
   claim never uses Survey.taken_in
 
-  begun = Survey(action.edit_in(state, tx.user_id)).resumed_from(earlier)
+  begun = Survey(action.edit_in(state, tx.user_id)).resumed_from(last_survey)
   var edited = copy state
   action.apply(begun.proposed, edit edited, tx, room)
   if not begun.proposed.changes_nothing_in(state) {
     // `State.rules` would look at the quotas only after the survey.
     quotas.guard(state, edited, edit tx)
     if tx.broken_rule is some(over_quota) { fail over_quota }
-    if earlier is none or not clears(begun, state, edited) {
+    if last_survey is none or not clears(begun, state, edited) {
       tx.rollback()  // so that this request may write again
       fail unsettled()
     }
@@ -221,20 +221,18 @@ fn apply_if_cleared(
 
 // It judges the versions that came after the survey, so that a steady flow of them can't hold a
 // save up.
-fn clears(earlier: Survey, state: State, edited: State) -> Bool {
-  claim if result and earlier.may_be_reused_in(state) {
-    surveys.is_harmless(earlier.proposed, state)
-  }
+fn clears(begun: Survey, state: State, edited: State) -> Bool {
+  claim if result and begun.may_be_reused_in(state) { surveys.is_harmless(begun.proposed, state) }
 
-  earlier.caught_up_in(state, edited) is some(survey) and not survey.breaks_any()
+  begun.caught_up_in(state, edited) is some(survey) and not survey.breaks_any()
 }
 
 // Returns a survey that finds the edit harmless, or fails with its refusal.
-fn look_again(
+fn take_survey(
   caller: SignedIn<Text>,
   request: Request,
   action: Action,
-  earlier: Survey?,
+  last_survey: Survey?,
 ) -> Survey {
   (state, accounts) = (database.state(), database.members())
   with_limits_of_a_preview(() => saved_state.read(request, state, stored => {
@@ -242,7 +240,7 @@ fn look_again(
 
     // Another request may have saved this very text since the last try.
     if fresh.proposed.changes_nothing_in(stored) { return fresh }
-    survey = fresh.resumed_from(earlier).taken_in(stored) catch broken {
+    survey = fresh.resumed_from(last_survey).taken_in(stored) catch broken {
       fail replies.broken_lineage(broken)
     }
 
@@ -252,8 +250,8 @@ fn look_again(
 }
 
 // The library sends 507 and 504 only for a route that reads. This one would get 500 or 503.
-fn with_limits_of_a_preview(look: concurrent fn() -> Survey fails Refusal | error.Error) -> Survey {
-  tasks.isolated(limits: tasks.Limits { memory: quotas.max_survey_memory }, look) catch failure {
+fn with_limits_of_a_preview(work: concurrent fn() -> Survey fails Refusal | error.Error) -> Survey {
+  tasks.isolated(limits: tasks.Limits { memory: quotas.max_survey_memory }, work) catch failure {
     match take failure {
       Refusal(refusal) => fail refusal
       _ if tasks.cancel_reason() == :timed_out => fail error.with_client_message(

@@ -181,9 +181,9 @@ fn act_during(
   rivals: [Edit],
 ) -> List<Int> {
   var surveys = 0
-  status = save_safely(caller, request, action, earlier => {
+  status = save_safely(caller, request, action, last_survey => {
     surveys += 1
-    survey = look_again(caller, request, action, earlier)
+    survey = take_survey(caller, request, action, last_survey)
     if rivals.get(surveys - 1) is some(rival) {
       database.change(caller, (state, tx) => {
         Action.save(rival).apply(rival, edit state, tx, room: :to_spare) catch Refusal(_) {
@@ -270,7 +270,7 @@ test "a safe save that's no change needs no survey, and gets a new revision" {
   })
 }
 
-test "a few datasets that changed after the survey are judged in the save's own change" {
+test "a few datasets that changed after the survey are judged in the save's own write" {
   scenarios.run(main, () => {
     (platform, sales) = two_teams()
     post(sales, "orders", "v3", ["EUR"])
@@ -383,8 +383,8 @@ fn steps_so_far() -> Int {
   runtime.read(:test_steps) else panic("a test counts its steps")
 }
 
-// The steps of a safe save's change, if each dataset has had a new version since its survey.
-fn Shape.steps_in_a_change(self, scale: Int) -> Int {
+// The steps of a safe save's write, if each dataset has had a new version since its survey.
+fn Shape.steps_in_a_write(self, scale: Int) -> Int {
   var state = State {}, tx = saved_state.fake_tx("base", Moment.epoch())
   define(edit state, "base")
   extends = @define_in(edit state, scale) + ["base"]
@@ -411,11 +411,11 @@ fn Shape.steps_in_a_change(self, scale: Int) -> Int {
   steps_so_far() - began
 }
 
-test "however its datasets are built, a safe save's own change is brief" {
+test "however its datasets are built, a safe save's own write is brief" {
   set_time_limit(120s)
 
   // The built server takes about a tenth of a second over this many.
-  expect each(Shape.all).steps_in_a_change(each(1, 3, 7, 10)) < 2_500_000_000
+  expect each(Shape.all).steps_in_a_write(each(1, 3, 7, 10)) < 2_500_000_000
 }
 
 test "an earlier text that was kept without its parents' owners inherits from whoever has them" {

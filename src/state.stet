@@ -103,7 +103,7 @@ pub type State {
   // How many keys each member's datasets have. A member has no row until they next make one.
   pub key_counts: store.Table<Text, Int> = store.Table(),
 
-  // The last revision and posting are in rows, so that a live page sleeps through other changes.
+  // The last revision and posting are in rows, so that a live page sleeps through other writes.
   pub counters: store.Table<Text, Int> = store.Table(),
 }
 
@@ -259,7 +259,7 @@ pub const database = saved_state.Database<State>.new()
 pub State is saved_state.Stored {
   keeps_members = true
 
-  // This runs after every change, whichever route made it. If a rule is broken, nothing is saved.
+  // This runs after every write, whichever route made it. If a rule is broken, nothing is saved.
   fn rules(before: State, after: State, edit tx: Tx) {
     // A new table won't compile until it's listed here. Give it a rule, or write `name: _`.
     State {

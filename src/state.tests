@@ -236,7 +236,7 @@ test "a profile stays as it is until its version goes" {
   other = Profile { rows: 2, columns: Map() }
   expect refusal("ann", state => state.profiles.put("p1", other)) == rule
 
-  // If this were allowed, the next change could put another profile under the same id.
+  // If this were allowed, the next write could put another profile under the same id.
   expect refusal("ann", state => state.profiles.remove("p1")) == rule
 }
 

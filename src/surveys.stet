@@ -5,7 +5,7 @@ part proofs/surveys
 
 import format
 import server/members { Members }
-import ./changes { Change, Difference, Preview }
+import ./differences { DatasetDifference, Difference, Preview }
 import ./contract { Contract, Definition, Name }
 import ./edits { Edit }
 import ./effort { Budget, Spend }
@@ -16,11 +16,11 @@ import ./profile { Profile }
 import ./state { Saved, State, Version }
 import ./violations { Violation }
 
-// Other writers wait for a change, so one judges at most this many datasets, with this many bytes
+// Other writers wait for a write, so one judges at most this many datasets, with this many bytes
 // of definitions and profiles between them, and gives up after this many steps.
-const max_datasets_in_a_change = 10
-const max_bytes_in_a_change = 4 << 20
-const max_steps_in_a_change = 100_000_000
+const max_datasets_in_a_write = 10
+const max_bytes_in_a_write = 4 << 20
+const max_steps_in_a_write = 100_000_000
 
 // A dataset's latest version, and the `owner` and `text_revision` of its own contract.
 data Latest { owner: Text, text_revision: Int, version: Name, posted: Version }
@@ -44,10 +44,10 @@ pub fn Survey.new(take proposed: Edit) -> Survey {
   Survey { proposed }
 }
 
-// The survey to go on with. An `earlier` one is no use if it's of another edit, as an undo's is
+// The survey to go on with. `last_survey` is no use if it's of another edit, as an undo's is
 // once there's a newer change to take back.
-pub fn Survey.resumed_from(self, earlier: Survey?) -> read Survey {
-  if earlier is some(begun) and begun.proposed.is_same_as(@proposed) { begun } else { self }
+pub fn Survey.resumed_from(self, last_survey: Survey?) -> read Survey {
+  if last_survey is some(begun) and begun.proposed.is_same_as(@proposed) { begun } else { self }
 }
 
 // The parents that a contract has without the edit, and with it.
@@ -62,7 +62,7 @@ pub fn Survey.taken_in(self, state: State) -> Survey {
   @taken_within(state, reached_by(@proposed, state), _ => {})
 }
 
-// Like `taken_in`, but returns none unless that's quick enough for a change. `edited` is `state`
+// Like `taken_in`, but returns none unless that's quick enough for a write. `edited` is `state`
 // with the edit.
 pub fn Survey.caught_up_in(self, state: State, edited: State) -> Survey? {
   claim if result is some(survey) {
@@ -72,7 +72,7 @@ pub fn Survey.caught_up_in(self, state: State, edited: State) -> Survey? {
 
   reached = reached_by(@proposed, state)
   if not @is_close_to(state, edited, reached) { return none }
-  var budget = Budget { steps: max_steps_in_a_change }
+  var budget = Budget { steps: max_steps_in_a_write }
   @taken_within(state, reached, steps => budget.spend(steps)) catch failure {
     match failure {
       effort.OverBudget(_) => return none
@@ -183,10 +183,10 @@ fn Survey.finding(
   profile = state.profile(latest.posted.profile_id)
   found_before = violations.find(before.under(own_of(dataset, state).definition), profile)
   found_after = violations.find(after.under(own_of(dataset, edited).definition), profile)
-  Finding { latest, difference: changes.between(found_before, found_after) }
+  Finding { latest, difference: differences.between(found_before, found_after) }
 }
 
-// Whether `taken_in(state)` has few enough datasets and bytes to judge for a change.
+// Whether `taken_in(state)` has few enough datasets and bytes to judge for a write.
 fn Survey.is_close_to(self, state: State, edited: State, reached: Set<Name>) -> Bool {
   is_reusable = @has_its_definitions_in(state)
   var count = 0, bytes = 0, resolved = Set<Extends>()
@@ -197,13 +197,13 @@ fn Survey.is_close_to(self, state: State, edited: State, reached: Set<Name>) -> 
     count += 1
     bytes += latest.posted.size
       + if resolved.add(extends_of(dataset, state, edited)) {
-        layers.size_up_to(max_bytes_in_a_change, own, state)
-          + layers.size_up_to(max_bytes_in_a_change, edited_own, edited)
+        layers.size_up_to(max_bytes_in_a_write, own, state)
+          + layers.size_up_to(max_bytes_in_a_write, edited_own, edited)
       } else {
         own.size + edited_own.size
       }
 
-    if count > max_datasets_in_a_change or bytes > max_bytes_in_a_change { return false }
+    if count > max_datasets_in_a_write or bytes > max_bytes_in_a_write { return false }
   }
 
   true
@@ -285,8 +285,8 @@ pub fn Survey.preview(self, accounts: Members) -> Preview {
   changed = @findings.filter_map((dataset, finding) => {
     difference = format.Flat(try finding.difference)
     owner = accounts.get(finding.latest.owner) else panic("members are never removed")
-    Change { dataset, owner: owner.name, version: finding.latest.version, difference }
+    DatasetDifference { dataset, owner: owner.name, version: finding.latest.version, difference }
   })
 
-  changes.preview(@reached, changed)
+  differences.preview(@reached, changed)
 }

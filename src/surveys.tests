@@ -122,7 +122,7 @@ test "a change to a definition that only the edit extends is noticed" {
   expect not survey.breaks_any() and survey.taken_in(state).breaks_any()
 }
 
-// Whether a survey of 11 datasets that extend b may be brought up to date inside a change.
+// Whether a survey of 11 datasets that extend b may be brought up to date inside a write.
 fn is_close_after(make_edit: fn(edit State)) -> Bool {
   var state = first_state()
   for i in 0..9 {
@@ -137,7 +137,7 @@ fn is_close_after(make_edit: fn(edit State)) -> Bool {
   survey.caught_up_in(state, proposed.applied_to(state, "ann")) is not none
 }
 
-test "a change judges only a few small versions" {
+test "a write judges only a few small versions" {
   expect is_close_after(state => take_step(edit state, :save(:define(:c, Body {}))))
   expect not is_close_after(state => take_step(edit state, :save(:define(:b, Body {
     extends: [:a],
@@ -175,7 +175,7 @@ test "saves that change nothing leave a survey nothing to judge again" (
   expect spent == 0 and caught_up.findings == survey.findings
 }
 
-test "a change doesn't judge many datasets by a wide definition that they share" {
+test "a write doesn't judge many datasets by a wide definition that they share" {
   for (count, should_judge) in [(1, true), (10, false)] {
     var state = first_state()
     columns = Map.of_pairs(

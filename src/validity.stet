@@ -1,5 +1,5 @@
 // What's true of every State that the server can reach, and of any two of them. `State.rules`
-// proves that each change keeps it true.
+// proves that each write keeps it true.
 part of state
 
 pub spec fn State.is_valid(self) -> Bool {
@@ -128,7 +128,7 @@ pub spec fn State.has_the_texts_of(self, earlier: State) -> Bool {
   }
 }
 
-// So a State follows every earlier one, however many changes lie between them.
+// So a State follows every earlier one, however many writes lie between them.
 pub proof fn following_carries_over(first: State, second: State, third: State) {
   claim first.follows(first)
   claim if second.follows(first) and third.follows(second) { third.follows(first) }

@@ -51,7 +51,7 @@ spec fn is_difference(
       any found_after: List<Violation> {
         violations.are_all_of(found_before, before, profile)
           and violations.are_all_of(found_after, after, profile)
-          and changes.is_between(difference, found_before, found_after)
+          and differences.is_between(difference, found_before, found_after)
       }
     }
 }

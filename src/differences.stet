@@ -1,10 +1,10 @@
-// How an edit changes verdicts, as a preview reports it.
+// How verdicts differ with an edit and without it, as a preview reports it.
 import format
 import json { Json }
 import ./contract { ColumnName, Name }
 import ./violations { Rule, Violation }
 
-const max_listed_changes = 1_000
+const max_listed_datasets = 1_000
 const max_listed_violations = 20
 
 // How a version's verdict with an edit differs from the one without it. `added` and `removed` have
@@ -77,25 +77,30 @@ fn only_in(found: [Violation], other: [Violation]) -> (List<Violation>, Size) {
 
 pub fn Difference.breaks(self) -> Bool { @passed_before and not @passed_after }
 
-// `owner` is the member's name, so that a reader knows whom to warn.
-pub data Change is Json {
+// A line of a preview. `owner` is the member's name, so that a reader knows whom to warn.
+pub data DatasetDifference is Json {
   dataset: Name,
   owner: Text,
   version: Name,
   difference: format.Flat<Difference>,
 }
 
-pub data Preview is Json { reached: Size, changed: Size, broken: Size, changes: List<Change> }
+pub data Preview is Json {
+  reached: Size,
+  changed: Size,
+  broken: Size,
+  changes: List<DatasetDifference>,
+}
 
-// `changes` has one for each changed dataset, in any order.
-pub fn preview(reached: Size, take changes: List<Change>) -> Preview {
-  claim result.reached == reached and result.changed == (old changes).size
-  claim result.broken == (old changes).count(change => change.difference.value.breaks())
+// `lines` has one for each dataset whose verdict would differ, in any order.
+pub fn preview(reached: Size, take lines: List<DatasetDifference>) -> Preview {
+  claim result.reached == reached and result.changed == (old lines).size
+  claim result.broken == (old lines).count(line => line.difference.value.breaks())
   claim result.changes.size == min(result.changed, 1_000)
-  claim every change in result.changes { (old changes).has(change) }
+  claim every line in result.changes { (old lines).has(line) }
 
-  (changed, broken) = (changes.size, changes.count(change => change.difference.value.breaks()))
-  changes.sort_by(change => (not change.difference.value.breaks(), change.dataset[..]))
-  changes.truncate(max_listed_changes)
-  Preview { reached, changed, broken, changes }
+  (changed, broken) = (lines.size, lines.count(line => line.difference.value.breaks()))
+  lines.sort_by(line => (not line.difference.value.breaks(), line.dataset[..]))
+  lines.truncate(max_listed_datasets)
+  Preview { reached, changed, broken, changes: lines }
 }

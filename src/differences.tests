@@ -36,15 +36,15 @@ test "20 violations are listed, and all are counted" {
   expect not mended.breaks() and mended.removed == broken.added and mended.removed_count == count
 }
 
-fn change(dataset: Name, passed_before: Bool) -> Change {
+fn line(dataset: Name, passed_before: Bool) -> DatasetDifference {
   difference =
     between(missing(if passed_before { 0 } else { 1 }), missing(2)) else panic("it has changed")
-  Change { dataset, owner: "ann", version: "v1", difference: format.Flat(difference) }
+  DatasetDifference { dataset, owner: "ann", version: "v1", difference: format.Flat(difference) }
 }
 
 test "the broken datasets come first, even if 1,000 others have earlier names" {
-  others = List.filled_by(1_000, i => change(Name("a{(999 - i).zero_pad(3)}"), false))
-  found = preview(reached: 2_000, others + [change("z", true), change("y", true)])
+  others = List.filled_by(1_000, i => line(Name("a{(999 - i).zero_pad(3)}"), false))
+  found = preview(reached: 2_000, others + [line("z", true), line("y", true)])
   expect (found.reached, found.changed, found.broken) == (2_000, 1_002, 2)
   expect found.changes.map(it => Text(it.dataset))
     == ["y", "z"] + List.filled_by(998, i => "a{i.zero_pad(3)}")
