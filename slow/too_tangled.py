@@ -8,33 +8,30 @@ import random
 import sys
 
 sys.path.append(str(pathlib.Path(__file__).resolve().parent.parent / "test"))
-from client import call, expect_too_much, sign_up, start
+from client import Account, new_server
 
 
-def too_tangled():
+def too_tangled(server):
     """Each of 3,000 datasets has a tangle of its own, which takes about a tenth of a second."""
-    sign_up("tangled")
+    owner = Account(server, "tangled")
     draw = random.Random(0)
     for i in range(3_000):
         parents = [f"t{j}" for j in draw.sample(range(max(i - 50, 0), i), min(i, 4))]
         columns = {f"c{n}": {"type": f"t{i}"} for n in draw.sample(range(10_000), 200)}
-        call(201, "PUT", f"/definitions/t{i}", {"extends": parents, "columns": columns})
-    call(201, "PUT", "/definitions/tangled", {})
+        owner.call(201, "PUT", f"/definitions/t{i}", {"extends": parents, "columns": columns})
+    owner.call(201, "PUT", "/definitions/tangled", {})
     for i in range(3_000):
         parents = [f"t{j}" for j in draw.sample(range(2_950, 3_000), 40)]
-        call(201, "PUT", f"/datasets/d{i}/contract", {"extends": parents + ["tangled"]})
-        call(201, "PUT", f"/datasets/d{i}/versions/v1", {"rows": 0, "columns": {}})
+        owner.call(201, "PUT", f"/datasets/d{i}/contract", {"extends": parents + ["tangled"]})
+        owner.call(201, "PUT", f"/datasets/d{i}/versions/v1", {"rows": 0, "columns": {}})
 
     def carry_on():
         for i in range(10):
-            call(201, "PUT", f"/datasets/d{i}/versions/v2", {"rows": 1, "columns": {}})
-            assert call(200, "GET", f"/datasets/d{i}/verdict")["version"] == "v2"
+            owner.call(201, "PUT", f"/datasets/d{i}/versions/v2", {"rows": 1, "columns": {}})
+            assert owner.call(200, "GET", f"/datasets/d{i}/verdict")["version"] == "v2"
 
-    expect_too_much(504, "unavailable", "tangled", carry_on)
+    owner.expect_too_much(504, "unavailable", "tangled", carry_on)
 
 
-server = start()
-try:
-    too_tangled()
-finally:
-    server.kill()
+with new_server() as server:
+    too_tangled(server)

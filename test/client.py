@@ -11,81 +11,47 @@ import time
 from concurrent.futures import ThreadPoolExecutor
 
 EMPTY_PROFILE = {"rows": 0, "columns": {}}
-
-cookie = ""
-
-
-def start():
-    server = subprocess.Popen([os.environ["PROGRAM"]], stdout=subprocess.PIPE)
-    assert server.stdout.readline(), "the server didn't start"
-    return server
+PORT = int(os.environ["PORT"])
 
 
 def compact(value):
     return json.dumps(value, separators=(",", ":"))
 
 
-def send(method, path, body=None):
-    connection = http.client.HTTPConnection("127.0.0.1", int(os.environ["PORT"]), timeout=60)
-    headers = {"content-type": "application/json", "cookie": cookie}
-    connection.request(method, path, None if body is None else compact(body), headers)
-    return connection.getresponse()
-
-
-def call(status, method, path, body=None, label=None):
-    began = time.monotonic()
-    response = send(method, path, body)
-    text = response.read().decode()
-    if label:
-        print(f"{time.monotonic() - began:6.3f} s  {label}", flush=True)
-    assert response.status == status, f"{method} {path}: {response.status} {text[:200]}"
-    return json.loads(text) if text.startswith("{") else text
-
-
-def sign_up(name):
-    global cookie
-    response = send("POST", "/join", {"name": name, "password": "a long password"})
-    cookie = response.getheader("set-cookie").split(";")[0]
-
-
-def expect_too_much(status, error, name, meanwhile=lambda: None):
-    """Previews and safely saves a harmless edit to the definition `name`, and expects this error."""
-    path, body = f"/definitions/{name}", {"max_rows": 9}
-    before = call(200, "GET", path)
-    with ThreadPoolExecutor() as pool:
-        replies = [
-            pool.submit(call, status, "POST", f"{path}/preview", body, f"refuse a preview: {status}"),
-            pool.submit(call, status, "PUT", f"{path}?safe=true", body, f"refuse a safe save: {status}"),
-        ]
-        meanwhile()
-    assert [reply.result()["error"] for reply in replies] == [error, error]
-    assert call(200, "GET", path) == before
-    call(200, "PUT", path, body)
+def connect():
+    return http.client.HTTPConnection("127.0.0.1", PORT, timeout=60)
 
 
 class Server:
-    """For a script that has several accounts, or makes many thousands of calls."""
-
-    def __init__(self):
-        self.start()
+    def __init__(self, settings):
+        self.settings = settings
 
     def start(self):
-        self.process, self.threads = start(), threading.local()
+        environment = {**os.environ, **self.settings}
+        self.process = subprocess.Popen([os.environ["PROGRAM"]], stdout=subprocess.PIPE, env=environment)
+        self.threads = threading.local()
+        assert self.process.stdout.readline(), "the server didn't start"
 
-    def kill_and_start(self):
+    def kill(self):
         self.process.kill()
         self.process.wait()
+
+    def stop(self):
+        self.process.terminate()
+        assert self.process.wait(30) == 0, "the server didn't stop cleanly"
+
+    def kill_and_start(self):
+        self.kill()
         self.start()
 
     def stop_and_start(self):
-        self.process.terminate()
-        assert self.process.wait(30) == 0, "the server didn't stop cleanly"
+        self.stop()
         self.start()
 
     def send(self, cookie, method, path, body=None):
         """Each thread keeps its connection. A body that's a str is already JSON."""
         if not hasattr(self.threads, "connection"):
-            self.threads.connection = http.client.HTTPConnection("127.0.0.1", int(os.environ["PORT"]), timeout=60)
+            self.threads.connection = connect()
         text = body if body is None or isinstance(body, str) else compact(body)
         self.threads.connection.request(method, path, text, {"content-type": "application/json", "cookie": cookie})
         response = self.threads.connection.getresponse()
@@ -94,15 +60,15 @@ class Server:
 
 
 @contextlib.contextmanager
-def new_server(memory):
+def new_server(memory=None):
+    """Runs a server that has no data yet. Without `memory`, it has its default limit."""
     with tempfile.TemporaryDirectory(dir=".") as data:
-        os.environ.update(DATA=data, STET_MEMORY=memory)
-        server = Server()
+        server = Server({"DATA": data, "STET_MEMORY": memory} if memory else {"DATA": data})
+        server.start()
         try:
             yield server
         finally:
-            server.process.kill()
-            server.process.wait()
+            server.kill()
 
 
 class Account:
@@ -118,10 +84,22 @@ class Account:
     def send(self, method, path, body=None):
         return self.server.send(self.cookie, method, path, body)
 
-    def call(self, status, method, path, body=None):
+    def call(self, status, method, path, body=None, label=None):
+        """Expects this status, and returns the reply's JSON or text. With a label, it prints the time taken."""
+        began = time.monotonic()
         response = self.send(method, path, body)
+        if label:
+            print(f"{time.monotonic() - began:6.3f} s  {label}", flush=True)
         assert response.status == status, f"{method} {path}: {response.status} {response.text[:200]}"
-        return json.loads(response.text) if response.text else None
+        return json.loads(response.text) if response.text.startswith("{") else response.text
+
+    @contextlib.contextmanager
+    def events(self, path):
+        """Opens a stream on a connection of its own, and gives an iterator over its events."""
+        with contextlib.closing(connect()) as connection:
+            connection.request("GET", path, headers={"cookie": self.cookie})
+            with connection.getresponse() as stream:
+                yield (line for line in stream if line.startswith(b"event:"))
 
     def put_until_refused(self, pattern, body, callers=4):
         """Puts the body at numbered paths. Returns those that got 201, and the set of other statuses."""
@@ -141,6 +119,36 @@ class Account:
         for path in paths:
             response = self.send("GET", path)
             assert response.status == 200 and response.text.endswith(shown), f"{path}: {response.text[:200]}"
+
+    def expect_too_much(self, status, error, name, meanwhile=lambda: None):
+        """Previews and safely saves a harmless edit to the definition `name`, and expects this error."""
+        path, body = f"/definitions/{name}", {"max_rows": 9}
+        before = self.call(200, "GET", path)
+        with ThreadPoolExecutor() as pool:
+            replies = [
+                pool.submit(self.call, status, "POST", f"{path}/preview", body, f"refuse a preview: {status}"),
+                pool.submit(self.call, status, "PUT", f"{path}?safe=true", body, f"refuse a safe save: {status}"),
+            ]
+            meanwhile()
+        assert [reply.result()["error"] for reply in replies] == [error, error]
+        assert self.call(200, "GET", path) == before
+        self.call(200, "PUT", path, body)
+
+
+def fill_with_texts(server, body, callers=4):
+    """Has new accounts fill their quotas of definitions and contracts with this body, up to the first 507.
+
+    Returns an account and its paths for each quota, of which the last isn't full.
+    """
+    saved = []
+    for number in itertools.count():
+        account = Account(server, f"team{number}")
+        for pattern in [f"/definitions/d{number}-{{}}", f"/datasets/d{number}-{{}}/contract"]:
+            paths, refusals = account.put_until_refused(pattern, body, callers)
+            saved.append((account, paths))
+            if refusals == {507}:
+                return saved
+            assert refusals == {409}, refusals
 
 
 def at_once(work, items, callers=8):

@@ -5,108 +5,108 @@ import random
 import string
 import time
 
-from client import call, compact, sign_up, start
+from client import Account, compact, new_server
 
 MIB = 1 << 20
 
 
-def wide_profile():
+def wide_profile(server):
     """Every column of an 8 MiB profile breaks three rules."""
-    sign_up("wide")
+    owner = Account(server, "wide")
     names = [f"c{i}" for i in range(180_000)]
     rules = {"type": "a", "nullable": False, "allowed": []}
     parents = []
     for first in range(0, len(names), 18_000):
         parents.append(f"wide{first}")
         columns = {name: rules for name in names[first : first + 18_000]}
-        call(201, "PUT", f"/definitions/{parents[-1]}", {"columns": columns})
-    call(201, "PUT", "/datasets/wide/contract", {"extends": parents})
+        owner.call(201, "PUT", f"/definitions/{parents[-1]}", {"columns": columns})
+    owner.call(201, "PUT", "/datasets/wide/contract", {"extends": parents})
 
     profile = {"rows": 2, "columns": {name: {"type": "b", "nulls": 1, "values": [""]} for name in names}}
     assert len(compact(profile)) > 7.5 * MIB
     path = "/datasets/wide/versions/v1"
-    call(201, "PUT", path, profile, "post a wide profile")
-    call(200, "PUT", path, profile, "post it again")
-    assert call(200, "GET", path, label="read it back") == profile
+    owner.call(201, "PUT", path, profile, "post a wide profile")
+    owner.call(200, "PUT", path, profile, "post it again")
+    assert owner.call(200, "GET", path, label="read it back") == profile
     for label in ["check it", "ask again"]:
-        assert len(call(200, "GET", f"{path}/verdict", label=label)["violations"]) == 3 * len(names)
-    assert "See all 540,000" in call(200, "GET", "/?dataset=wide", label="show it on the page")
-    mended = call(200, "POST", "/datasets/wide/contract/preview", {}, "preview lifting every rule")
+        assert len(owner.call(200, "GET", f"{path}/verdict", label=label)["violations"]) == 3 * len(names)
+    assert "See all 540,000" in owner.call(200, "GET", "/?dataset=wide", label="show it on the page")
+    mended = owner.call(200, "POST", "/datasets/wide/contract/preview", {}, "preview lifting every rule")
     assert mended["changes"][0]["removed_count"] == 3 * len(names)
-    call(200, "PUT", "/datasets/wide/contract?safe=true", {}, "save that safely")
-    refused = call(409, "PUT", "/datasets/wide/contract?safe=true", {"extends": parents}, "refuse the old text")
+    owner.call(200, "PUT", "/datasets/wide/contract?safe=true", {}, "save that safely")
+    refused = owner.call(409, "PUT", "/datasets/wide/contract?safe=true", {"extends": parents}, "refuse the old text")
     assert refused["changes"][0]["added_count"] == 3 * len(names)
-    assert call(409, "POST", "/datasets/wide/contract/undo?safe=true", label="refuse a safe undo") == refused
-    call(204, "DELETE", path, label="delete it")
+    assert owner.call(409, "POST", "/datasets/wide/contract/undo?safe=true", label="refuse a safe undo") == refused
+    owner.call(204, "DELETE", path, label="delete it")
 
 
-def reordered_repeat():
+def reordered_repeat(server):
     """A profile with about as many distinct values as can fit is posted again in another order."""
-    sign_up("again")
-    call(201, "PUT", "/datasets/again/contract", {})
+    owner = Account(server, "again")
+    owner.call(201, "PUT", "/datasets/again/contract", {})
     characters = [chr(code) for code in range(32, 127) if chr(code) not in '"\\']
     texts = ("".join(text) for size in (3, 4) for text in itertools.product(characters, repeat=size))
     values = list(itertools.islice(texts, 1_313_000))
     profile = {"rows": len(values), "columns": {"c": {"type": "t", "nulls": 0, "values": values}}}
-    call(201, "PUT", "/datasets/again/versions/v1", profile)
+    owner.call(201, "PUT", "/datasets/again/versions/v1", profile)
     values.reverse()
-    call(200, "PUT", "/datasets/again/versions/v1", profile, "repeat 1.3 million values, reversed")
+    owner.call(200, "PUT", "/datasets/again/versions/v1", profile, "repeat 1.3 million values, reversed")
 
 
-def many_columns():
+def many_columns(server):
     """A contract inherits a whole quota of columns, and all of them are missing."""
-    sign_up("many")
+    owner = Account(server, "many")
     parents = [f"many{i}" for i in range(16)]
     names = map("".join, itertools.product(string.ascii_letters, repeat=4))
     for parent in parents:
         columns = {next(names): {} for _ in range(104_000)}
-        call(201, "PUT", f"/definitions/{parent}", {"columns": columns})
-    call(201, "PUT", "/datasets/many/contract", {"extends": parents})
-    call(201, "PUT", "/datasets/many/versions/v1", {"rows": 0, "columns": {}})
-    resolved = call(200, "GET", "/datasets/many/contract/resolved", label="resolve 16 MiB of columns")
-    verdict = call(200, "GET", "/datasets/many/verdict", label="check against them")
+        owner.call(201, "PUT", f"/definitions/{parent}", {"columns": columns})
+    owner.call(201, "PUT", "/datasets/many/contract", {"extends": parents})
+    owner.call(201, "PUT", "/datasets/many/versions/v1", {"rows": 0, "columns": {}})
+    resolved = owner.call(200, "GET", "/datasets/many/contract/resolved", label="resolve 16 MiB of columns")
+    verdict = owner.call(200, "GET", "/datasets/many/verdict", label="check against them")
     assert len(verdict["violations"]) == len(resolved["contract"]["columns"]) == 16 * 104_000
     edit = {"columns": {next(names): {} for _ in range(104_000)}}
-    change = call(200, "POST", "/definitions/many0/preview", edit, "preview 1 MiB of others")["changes"][0]
+    change = owner.call(200, "POST", "/definitions/many0/preview", edit, "preview 1 MiB of others")["changes"][0]
     assert change["added_count"] == change["removed_count"] == 104_000
-    call(200, "PUT", "/definitions/many0?safe=true", edit, "save them safely")
-    call(200, "POST", "/definitions/many0/undo?safe=true", label="undo that safely")
+    owner.call(200, "PUT", "/definitions/many0?safe=true", edit, "save them safely")
+    owner.call(200, "POST", "/definitions/many0/undo?safe=true", label="undo that safely")
 
 
-def full_page():
+def full_page(server):
     """Each of the page's 100 datasets has 100 violations, which quote two of the longest types."""
-    sign_up("full")
+    owner = Account(server, "full")
     names = [f"c{i}" for i in range(100)]
-    call(201, "PUT", "/definitions/long", {"columns": {name: {"type": "<" * 10_000} for name in names}})
+    owner.call(201, "PUT", "/definitions/long", {"columns": {name: {"type": "<" * 10_000} for name in names}})
     profile = {"rows": 0, "columns": {name: {"type": ">" * 10_000, "nulls": 0} for name in names}}
     datasets = [f"full{i}" for i in range(100)]
     for dataset in datasets:
-        call(201, "PUT", f"/datasets/{dataset}/contract", {"extends": ["long"]})
-        call(201, "PUT", f"/datasets/{dataset}/versions/v1", profile)
+        owner.call(201, "PUT", f"/datasets/{dataset}/contract", {"extends": ["long"]})
+        owner.call(201, "PUT", f"/datasets/{dataset}/versions/v1", profile)
     path = "/?" + "&".join(f"dataset={dataset}" for dataset in datasets)
     for label in ["show a full page", "show it again"]:
-        assert call(200, "GET", path, label=label).count("has 100 violations") == 100
+        assert owner.call(200, "GET", path, label=label).count("has 100 violations") == 100
 
 
-def tangled_contract():
+def tangled_contract(server):
     """1,000 definitions share ancestors in random orders, and 100,000 of their settings compete."""
-    sign_up("tangled")
+    owner = Account(server, "tangled")
     draw = random.Random(0)
     bodies = []
     for i in range(1_000):
         parents = draw.sample(range(max(i - 50, 0), i), min(i, 4))
         columns = {f"c{n}": {"type": f"t{i}"} for n in draw.sample(range(10_000), 100)}
         bodies.append((parents, columns))
-        call(201, "PUT", f"/definitions/t{i}", {"extends": [f"t{j}" for j in parents], "columns": columns})
+        owner.call(201, "PUT", f"/definitions/t{i}", {"extends": [f"t{j}" for j in parents], "columns": columns})
     bodies.append((draw.sample(range(950, 1_000), 50), {}))
-    call(201, "PUT", "/datasets/tangled/contract", {"extends": [f"t{j}" for j in bodies[-1][0]]})
-    call(201, "PUT", "/datasets/tangled/versions/v1", {"rows": 0, "columns": {}})
+    owner.call(201, "PUT", "/datasets/tangled/contract", {"extends": [f"t{j}" for j in bodies[-1][0]]})
+    owner.call(201, "PUT", "/datasets/tangled/versions/v1", {"rows": 0, "columns": {}})
     began = time.monotonic()
-    call(200, "GET", "/datasets/tangled/verdict", label="check against 1,000 tangled definitions")
+    owner.call(200, "GET", "/datasets/tangled/verdict", label="check against 1,000 tangled definitions")
     assert time.monotonic() - began < 1
 
     # README.md's rule, for some of the columns. A lineage has a bit for each definition in it.
-    resolved = call(200, "GET", "/datasets/tangled/contract/resolved")["contract"]["columns"]
+    resolved = owner.call(200, "GET", "/datasets/tangled/contract/resolved")["contract"]["columns"]
     for column in draw.sample(sorted(resolved), 200):
         offers, lineages = [], []
         for i, (parents, columns) in enumerate(bodies):
@@ -120,12 +120,9 @@ def tangled_contract():
         assert resolved[column]["type"] == f"t{offers[-1]}"
 
 
-server = start()
-try:
-    wide_profile()
-    reordered_repeat()
-    many_columns()
-    full_page()
-    tangled_contract()
-finally:
-    server.kill()
+with new_server() as server:
+    wide_profile(server)
+    reordered_repeat(server)
+    many_columns(server)
+    full_page(server)
+    tangled_contract(server)

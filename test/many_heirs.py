@@ -6,42 +6,41 @@ import threading
 import time
 from concurrent.futures import ThreadPoolExecutor
 
-from client import call, sign_up, start
+from client import Account, at_once, new_server
 
 
-def add_datasets(datasets, contract, profile):
+def add_datasets(owner, datasets, contract, profile):
     def add(dataset):
-        call(201, "PUT", f"/datasets/{dataset}/contract", contract(dataset))
-        call(201, "PUT", f"/datasets/{dataset}/versions/v1", profile)
+        owner.call(201, "PUT", f"/datasets/{dataset}/contract", contract(dataset))
+        owner.call(201, "PUT", f"/datasets/{dataset}/versions/v1", profile)
 
-    with ThreadPoolExecutor(8) as pool:
-        list(pool.map(add, datasets))
+    at_once(add, datasets)
 
 
-def long_lists():
+def long_lists(server):
     """The lists stop at 1,000 datasets and 20 violations, and the counts don't."""
-    sign_up("long")
-    call(201, "PUT", "/definitions/base", {})
+    owner = Account(server, "long")
+    owner.call(201, "PUT", "/definitions/base", {})
     datasets = [f"d{i:04}" for i in range(1_001)]
-    add_datasets(datasets, lambda _: {"extends": ["base"]}, {"rows": 10, "columns": {}})
+    add_datasets(owner, datasets, lambda _: {"extends": ["base"]}, {"rows": 10, "columns": {}})
     columns = [f"c{i}" for i in range(25)]
     edit = {"columns": {name: {} for name in columns}}
-    preview = call(200, "POST", "/definitions/base/preview", edit, "preview 1,001 broken datasets")
+    preview = owner.call(200, "POST", "/definitions/base/preview", edit, "preview 1,001 broken datasets")
     assert [preview[count] for count in ("reached", "changed", "broken")] == [1_001] * 3
     assert [change["dataset"] for change in preview["changes"]] == datasets[:1_000]
     added = [{"column": name, "rule": "present", "message": "is missing"} for name in columns[:20]]
     assert all(change["added"] == added and change["added_count"] == 25 for change in preview["changes"])
 
-    refused = call(409, "PUT", "/definitions/base?safe=true", edit)
+    refused = owner.call(409, "PUT", "/definitions/base?safe=true", edit)
     assert {field: refused[field] for field in preview} == preview
-    first = call(200, "GET", "/datasets?inherits=base&limit=1000")
-    rest = call(200, "GET", f"/datasets?inherits=base&from={first['next']}")
+    first = owner.call(200, "GET", "/datasets?inherits=base&limit=1000")
+    rest = owner.call(200, "GET", f"/datasets?inherits=base&from={first['next']}")
     assert first["names"] + rest["names"] == datasets and rest["next"] is None
 
 
-def busy_heirs():
+def busy_heirs(server):
     """1,000 datasets of 50 columns inherit through 1,000 tangled definitions, and versions keep coming."""
-    sign_up("busy")
+    owner = Account(server, "busy")
     draw = random.Random(0)
     names = [f"c{i}" for i in range(50)]
     values = [f"value{i}" for i in range(20)]
@@ -49,29 +48,29 @@ def busy_heirs():
     def root(allowed):
         return {"columns": {name: {"nullable": False, "allowed": allowed} for name in names}}
 
-    call(201, "PUT", "/definitions/t0", root(values))
+    owner.call(201, "PUT", "/definitions/t0", root(values))
     for i in range(1, 1_000):
         parents = [f"t{j}" for j in draw.sample(range(max(i - 50, 0), i), min(i, 4))]
         columns = {name: {"type": "string"} for name in names}
-        call(201, "PUT", f"/definitions/t{i}", {"extends": parents, "columns": columns})
+        owner.call(201, "PUT", f"/definitions/t{i}", {"extends": parents, "columns": columns})
     datasets = [f"busy{i}" for i in range(1_000)]
     column = {"type": "string", "nulls": 0, "values": values[:10]}
     profile = {"rows": 10, "columns": {name: column for name in names}}
-    add_datasets(datasets, lambda dataset: {"extends": ["t999"], "max_rows": 2 * len(dataset)}, profile)
+    add_datasets(owner, datasets, lambda dataset: {"extends": ["t999"], "max_rows": 2 * len(dataset)}, profile)
 
     is_done = threading.Event()
 
     def keep_posting():
         for i in itertools.count():
             dataset = datasets[i % len(datasets)]
-            call(201, "PUT", f"/datasets/{dataset}/versions/n{i}", profile)
-            assert call(200, "GET", f"/datasets/{dataset}/verdict")["passed"]
+            owner.call(201, "PUT", f"/datasets/{dataset}/versions/n{i}", profile)
+            assert owner.call(200, "GET", f"/datasets/{dataset}/verdict")["passed"]
             if is_done.wait(0.02):
                 return
 
     def timed(*request):
         began = time.monotonic()
-        reply = call(*request)
+        reply = owner.call(*request)
         assert time.monotonic() - began < 2
         return reply
 
@@ -89,9 +88,6 @@ def busy_heirs():
         posting.result()
 
 
-server = start()
-try:
-    long_lists()
-    busy_heirs()
-finally:
-    server.kill()
+with new_server() as server:
+    long_lists(server)
+    busy_heirs(server)

@@ -4,11 +4,10 @@
 Whatever filled one, it has to serve all that it acknowledged. Texts also have to leave it room to
 read a large profile and to take small ones. SEED draws other shapes.
 """
-import itertools
 import os
 import random
 
-from client import EMPTY_PROFILE, Account, new_server
+from client import EMPTY_PROFILE, Account, fill_with_texts, new_server
 
 draw = random.Random(int(os.environ.get("SEED", 0)))
 
@@ -42,18 +41,6 @@ def set_up(server):
     return other
 
 
-def fill_with_texts(server, body):
-    saved = []
-    for number in itertools.count():
-        account = Account(server, f"team{number}")
-        for pattern in [f"/definitions/d{number}-{{}}", f"/datasets/d{number}-{{}}/contract"]:
-            paths, refusals = account.put_until_refused(pattern, body, callers=2)
-            saved += [(account, path) for path in paths]
-            if refusals == {507}:
-                return saved
-            assert refusals == {409}, refusals
-
-
 def restart(server):
     draw.choice([server.kill_and_start, server.stop_and_start])()
 
@@ -68,7 +55,7 @@ def expect_room(other, round):
 for body in TEXTS:
     with new_server("256M") as server:
         other = set_up(server)
-        saved = fill_with_texts(server, body)
+        saved = [(account, path) for account, paths in fill_with_texts(server, body, callers=2) for path in paths]
         expect_room(other, 1)
         restart(server)
         other.expect_texts([path for _, path in saved], body)
