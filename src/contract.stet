@@ -84,9 +84,17 @@ pub Column is Json {
 
 pub Contract is Json { writes_null = true }
 
+// These are rough costs in nanoseconds, on the high side. A column's name and type are copied, it's
+// looked up in the profile, and it may get violations, which are then compared. An allowed value is
+// only copied and hashed. A missing column has been timed at about 100, and a value at about 40.
+const steps_per_column = 300
+const steps_per_allowed_value = 50
+
 // About how many steps it takes to copy it, and to judge a small profile by it.
 pub fn Contract.steps_to_judge(self) -> Int {
-  @columns.map((_, column) => 300 + 50 * (column.allowed?.size else 0)).sum()
+  @columns
+    .map((_, column) => steps_per_column + steps_per_allowed_value * (column.allowed?.size else 0))
+    .sum()
 }
 
 // Each of these is inherited by itself.

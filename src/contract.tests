@@ -1,7 +1,11 @@
 // Each layer extends the one before it.
 fn resolved(layers: [Str]) -> Contract {
   chain = List.filled_by<List<Int>>(layers.size, at => if at == 0 { [] } else { [at - 1] })
-  resolve(layers.map(layer => Frozen.of(json.decode_strict<Definition>(layer))), chain, _ => {})
+  resolve(
+    layers.map(layer => Frozen.of(json.decode_strict<Definition>(layer))),
+    chain,
+    effort.unlimited,
+  )
 }
 
 const strict =

@@ -123,7 +123,7 @@ fn link(ancestors: [Name], definitions: [Frozen<Definition>]) -> Parents {
 pub fn Layers.resolved(self) -> Contract {
   claim result.is_resolved_from(@definitions(), @parents())
 
-  contract.resolve(@definitions(), @parents(), _ => {})
+  contract.resolve(@definitions(), @parents(), effort.unlimited)
 }
 
 // What a contract inherits, which depends only on its `extends`. The last of the `layers` stands in

@@ -27,7 +27,7 @@ test "the winner is the one that the plain rule gives" (seed: u64) {
   hierarchy = Hierarchy(parents)
   for _ in 0..20 {
     writers = List.filled_by(rng.below(12), _ => Int(rng.below(parents.size)))
-    expect hierarchy.winner(writers, _ => {}) == plain_winner(parents, writers)
+    expect hierarchy.winner(writers, effort.unlimited) == plain_winner(parents, writers)
   }
 }
 
@@ -35,13 +35,13 @@ test "a deep ladder whose sides disagree takes neither a deep stack nor exponent
   // Each rung has two layers, which extend both of those below, with their own side first.
   var parents: Parents = [[], []]
   for layer in 2..20_000 { parents.push([layer - 2, (layer - 2) ^ 1]) }
-  expect Hierarchy(parents).winner([0, 1], _ => {}) == 0
-  expect Hierarchy(parents).winner([0, 1, 5_000, 5_001], _ => {}) == 5_000
+  expect Hierarchy(parents).winner([0, 1], effort.unlimited) == 0
+  expect Hierarchy(parents).winner([0, 1, 5_000, 5_001], effort.unlimited) == 5_000
 }
 
 test "a long chain of layers that each ask two parents takes no deep stack" {
   // Each link puts the strict layer 0 before the link below, and the first link has it win.
   var parents: Parents = [[], [], [1, 0]]
   for layer in 3..20_000 { parents.push([0, layer - 1]) }
-  expect Hierarchy(parents).winner([0, 1], _ => {}) == 0
+  expect Hierarchy(parents).winner([0, 1], effort.unlimited) == 0
 }

@@ -16,10 +16,14 @@ import ./profile { Profile }
 import ./state { Saved, State, Version }
 import ./violations { Violation }
 
-// Other writers wait for a write, so one judges at most this many datasets, with this many bytes
-// of definitions and profiles between them, and gives up after this many steps.
+// Other writers wait while a safe save's write brings its survey up to date, so that work has three
+// limits. The first two are tested before it begins, and bound what no step counts: reading each
+// dataset's profile from the disk, going through its values, and gathering and merging its layers.
 const max_datasets_in_a_write = 10
 const max_bytes_in_a_write = 4 << 20
+
+// Sizes miss a small contract that's slow, because its parents are tangled, or because it's copied
+// for each dataset that inherits it. Only resolving shows that, so steps are counted as it goes.
 const max_steps_in_a_write = 100_000_000
 
 // A dataset's latest version, and the `owner` and `text_revision` of its own contract.
@@ -59,7 +63,7 @@ pub fn Survey.taken_in(self, state: State) -> Survey {
   claim if succeeds { identical(result.proposed, @proposed) }
   claim if succeeds and @may_be_reused_in(state) { result.describes(state) }
 
-  @taken_within(state, reached_by(@proposed, state), _ => {})
+  @taken_within(state, reached_by(@proposed, state), effort.unlimited)
 }
 
 // Like `taken_in`, but returns none unless that's quick enough for a write. `edited` is `state`
@@ -71,7 +75,7 @@ pub fn Survey.caught_up_in(self, state: State, edited: State) -> Survey? {
   }
 
   reached = reached_by(@proposed, state)
-  if not @is_close_to(state, edited, reached) { return none }
+  if not @has_little_to_judge_in(state, edited, reached) { return none }
   var budget = Budget { steps: max_steps_in_a_write }
   @taken_within(state, reached, steps => budget.spend(steps)) catch failure {
     match failure {
@@ -79,6 +83,46 @@ pub fn Survey.caught_up_in(self, state: State, edited: State) -> Survey? {
       lineage.Broken(_) => panic("the edit has just been applied")
     }
   }
+}
+
+// Whether `taken_in(state)` has few enough datasets and bytes to judge for a write.
+fn Survey.has_little_to_judge_in(self, state: State, edited: State, reached: Set<Name>) -> Bool {
+  reusable = @if_reusable_in(state)
+  var count = 0, bytes = 0, resolved = Set<Extends>()
+  for dataset in reached {
+    latest = latest_of(dataset, state) else continue
+    if reusable?.finding_on(dataset, latest) is not none { continue }
+    (own, edited_own) = (own_of(dataset, state), own_of(dataset, edited))
+    count += 1
+    bytes += latest.posted.size
+      + if resolved.add(extends_of(dataset, state, edited)) {
+        layers.size_up_to(max_bytes_in_a_write, own, state)
+          + layers.size_up_to(max_bytes_in_a_write, edited_own, edited)
+      } else {
+        own.size + edited_own.size
+      }
+
+    if count > max_datasets_in_a_write or bytes > max_bytes_in_a_write { return false }
+  }
+
+  true
+}
+
+// Returns none if a definition that it rests on has changed, since then no finding can be reused.
+fn Survey.if_reusable_in(self, state: State) -> read Survey? {
+  claim (result is not none) == are_revisions_in(@inherited, state)
+  claim if result is some(survey) { identical(survey, self) }
+
+  if @inherited.all((name, revision) => state.text_revision_of(name) == revision) {
+    self
+  } else {
+    none
+  }
+}
+
+// Returns none unless the finding is of this very version and contract.
+fn Survey.finding_on(self, dataset: Name, latest: Latest) -> read Finding? {
+  if @findings.get(dataset) is some(known) and known.latest == latest { known } else { none }
 }
 
 fn Survey.taken_within<E>(self, state: State, reached: Set<Name>, spend: Spend<E>) -> Survey {
@@ -90,13 +134,13 @@ fn Survey.taken_within<E>(self, state: State, reached: Set<Name>, spend: Spend<E
   claim if succeeds and @may_be_reused_in(state) { result.describes(state) }
 
   edited = @proposed.applied_to(state, owner: "")  // No verdict depends on who owns a row.
-  is_reusable = @has_its_definitions_in(state)
+  reusable = @if_reusable_in(state)
   var survey = Survey { proposed: @proposed, reached: reached.size }
   var unjudged = Map<Extends, List<Name>>()
-  if is_reusable { survey.inherited = @inherited }
+  if reusable is not none { survey.inherited = @inherited }
   for dataset in reached {
     invariant identical(survey.proposed, @proposed) and are_revisions_in(survey.inherited, state)
-    invariant if is_reusable { identical(survey.inherited, @inherited) }
+    invariant if reusable is not none { identical(survey.inherited, @inherited) }
     invariant if @may_be_reused_in(state) { survey.is_sound_in(state) }
     invariant every extends, datasets in unjudged { all_extend(datasets, extends, state, edited) }
     invariant every done in reached {
@@ -106,7 +150,7 @@ fn Survey.taken_within<E>(self, state: State, reached: Set<Name>, spend: Spend<E
     }
 
     latest = latest_of(dataset, state) else continue
-    if is_reusable and @findings.get(dataset) is some(known) and known.latest == latest {
+    if reusable?.finding_on(dataset, latest) is some(known) {
       survey.findings[dataset] = known
     } else {
       unjudged.get_or_insert(extends_of(dataset, state, edited), []).push(dataset)
@@ -186,29 +230,6 @@ fn Survey.finding(
   Finding { latest, difference: differences.between(found_before, found_after) }
 }
 
-// Whether `taken_in(state)` has few enough datasets and bytes to judge for a write.
-fn Survey.is_close_to(self, state: State, edited: State, reached: Set<Name>) -> Bool {
-  is_reusable = @has_its_definitions_in(state)
-  var count = 0, bytes = 0, resolved = Set<Extends>()
-  for dataset in reached {
-    latest = latest_of(dataset, state) else continue
-    if is_reusable and @findings.get(dataset)?.latest == latest { continue }
-    (own, edited_own) = (own_of(dataset, state), own_of(dataset, edited))
-    count += 1
-    bytes += latest.posted.size
-      + if resolved.add(extends_of(dataset, state, edited)) {
-        layers.size_up_to(max_bytes_in_a_write, own, state)
-          + layers.size_up_to(max_bytes_in_a_write, edited_own, edited)
-      } else {
-        own.size + edited_own.size
-      }
-
-    if count > max_datasets_in_a_write or bytes > max_bytes_in_a_write { return false }
-  }
-
-  true
-}
-
 fn Finding.breaks(self) -> Bool { @difference?.breaks() == true }
 
 pub fn Survey.breaks_any(self) -> Bool {
@@ -217,12 +238,6 @@ pub fn Survey.breaks_any(self) -> Bool {
   }
 
   @findings.any((_, finding) => finding.breaks())
-}
-
-fn Survey.has_its_definitions_in(self, state: State) -> Bool {
-  claim result == are_revisions_in(@inherited, state)
-
-  @inherited.all((name, revision) => state.text_revision_of(name) == revision)
 }
 
 fn Survey.note_revisions(edit self, ancestors: [Name], state: State) {

@@ -123,7 +123,7 @@ test "a change to a definition that only the edit extends is noticed" {
 }
 
 // Whether a survey of 11 datasets that extend b may be brought up to date inside a write.
-fn is_close_after(make_edit: fn(edit State)) -> Bool {
+fn catches_up_after(make_edit: fn(edit State)) -> Bool {
   var state = first_state()
   for i in 0..9 {
     definition = Definition { extends: ["b"] }
@@ -138,16 +138,16 @@ fn is_close_after(make_edit: fn(edit State)) -> Bool {
 }
 
 test "a write judges only a few small versions" {
-  expect is_close_after(state => take_step(edit state, :save(:define(:c, Body {}))))
-  expect not is_close_after(state => take_step(edit state, :save(:define(:b, Body {
+  expect catches_up_after(state => take_step(edit state, :save(:define(:c, Body {}))))
+  expect not catches_up_after(state => take_step(edit state, :save(:define(:b, Body {
     extends: [:a],
     min_rows: 1,
   }))))
 
-  expect is_close_after(state => post(edit state, "orders", 1, size: 3 << 20))
-  expect not is_close_after(state => post(edit state, "orders", 1, size: 5 << 20))
+  expect catches_up_after(state => post(edit state, "orders", 1, size: 3 << 20))
+  expect not catches_up_after(state => post(edit state, "orders", 1, size: 5 << 20))
   for posted in [10, 11] {
-    expect (posted == 10) == is_close_after(state => {
+    expect (posted == 10) == catches_up_after(state => {
       for dataset in heirs.datasets(state, "a").keys()[..posted] { post(edit state, dataset, 1) }
     })
   }
