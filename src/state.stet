@@ -1,5 +1,5 @@
 // The stored data, and the rules that it follows.
-part validity
+part rules, validity
 
 import error
 import json
@@ -261,168 +261,30 @@ pub State is saved_state.Stored {
 
   // This runs after every write, whichever route made it. If a rule is broken, nothing is saved.
   fn rules(before: State, after: State, edit tx: Tx) {
-    // A new table won't compile until it's listed here. Give it a rule, or write `name: _`.
+    // A new table won't compile until it's listed here. Give it its rules in rules.stet.
     State {
-      definitions,
-      contracts,
-      earlier_definitions,
-      earlier_contracts,
-      versions,
-      profiles,
+      definitions: _,
+      contracts: _,
+      earlier_definitions: _,
+      earlier_contracts: _,
+      versions: _,
+      profiles: _,
       key_counts: _,  // `quotas.guard` has its rule.
       counters: _,
     } = after
 
-    by_owner = definitions.all_changes(before.definitions, (_, was, now) => {
-      is_own(was, tx.user_id) and is_own(now, tx.user_id)
-    })
-
-    kept_by_owner = tx.keeps_rule("only its owner changes a definition", by_owner)
-    proved require kept_by_owner
-
-    by_dataset_owner = contracts.all_changes(before.contracts, (_, was, now) => {
-      is_own(was, tx.user_id) and is_own(now, tx.user_id)
-    })
-
-    kept_by_dataset_owner = tx.keeps_rule("only its owner changes a contract", by_dataset_owner)
-    proved require kept_by_dataset_owner
-
-    // Cached verdicts are found by their revisions, so this is what keeps them from going stale.
-    (last, new_last) = (before.last_revision(), after.last_revision())
-    revised = last <= new_last
-      and definitions.all_changes(
-        before.definitions,
-        (_, _, now) => is_revised(now, last, new_last),
-      )
-      and contracts.all_changes(before.contracts, (_, _, now) => is_revised(now, last, new_last))
-    kept_revised = tx.keeps_rule("each edit has a higher revision than all before it", revised)
-    proved require kept_revised
-
-    // A check begins again, and a cached verdict is passed over, just for a new `text_revision`.
-    marked = definitions.all_changes(before.definitions, (_, was, now) => is_marked(was, now))
-      and contracts.all_changes(before.contracts, (_, was, now) => is_marked(was, now))
-    kept_marked = tx.keeps_rule("a text's revision rises just when it changes", marked)
-    proved require kept_marked
-
-    no_orphans = definitions.all_changes(before.definitions, (name, _, now) => {
-      now is not none or not after.is_extended(name)
-    })
-
-    kept_no_orphans = tx.keeps_rule("a definition stays while anything extends it", no_orphans)
-    proved require kept_no_orphans
-
-    sound =
-      definitions.all_changes(before.definitions, (name, _, _) => after.fault_of(name) is none)
-    kept_sound = tx.keeps_rule("a definition's parents exist, and don't include it", sound)
-    proved require kept_sound
-
-    has_parents = contracts.all_changes(before.contracts, (_, _, now) => {
-      saved = now else return true
-      after.unknown_parent(saved.definition) is none
-    })
-
-    kept_has_parents = tx.keeps_rule("a contract's parents exist", has_parents)
-    proved require kept_has_parents
-
-    in_step = are_in_step(
-      before.definitions, definitions, before.earlier_definitions, earlier_definitions,
-    ) and are_in_step(before.contracts, contracts, before.earlier_contracts, earlier_contracts)
-    tx.guard_rule("an earlier text is the one from before the last change", in_step)
-
-    by_publisher = versions.all_changes(before.versions, ((dataset, _), _, now) => {
-      contracts.get(dataset)?.owner == tx.user_id or (now is not none and is_by_key_of(dataset, tx))
-    })
-
-    tx.guard_rule("only a dataset's owner or pipelines change its versions", by_publisher)
-
-    never_edited =
-      versions.all_changes(before.versions, (_, was, now) => was is none or now is none)
-    kept_never_edited = tx.keeps_rule("a version is never edited", never_edited)
-    proved require kept_never_edited
-
-    // This keeps a version that's deleted and posted again from getting the old one's verdict.
-    (last_posting, new_last_posting) = (before.last_posting(), after.last_posting())
-    numbered = last_posting <= new_last_posting
-      and versions.all_changes(before.versions, (_, _, now) => {
-        posted = now else return true
-        last_posting < posted.posting <= new_last_posting
-      })
-
-    kept_numbered = tx.keeps_rule("each posting has a higher number than all before it", numbered)
-    proved require kept_numbered
-
-    with_profile = versions.all_changes(before.versions, (_, was, now) => {
-      if now is some(posted) { return profiles.has(posted.profile_id) }
-      was is some(deleted) and not profiles.has(deleted.profile_id)
-    })
-
-    kept_with_profile = tx.keeps_rule("a version comes and goes with its profile", with_profile)
-    proved require kept_with_profile
-
-    profile_stays = profiles.all_changes(before.profiles, (id, was, now) => {
-      was is none or (now is none and not after.has_version_with(id))
-    })
-
-    tx.guard_rule("a profile stays as it is until its version goes", profile_stays)
-
-    // Otherwise they would pass to whoever took the name next.
-    no_versions_left = contracts.all_changes(before.contracts, (dataset, _, now) => {
-      now is not none or versions.count_under(dataset) == 0
-    })
-
-    kept_no_versions_left = tx.keeps_rule("a dataset stays while it has versions", no_versions_left)
-    proved require kept_no_versions_left
-
+    guard_owners(before, after, edit tx)
+    guard_revisions(before, after, edit tx)
+    guard_parents(before, after, edit tx)
+    guard_earlier_texts(before, after, edit tx)
+    guard_versions(before, after, edit tx)
+    guard_profiles(before, after, edit tx)
     quotas.guard(before, after, edit tx)
 
     // These never run. They say what the rules above add up to (validity.stet).
     if not tx.skips_proof {
       proved require if before.is_valid() { after.is_valid() }
-      proved require if before.is_valid() { profile_stays }
-      proved require if before.is_valid() { in_step }
       proved require if before.is_valid() { after.follows(before) }
     }
   }
-}
-
-fn is_own(row: Saved?, user_id: Str) -> Bool { row is none or row?.owner == user_id }
-
-fn is_revised(row: Saved?, last: Int, new_last: Int) -> Bool {
-  if row is some(saved) { last < saved.revision <= new_last } else { last < new_last }
-}
-
-fn is_marked(was: Saved?, now: Saved?) -> Bool {
-  saved = now else return true
-  if was is some(replaced) and saved.definition.has_the_text_of(replaced.definition) {
-    saved.text_revision == replaced.text_revision
-  } else {
-    saved.text_revision == saved.revision
-  }
-}
-
-// Whether each row's earlier text is replaced by a change, used up by an undo, forgotten with a
-// deletion, and otherwise left alone.
-fn are_in_step(
-  old_rows: SavedTable,
-  rows: SavedTable,
-  old_earlier: EarlierTable,
-  earlier: EarlierTable,
-) -> Bool {
-  rows.all_changes(old_rows, (name, was, now) => {
-    replaced = was?.definition else return true
-    text = now?.definition else return not earlier.has(name)
-    text.has_the_text_of(replaced) or match earlier.get(name) {
-      some(kept) => kept.definition.has_the_text_of(replaced)
-      none => old_earlier.get(name) is some(undone) and text.has_the_text_of(undone.definition)
-    }
-  })
-    and earlier.all_changes(old_earlier, (name, _, _) => {
-      replaced = old_rows.get(name)?.definition else return false
-      text = rows.get(name)?.definition else return true
-      not text.has_the_text_of(replaced)
-    })
-}
-
-fn is_by_key_of(dataset: Str, tx: Tx) -> Bool {
-  api_keys.list(tx.members, :team(dataset)).any(key => tx.caller_id == "key:{key.id}")
 }
