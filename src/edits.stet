@@ -48,6 +48,8 @@ pub fn Target.undo_in(self, state: State, user_id: Str) -> Edit? {
 }
 
 pub fn Target.keep_earlier_text(self, edit state: State, replaced: Saved) {
+  claim @earlier_in(state) is some(kept) and is_kept_from(kept, replaced, old state)
+
   parent_owners = state.owners_of(replaced.definition.extends)
   earlier = Earlier { definition: replaced.definition, parent_owners }
   match self {

@@ -126,6 +126,13 @@ fn Action.apply(self, proposed: Edit, edit state: State, tx: Tx, room: RoomForTe
 // Returns a copy of `state` that has the edit, unless its owner, its parents or its size rule it
 // out.
 fn with_allowed_edit(state: State, proposed: Edit, user_id: Str, room: RoomForTexts) -> State {
+  claim if succeeds {
+    identical(result.earlier_definitions, state.earlier_definitions)
+      and identical(result.earlier_contracts, state.earlier_contracts)
+  }
+
+  claim if succeeds { proposed.is_made_by(user_id, state, result) }
+
   previous = proposed.target.row_in(state)
   access.require_owner_or_free(user_id, previous)
   edited = proposed.applied_to(state, user_id) catch broken { fail replies.broken_lineage(broken) }
