@@ -1,16 +1,10 @@
-import server/auth
 import server/http { SignedIn }
-import server/members
 import server/saved_state_disk
 import server/scenarios { TestClient }
 import server/verbs { Verbs }
-import ./accounts
 import ./contract { Definition }
-import ./datasets
-import ./definitions
 import ./edits { Edit, Target }
-import ./scenes { extending, profile_of, sign_up }
-import ./versions
+import ./scenes { extending, profile_of, serve_with, sign_up }
 import ./state { Saved }
 
 // No two of these have the same text.
@@ -124,30 +118,10 @@ fn ask_during_edits(
   Interrupted { verdicts, tries }
 }
 
-fn add_routes(edit router: http.Router<Text>) {
-  accounts.add_routes(edit router)
-  definitions.add_routes(edit router)
-  datasets.add_routes(edit router)
-  versions.add_routes(edit router)
-  router.write("POST /edit/:name/:edits", ask_during_edits)
-}
-
-fn sign_in(request: http.SignInRequest) -> auth.SignIn<Text> {
-  members.identify_caller(request, database.members())
-}
-
 // No client can time an edit to land inside a check, so this server has a route that does.
 fn main() {
   with saved_state.Store = saved_state_disk.open(database) {
-    http.serve(
-      "127.0.0.1",
-      8090,
-      http.Config {},
-      sign_in,
-      http.coded_errors,
-      add_routes,
-      store: database.upkeep(),
-    )
+    serve_with(router => router.write("POST /edit/:name/:edits", ask_during_edits))
   }
 }
 

@@ -4,10 +4,7 @@ import server/auth
 import server/saved_state
 import server/saved_state_disk
 import server/scenarios { TestClient, day, kill, start, wait }
-import ./accounts
-import ./datasets
-import ./versions
-import ./scenes { new_pipeline, profile_of, sign_up, with_server }
+import ./scenes { new_pipeline, profile_of, serve_with, sign_up, with_server }
 
 with scenarios
 
@@ -113,19 +110,9 @@ fn add_old_keys(caller: SignedIn<Text>, dataset: Name, count: Int) -> Response {
   http.empty(204)
 }
 
-fn sign_in(request: http.SignInRequest) -> auth.SignIn<Text> {
-  members.identify_caller(request, database.members())
-}
-
 fn main() {
   with saved_state.Store = saved_state_disk.open(database) {
-    http.serve("127.0.0.1", 8090, http.Config {}, sign_in, http.coded_errors, router => {
-      accounts.add_routes(edit router)
-      datasets.add_routes(edit router)
-      versions.add_routes(edit router)
-      add_routes(edit router)
-      router.write("POST /old/:dataset/:count", add_old_keys)
-    }, store: database.upkeep())
+    serve_with(router => router.write("POST /old/:dataset/:count", add_old_keys))
   }
 }
 

@@ -25,7 +25,7 @@ import ./versions
 claim never uses judging.Subject.judge except [judging.current_each]
 claim never uses cached.any_answer except [judging.current_each]
 
-fn add_routes(edit router: http.Router<Text>) {
+pub fn add_routes(edit router: http.Router<Text>) {
   accounts.add_routes(edit router)
   definitions.add_routes(edit router)
   datasets.add_routes(edit router)
@@ -37,7 +37,7 @@ fn add_routes(edit router: http.Router<Text>) {
   router.health("/healthz", () => true)
 }
 
-fn sign_in(request: http.SignInRequest) -> auth.SignIn<Text> {
+pub fn sign_in(request: http.SignInRequest) -> auth.SignIn<Text> {
   members.identify_caller(request, database.members())
 }
 

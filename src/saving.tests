@@ -1,20 +1,13 @@
 import json
 import runtime
-import server/auth
-import server/members
 import server/saved_state_disk
 import server/scenarios
 import server/verbs { Verbs }
-import ./accounts
 import ./contract { ColumnName, ColumnSettings, Definition, Name }
-import ./datasets
-import ./definitions
 import ./profile { Profile }
 import ./state { Earlier, Version }
-import ./verdicts
-import ./versions
 import ./currencies { add_crowd, outline, passes, post, two_teams, with_hrk, without_hrk }
-import ./scenes { profile_of, sign_up, with_server }
+import ./scenes { profile_of, serve_with, sign_up, with_server }
 
 with scenarios
 
@@ -200,32 +193,13 @@ fn act_during(
   [status, surveys]
 }
 
-fn add_routes(edit router: http.Router<Text>) {
-  accounts.add_routes(edit router)
-  definitions.add_routes(edit router)
-  datasets.add_routes(edit router)
-  versions.add_routes(edit router)
-  verdicts.add_routes(edit router)
-  router.write("POST /edit/:name/:edits", save_during_edits)
-  router.write("POST /undo", undo_during_an_edit)
-}
-
-fn sign_in(request: http.SignInRequest) -> auth.SignIn<Text> {
-  members.identify_caller(request, database.members())
-}
-
-// No client can time an edit to land just after a survey, so this server has a route that does.
+// No client can time an edit to land just after a survey, so this server has routes that do.
 fn main() {
   with saved_state.Store = saved_state_disk.open(database) {
-    http.serve(
-      "127.0.0.1",
-      8090,
-      http.Config {},
-      sign_in,
-      http.coded_errors,
-      add_routes,
-      store: database.upkeep(),
-    )
+    serve_with(router => {
+      router.write("POST /edit/:name/:edits", save_during_edits)
+      router.write("POST /undo", undo_during_an_edit)
+    })
   }
 }
 

@@ -1,9 +1,20 @@
 // Helpers for the tests that run the real server on a simulated network, disk and clock.
 import json
+import server/http
 import server/scenarios { TestClient, anonymous, as_user }
 import ./main
+import ./state { database }
 
 pub fn with_server(scene: fn()) { scenarios.run(main.main, scene) }
+
+// Serves the real routes, and extra ones that do what no client can. The caller opens the store,
+// since those routes can only use one that's open where they're written.
+pub fn serve_with(add_extra_routes: concurrent fn(edit http.Router<Text>)) {
+  http.serve("127.0.0.1", 8090, http.Config {}, main.sign_in, http.coded_errors, router => {
+    main.add_routes(edit router)
+    add_extra_routes(edit router)
+  }, store: database.upkeep())
+}
 
 pub fn sign_up(name: Str) -> TestClient {
   as_user(name).with_login(anonymous().post("/join", "name={name}&password={name}+password", :form))
