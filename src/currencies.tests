@@ -5,6 +5,8 @@ import ./scenes { extending, sign_up }
 
 pub const with_hrk = `{"columns":{"currency":{"allowed":["EUR","USD","HRK"]}}}`
 pub const without_hrk = `{"columns":{"currency":{"allowed":["EUR","USD"]}}}`
+pub const with_gbp = `{"columns":{"currency":{"allowed":["EUR","USD","HRK","GBP"]}}}`
+pub const money = `{"extends":["currency"],"columns":{"amount":{"nullable":false}}}`
 
 // Posts a version of 10 rows.
 pub fn post(
@@ -25,7 +27,6 @@ pub fn post(
 pub fn two_teams() -> (TestClient, TestClient) {
   (platform, sales) = (sign_up("platform"), sign_up("sales"))
   expect platform.put("/definitions/currency", with_hrk).status() == 201
-  money = `{"extends":["currency"],"columns":{"amount":{"nullable":false}}}`
   expect platform.put("/definitions/money", money).status() == 201
 
   contracts: List<(Text, Text)> = [
@@ -48,6 +49,16 @@ pub fn two_teams() -> (TestClient, TestClient) {
   post(sales, "legacy", "v1", ["HRK"])
   post(sales, "dirty", "v1", ["HRK"], null_amounts: 2)
   post(sales, "other", "v1", ["HRK"])
+  (platform, sales)
+}
+
+// The same teams with less data. `platform` has saved only `currency`, and `sales` has only
+// `orders`, which extends it and whose one version uses HRK.
+pub fn orders_alone() -> (TestClient, TestClient) {
+  (platform, sales) = (sign_up("platform"), sign_up("sales"))
+  expect platform.put("/definitions/currency", with_hrk).status() == 201
+  expect sales.put("/datasets/orders/contract", extending(["currency"])).status() == 201
+  post(sales, "orders", "v1", ["EUR", "HRK"])
   (platform, sales)
 }
 

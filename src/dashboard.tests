@@ -2,6 +2,7 @@ import json
 import server/cached
 import server/scenarios { OpenStream, TestClient, anonymous }
 import ./main as service
+import ./sample_rows { version_row }
 import ./scenes { extending, profile_of, sign_up, with_server }
 import ./state { Version }
 import ./violations { Rule }
@@ -185,15 +186,7 @@ test "a live page is told of each change to what it shows" {
 
 fn post(edit state: State, version: Name) {
   posting = state.next_posting()
-  row = Version {
-    owner: "ann",
-    size: 1,
-    profile_id: "{posting}",
-    posted_at: Moment.epoch(),
-    posting,
-  }
-
-  state.versions.put(("orders", version), row)
+  state.versions.put(("orders", version), version_row("{posting}", posting: posting))
 }
 
 // A scene's server looks after each save, but a busy one may only look every 10 s.

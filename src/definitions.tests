@@ -1,6 +1,6 @@
 import tasks
 import server/scenarios { anonymous, kill, start }
-import ./scenes { sign_up, with_server }
+import ./scenes { megabyte_body, sign_up, with_server }
 
 with scenarios
 
@@ -99,7 +99,7 @@ test "an account that's over its quota is refused, until it makes room" {
   set_time_limit(120s)
   with_server(() => {
     ann = sign_up("ann")
-    large = `{"columns":{"c":{"allowed":["` + "x".repeat(1_040_000) + `"]}}}`
+    large = megabyte_body()
     for i in 0..16 { expect ann.put("/definitions/d{i}", large).status() == 201 }
     refused = ann.put("/definitions/more", large)
     expect refused.status() == 409 and refused.contains("16 MiB")

@@ -4,6 +4,7 @@ import server/scenarios { TestClient }
 import server/verbs { Verbs }
 import ./contract { Definition }
 import ./edits { Edit, Target }
+import ./sample_rows { version_row }
 import ./scenes { extending, profile_of, serve_with, sign_up }
 import ./state { Saved }
 
@@ -24,12 +25,7 @@ fn outlasts(make_edit: fn(edit State)) -> Bool {
   define(edit state, "middle", extends: ["base"])
   own = revised(edit state, ["middle"])
   state.contracts.put("orders", own)
-  state.versions.put(("orders", "v1"), Version {
-    owner: "ann",
-    size: 1,
-    profile_id: "p",
-    posted_at: Moment.epoch(),
-  })
+  state.versions.put(("orders", "v1"), version_row("p"))
 
   found = subject(Frozen.of(copy state), "orders", "v1")
   make_edit(edit state)

@@ -1,4 +1,5 @@
 import ./contract { Definition, Name }
+import ./sample_rows { version_row }
 import ./state { Saved, Version }
 
 fn fits(make_edit: fn(edit State)) -> Bool {
@@ -17,8 +18,7 @@ fn fill(edit rows: SavedTable, owner: Str, count: Int, size: Size) {
 
 fn post(edit state: State, count: Int, size: Size) {
   for i in 0..count {
-    version = Version { owner: "ann", size, profile_id: "{i}", posted_at: Moment.epoch() }
-    state.versions.put(("orders", Name("v{i}")), version)
+    state.versions.put(("orders", Name("v{i}")), version_row("{i}", size))
   }
 }
 

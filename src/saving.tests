@@ -6,8 +6,11 @@ import server/verbs { Verbs }
 import ./contract { ColumnName, ColumnSettings, Definition, Name }
 import ./profile { Profile }
 import ./state { Earlier, Version }
-import ./currencies { add_crowd, outline, passes, post, two_teams, with_hrk, without_hrk }
-import ./scenes { profile_of, serve_with, sign_up, with_server }
+import ./currencies {
+  add_crowd, money, outline, passes, post, two_teams, with_gbp, with_hrk, without_hrk,
+}
+import ./sample_rows { version_row }
+import ./scenes { megabyte_body, profile_of, serve_with, sign_up, with_server }
 
 with scenarios
 
@@ -110,7 +113,7 @@ test "a cycle, an unknown parent and a quota are refused before what would break
     expect platform.put(safely, `{"extends":["nope"],"max_rows":9}`).text_at("error")
       == "unknown_definition"
 
-    large = `{"columns":{"currency":{"allowed":["` + "x".repeat(1_040_000) + `"]}}}`
+    large = megabyte_body(column: "currency")
     for i in 0..16 { _ = platform.put("/definitions/d{i}", large) }
     refused = platform.put(safely, large)
     expect refused.status() == 409 and refused.contains("16 MiB")
@@ -203,8 +206,6 @@ fn main() {
   }
 }
 
-const money = `{"extends":["currency"],"columns":{"amount":{"nullable":false}}}`
-
 test "a safe save looks again after an edit to what it reaches, and gets 503 after five tries" {
   (name, edits, answer) = each(
     ("unrelated", 5, "[200,1]"),
@@ -264,7 +265,6 @@ test "a dataset that comes to inherit the definition after the survey isn't brok
 
 test "a safe undo takes back a change that's saved after its survey, and judges that afresh" {
   is_crowded = each(false, true)
-  with_gbp = with_hrk.replace(`"HRK"`, `"HRK","GBP"`)
   (rival, answer, crowded_answer, left) = each(
     (`{}`, "[200,1]", "[200,2]", `["EUR","USD","HRK","GBP"]`),
     (with_gbp, "[200,1]", "[200,1]", `["EUR","USD","HRK"]`),
@@ -365,8 +365,7 @@ fn Shape.steps_in_a_write(self, scale: Int) -> Int {
   for dataset in names("d", if self is :many_columns { 10 } else { 1 }) {
     row = state.revise("ann", Definition { extends })
     state.contracts.put(dataset, row)
-    version = Version { owner: "ann", size: 1, profile_id: dataset, posted_at: Moment.epoch() }
-    state.versions.put((dataset, "v1"), version)
+    state.versions.put((dataset, "v1"), version_row(profile_id: dataset))
     state.profiles.put(dataset, Profile { rows: 0, columns: Map() })
   }
 

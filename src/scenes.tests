@@ -25,6 +25,13 @@ pub fn extending(parents: [Str]) -> Text {
   json.object().put("extends", parents.map(parent => Text(parent))).finish()
 }
 
+// The body of a definition that takes about 1 MB, so that 16 fit in a quota and 17 don't. It allows
+// `column` just one value, which no profile has.
+pub fn megabyte_body(column: Str = "c") -> Text {
+  settings = json.object().put("allowed", ["x".repeat(1_040_000)])
+  json.object().object("columns", json.object().object(column, settings)).finish()
+}
+
 // The body of a profile that has no columns.
 pub fn profile_of(rows: Int) -> Text { "\{\"rows\":{rows},\"columns\":\{}}" }
 

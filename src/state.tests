@@ -1,5 +1,6 @@
-// These tests break each rule in `State.rules` on purpose. The routes never do, so nothing else
+// These tests break each rule in rules.stet on purpose. The routes never do, so nothing else
 // would notice if a rule were weakened or removed.
+import ./sample_rows { version_row }
 
 fn put_definition(edit state: State, name: Name, owner: Str, extends: List<Name> = []) {
   row = state.revise(owner, Definition { extends }, state.definitions.get(name))
@@ -13,8 +14,7 @@ fn put_contract(edit state: State, dataset: Name, owner: Str, extends: List<Name
 
 fn put_version(edit state: State, dataset: Name, name: Name, profile_id: Str) {
   posting = state.next_posting()
-  version = Version { owner: "ann", size: 1, profile_id, posted_at: Moment.epoch(), posting }
-  state.versions.put((dataset, name), version)
+  state.versions.put((dataset, name), version_row(profile_id, posting: posting))
 }
 
 fn post(edit state: State, dataset: Name, name: Name, profile_id: Str) {

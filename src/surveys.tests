@@ -1,6 +1,7 @@
 // A survey that's brought up to date has to say what a new one would, whatever came in between.
 import ./contract { Count, Definition }
 import ./profile { Profile }
+import ./sample_rows { version_row }
 
 // There are few of each, so that steps often name the same one.
 type Parent = a | b | c
@@ -33,7 +34,7 @@ fn Proposal.as_edit(self) -> Edit {
 // counted, so a survey can't rely on those.
 fn post(edit state: State, dataset: Name, rows: Rows, size: Size = 1) {
   profile_id = state.next_posting().zero_pad(6)
-  version = Version { owner: "ann", size, profile_id, posted_at: Moment.epoch() }
+  version = version_row(profile_id, size, posting: 0)
   state.versions.put((dataset, Name("v{state.versions.count_under(dataset)}")), version)
   state.profiles.put(profile_id, Profile { rows, columns: Map() })
 }

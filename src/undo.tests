@@ -1,24 +1,14 @@
 // Undoing the last change to a definition or a contract.
 import server/scenarios { TestClient, anonymous, kill, start }
-import ./currencies { outline, passes, post, with_hrk, without_hrk }
-import ./scenes { extending, new_pipeline, sign_up, with_server }
+import ./currencies { orders_alone, outline, passes, post, with_gbp, with_hrk, without_hrk }
+import ./scenes { extending, megabyte_body, new_pipeline, sign_up, with_server }
 
 with scenarios
 
 const currency = "/definitions/currency"
 const orders = "/datasets/orders/contract"
 
-const with_gbp = `{"columns":{"currency":{"allowed":["EUR","USD","HRK","GBP"]}}}`
 const only_eur = `{"columns":{"currency":{"allowed":["EUR"]}}}`
-
-// Returns `platform`, who has saved `currency` once, and `sales`, whose orders use HRK.
-fn two_teams() -> (TestClient, TestClient) {
-  (platform, sales) = (sign_up("platform"), sign_up("sales"))
-  expect platform.put(currency, with_hrk).status() == 201
-  expect sales.put(orders, extending(["currency"])).status() == 201
-  post(sales, "orders", "v1", ["EUR", "HRK"])
-  (platform, sales)
-}
 
 fn save(owner: TestClient, path: Str, body: Str) { expect owner.put(path, body).status() == 200 }
 
@@ -34,7 +24,7 @@ fn allowed(client: TestClient) -> Text {
 
 test "an undo takes one change back, and verdicts and pages follow" {
   with_server(() => {
-    (platform, sales) = two_teams()
+    (platform, sales) = orders_alone()
     expect undo(platform, currency) == "409 nothing_to_undo"
     save(platform, currency, without_hrk)
     expect not passes(sales, "orders")
@@ -51,7 +41,7 @@ test "an undo takes one change back, and verdicts and pages follow" {
 
 test "saving the same text doesn't cost the undo, and nor does a restart" {
   with_server(() => {
-    (platform, sales) = two_teams()
+    (platform, sales) = orders_alone()
     for _ in 0..3 { save(platform, currency, without_hrk) }
     save(
       platform,
@@ -72,7 +62,7 @@ test "saving the same text doesn't cost the undo, and nor does a restart" {
 
 test "there's only one step back" {
   with_server(() => {
-    (platform, sales) = two_teams()
+    (platform, sales) = orders_alone()
     for body in [without_hrk, only_eur] { save(platform, currency, body) }
     expect undo(platform, currency) == "200"
     expect allowed(sales) == `["EUR","USD"]` and not passes(sales, "orders")
@@ -102,7 +92,7 @@ test "any difference that GET shows is a change, and is taken back exactly" {
 
 test "undoing a contract leaves its versions, its keys and a definition of the same name alone" {
   with_server(() => {
-    (_, sales) = two_teams()
+    (_, sales) = orders_alone()
     pipeline = new_pipeline(sales, "orders")
     save(sales, orders, `{"extends":["currency"],"min_rows":11}`)
     for body in [`{"max_rows":1}`, `{"max_rows":2}`] { _ = sales.put("/definitions/orders", body) }
@@ -123,7 +113,7 @@ test "only its owner may undo, whether or not there's anything to" {
   is_changed = each(false, true)
   query = each("", "?safe=false", "?safe=true")
   with_server(() => {
-    (platform, sales) = two_teams()
+    (platform, sales) = orders_alone()
     pipeline = new_pipeline(sales, "orders")
     if is_changed {
       save(platform, currency, without_hrk)
@@ -178,7 +168,7 @@ test "an undo or a deletion of an unknown name says which kind is missing" {
 test "a safe undo that would break a dataset is refused, and can then be forced" {
   path = each(currency, orders)
   with_server(() => {
-    (platform, sales) = two_teams()
+    (platform, sales) = orders_alone()
     owner = if path == currency { platform } else { sales }
     earlier = owner.get(path).json_at("definition")
     save(owner, path, with_gbp)
@@ -201,7 +191,7 @@ test "a safe undo that would break a dataset is refused, and can then be forced"
 test "a repeat of an undo gets the first reply, and takes nothing else back" {
   query = each("", "?safe=true")
   with_server(() => {
-    (platform, sales) = two_teams()
+    (platform, sales) = orders_alone()
     keyed = platform.with_header("idempotency-key", "take-it-back")
     save(platform, currency, without_hrk)
     for _ in 0..2 { expect undo(keyed, currency, query) == "200" }
@@ -212,7 +202,7 @@ test "a repeat of an undo gets the first reply, and takes nothing else back" {
 
 test "a preview or a refused save isn't a change" {
   with_server(() => {
-    (platform, sales) = two_teams()
+    (platform, sales) = orders_alone()
     save(platform, currency, with_gbp)
     expect platform.post("{currency}/preview", only_eur).status() == 200
     expect platform.put("{currency}?safe=true", only_eur).text_at("error") == "would_break"
@@ -228,7 +218,7 @@ test "the earlier text is forgotten with its definition or its dataset" {
   )
 
   with_server(() => {
-    (platform, sales) = two_teams()
+    (platform, sales) = orders_alone()
     for body in [`{"min_rows":1}`, `{"min_rows":2}`] { _ = platform.put(path, body) }
     expect platform.delete(whole).status() == 204 and undo(platform, path) == "404"
     expect sales.put(path, `{}`).status() == 201 and undo(sales, path) == "409 nothing_to_undo"
@@ -238,7 +228,7 @@ test "the earlier text is forgotten with its definition or its dataset" {
 test "an undo that would close a cycle or extend nothing is refused, and can be tried again" {
   query = each("", "?safe=true")
   with_server(() => {
-    (platform, sales) = two_teams()
+    (platform, sales) = orders_alone()
     _ = sales.put("/definitions/base", `{}`)
     for body in [extending(["base"]), with_hrk] { save(platform, currency, body) }
     for body in [extending(["base"]), `{}`] { save(sales, orders, body) }
@@ -264,7 +254,7 @@ test "an earlier text counts toward the quota only when it's put back" {
   set_time_limit(120s)
   with_server(() => {
     ann = sign_up("ann")
-    large = `{"columns":{"c":{"allowed":["` + "x".repeat(1_040_000) + `"]}}}`
+    large = megabyte_body()
     for body in [large, `{}`] { _ = ann.put("/definitions/shrunk", body) }
     for i in 0..16 { expect ann.put("/definitions/d{i}", large).status() == 201 }
     for query in ["", "?safe=true"] {
