@@ -4,7 +4,6 @@ import server/scenarios { OpenStream, TestClient, anonymous }
 import ./main as service
 import ./sample_rows { version_row }
 import ./scenes { extending, profile_of, sign_up, with_server }
-import ./state { Version }
 import ./violations { Rule }
 
 with scenarios

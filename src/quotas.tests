@@ -1,6 +1,6 @@
 import ./contract { Definition, Name }
 import ./sample_rows { version_row }
-import ./state { Saved, Version }
+import ./state { Saved }
 
 fn fits(make_edit: fn(edit State)) -> Bool {
   var after = State {}, tx = saved_state.fake_tx("ann", Moment.epoch())

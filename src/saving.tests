@@ -5,7 +5,7 @@ import server/scenarios
 import server/verbs { Verbs }
 import ./contract { ColumnName, ColumnSettings, Definition, Name }
 import ./profile { Profile }
-import ./state { Earlier, Version }
+import ./state { Earlier }
 import ./currencies {
   add_crowd, money, outline, passes, post, two_teams, with_gbp, with_hrk, without_hrk,
 }
