@@ -57,7 +57,6 @@ A *change* is a save that alters the `definition` that `GET` shows.
 - Spacing, the order of a definition's or a column's own fields, and spelling out an empty `extends` or `columns` make no change, since `GET` doesn't show them. Reordering the columns is a change.
 - An earlier text doesn't keep its parents from being deleted. They're found by name when it's put back. One that was kept before their owners were recorded inherits from whoever owns them by then.
 - If the text is changed while a safe undo checks it, the undo is of that newer change, and is checked afresh.
-- The latest version is the one that was first posted most recently, whatever its name.
 
 ### The page
 - The page watches up to 100 datasets, and shows the first 100 violations of each, or as many as fit in 64 KiB, with a link to the rest. Only that part is cached for it, so the page and the API each check a version once.
