@@ -103,6 +103,7 @@ pub fn Hierarchy.new(take parents: Parents) -> Hierarchy {
     spec before = overtakes
     var reached = BitSet.new(), highest = 0
     for count, parent in extends {
+      // `overtakes` only rises, so it still allows for the layers before this one.
       invariant is_raised(before, overtakes)
       invariant every other: Int {
         reached.has(other) == is_reached(parents, layer, count, other)
@@ -112,6 +113,7 @@ pub fn Hierarchy.new(take parents: Parents) -> Hierarchy {
         if reached.has(other) { other <= highest }
       }
 
+      // `overtakes` allows for the order of this layer's parents so far.
       invariant has_overtaking_in(parents, overtakes, layer, count)
 
       spec was = overtakes
@@ -181,8 +183,10 @@ pub fn Hierarchy.winner<E>(self, writers: [Int], spend: Spend<E>) -> Int? {
   var offers = Map<Int, Int?>(), waiting = List<Visit>()
   var visit = @visit(@parents.size - 1, writers, spend)
   loop {
-    // Each offer that's known, and each visit so far, is what the rule gives.
+    // Each offer that's known is what the rule gives.
     invariant every asked, offer in offers { offer == writer_for(@parents, writers, asked) }
+
+    // So is each visit so far.
     invariant visit.is_sound(@parents, writers)
     invariant every child in waiting { child.is_sound(@parents, writers) }
     invariant (waiting.first() else visit).asked == @parents.size - 1
