@@ -146,7 +146,7 @@ fn save_safely(
   caller: SignedIn<Text>,
   request: Request,
   action: Action,
-  next_survey: fn(Survey?) -> Survey fails Refusal | error.Error,
+  next_survey: fn(Survey?) -> Survey? fails Refusal | error.Error,
 ) -> Response {
   // The first write has no survey, so that the other refusals, and a repeat's stored reply, don't
   // wait for one.
@@ -234,16 +234,18 @@ fn clears(begun: Survey, state: State, edited: State) -> Bool {
   begun.caught_up_in(state, edited) is some(survey) and not survey.breaks_any()
 }
 
-// Returns a survey that finds the edit harmless, or fails with its refusal.
+// Returns a survey that finds the edit harmless, or fails with its refusal. Returns none if an undo
+// can no longer be made. The next write then refuses it, unless this request is a repeat of the one
+// that has just made it, which only a write can tell.
 fn take_survey(
   caller: SignedIn<Text>,
   request: Request,
   action: Action,
   last_survey: Survey?,
-) -> Survey {
+) -> Survey? {
   (state, accounts) = (database.state(), database.members())
   with_limits_of_a_preview(() => saved_state.read(request, state, stored => {
-    fresh = Survey(action.edit_in(stored, caller.id))
+    fresh = Survey(action.edit_in(stored, caller.id)) catch _ { return none }
 
     // Another request may have saved this very text since the last try.
     if fresh.proposed.changes_nothing_in(stored) { return fresh }
@@ -257,7 +259,9 @@ fn take_survey(
 }
 
 // The library sends 507 and 504 only for a route that reads. This one would get 500 or 503.
-fn with_limits_of_a_preview(work: concurrent fn() -> Survey fails Refusal | error.Error) -> Survey {
+fn with_limits_of_a_preview(
+  work: concurrent fn() -> Survey? fails Refusal | error.Error,
+) -> Survey? {
   tasks.isolated(limits: tasks.Limits { memory: quotas.max_survey_memory }, work) catch failure {
     match take failure {
       Refusal(refusal) => fail refusal

@@ -168,6 +168,15 @@ fn undo_during_an_edit(caller: SignedIn<Text>, request: Request, rival: Definiti
   act_during(caller, request, :undo(target), [Edit { target, definition: rival }])
 }
 
+// Safely undoes `currency`, and waits 2 s before each survey.
+fn undo_slowly(caller: SignedIn<Text>, request: Request) -> Response {
+  action = Action.undo(:definition("currency"))
+  save_safely(caller, request, action, last_survey => {
+    _ = tasks.sleep(2s)
+    take_survey(caller, request, action, last_survey)
+  })
+}
+
 // Saves the next of the `rivals` after each survey. Returns the action's status and its count of
 // surveys.
 fn act_during(
@@ -202,6 +211,7 @@ fn main() {
     serve_with(router => {
       router.write("POST /edit/:name/:edits", save_during_edits)
       router.write("POST /undo", undo_during_an_edit)
+      router.write("POST /slow-undo", undo_slowly)
     })
   }
 }
@@ -287,6 +297,20 @@ test "a safe undo isn't cleared by its survey of an older text" {
     expect platform.post("/undo", `{}`).body == "[409,2]" and passes(sales, "orders")
     expect platform.post("/definitions/currency/undo", "").status() == 200
     expect not passes(sales, "orders")
+  })
+}
+
+test "a safe undo's repeat gets the first reply, though that undo is made just before its survey" {
+  scenarios.run(main, () => {
+    (platform, _) = two_teams()
+    _ = platform.put("/definitions/currency", without_hrk)
+    keyed = platform.with_header("idempotency-key", "take-it-back")
+    statuses = tasks.map_index(2, i => {
+      scenarios.wait(1s * i)
+      keyed.post("/slow-undo", "").status()
+    })
+
+    expect statuses == [200, 200] and platform.get("/definitions/currency").contains("HRK")
   })
 }
 
